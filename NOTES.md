@@ -1,0 +1,29 @@
+# Notes
+
+## Open questions
+SPEC.md is silent on these. Each has the answer that the service gives today.
+
+- **What earns a bonus?** A bin that passes its quality check earns the bonus in its rate. A bin
+  that fails, or that nobody checks, earns none, but is still paid in full.
+- **Does a bonus count towards the minimum?** Yes. The top-up is whatever bin pay and bonuses
+  together fall short by.
+- **Which block pays for a top-up, when the picker worked on several?** Those that paid the picker
+  less than the minimum for the time spent there, in proportion to how far each fell short. Only
+  those hours count as having needed a top-up, so a good block isn't flagged for its neighbor.
+- **How many hours are "too many"?** More than 25%. The manager can ask for another percentage.
+- **Is a day ever final?** No. Pay is worked out from the log each time that it's read, so a
+  correction, or a rate that's set from a past day, changes that day's sheets. The service doesn't
+  know when wages were handed over.
+- **What if nobody checks a picker out?** Their time runs until now, or at most until midnight, and
+  every sheet and cost that this touches is marked provisional until a foreman gives the end.
+
+## Rules that must always hold
+1. Every peso of a bin's pay and bonus goes to a picker. None is lost, and none is made up.
+2. I get an equal share, to within a peso, of each bin that my crew filled while I was with it, and
+   nothing from any other bin.
+3. I never get less for a day than the hourly minimum for my hours, however good my other days were.
+4. Nobody is in two places at once, so no hour is paid twice.
+5. The blocks' costs add up to exactly what the pickers are paid, top-ups included.
+6. A block is flagged when too many of its hours needed a top-up, and only then.
+7. Only I and the manager see my pay. Only the manager sets rates, and only a crew's own foreman or
+   the manager keeps its log.
