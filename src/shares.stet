@@ -1,0 +1,123 @@
+// Shares each of a day's bins among the pickers who were there when it was filled.
+import sql { Row }
+import ./split
+
+// A stretch of one day that a picker spent with one crew on one block. It has no end until they
+// check out or move.
+pub data Stint {
+  picker_id: Int,
+  crew_id: Int,
+  block_id: Int,
+  started_at: Moment,
+  ended_at: Moment?,
+}
+
+pub Stint is Row
+
+// A bin with what it's worth in pesos. `bonus` is zero unless it passed its quality check.
+pub data Bin { id: Int, crew_id: Int, block_id: Int, filled_at: Moment, pay: Size, bonus: Size }
+pub Bin is Row
+
+pub data Share { bin_id: Int, pay: Size, bonus: Size }
+pub data PaidStint { stint: Stint, shares: List<Share> }
+
+// A bin that's filled just as someone moves was picked before the move, so it goes to the picker
+// who leaves at that moment, and not to the one who arrives.
+pub fn Stint.was_present_for(self, bin: Bin) -> Bool {
+  spec is_elsewhere = @crew_id != bin.crew_id or @block_id != bin.block_id
+  spec had_left = @ended_at is some(left_at) and left_at < bin.filled_at
+  claim result == not (is_elsewhere or had_left or bin.filled_at <= @started_at)
+
+  @crew_id == bin.crew_id
+    and @block_id == bin.block_id
+    and @started_at < bin.filled_at
+    and bin.filled_at <= (@ended_at else bin.filled_at)
+}
+
+pub spec fn total_pay(paid: [PaidStint]) -> Int {
+  paid.sum(each => each.shares.sum(share => share.pay))
+}
+
+pub spec fn total_bonus(paid: [PaidStint]) -> Int {
+  paid.sum(each => each.shares.sum(share => share.bonus))
+}
+
+spec fn is_equal_part(part: Int, whole: Int, count: Int) -> Bool {
+  count > 0 and whole / count <= part <= whole / count + 1
+}
+
+// Gives a share of the bin to each picker who was present. The database refuses a log in which a
+// bin has nobody. `dealt` is how many pesos the crew has shared so far that day.
+fn share_bin(edit paid: List<PaidStint>, bin: Bin, dealt: Size) {
+  require paid.count(each => each.stint.was_present_for(bin)) > 0
+
+  // Nothing is lost.
+  claim total_pay(paid) == total_pay(old paid) + bin.pay
+  claim total_bonus(paid) == total_bonus(old paid) + bin.bonus
+
+  // Those who were present get one equal share each, and the others get nothing.
+  spec present = (old paid).count(each => each.stint.was_present_for(bin))
+  claim paid.size == (old paid).size
+  claim every at, before in old paid {
+    paid[at].stint == before.stint
+      and if before.stint.was_present_for(bin) {
+        paid[at].shares.last() is some(share)
+          and paid[at].shares == before.shares + [share]
+          and share.bin_id == bin.id
+          and is_equal_part(share.pay, bin.pay, present)
+          and is_equal_part(share.bonus, bin.bonus, present)
+      } else {
+        paid[at].shares == before.shares
+      }
+  }
+
+  count = paid.count(each => each.stint.was_present_for(bin))
+  pays = split.evenly(bin.pay, count, dealt)
+  bonuses = split.evenly(bin.bonus, count, dealt + bin.pay)
+  var next = 0
+  for at in 0..paid.size {
+    invariant paid.size == (old paid).size and paid[at..] == (old paid)[at..]
+    invariant next == (old paid)[..at].count(each => each.stint.was_present_for(bin))
+    invariant total_pay(paid) == total_pay(old paid) + pays[..next].sum()
+    invariant total_bonus(paid) == total_bonus(old paid) + bonuses[..next].sum()
+
+    if paid[at].stint.was_present_for(bin) {
+      paid[at].shares.push(Share { bin_id: bin.id, pay: pays[next], bonus: bonuses[next] })
+      next += 1
+    }
+  }
+}
+
+// Returns each stint with its shares. The order of the bins and the stints decides who gets the odd
+// pesos, but one crew's shares never depend on another's.
+pub fn share_bins(bins: [Bin], stints: [Stint]) -> List<PaidStint> {
+  claim total_pay(result) == bins.sum(bin => bin.pay)
+  claim total_bonus(result) == bins.sum(bin => bin.bonus)
+  claim result.map(each => each.stint) == stints
+
+  // A stint has one share of each bin that it was present for, and no others.
+  claim every each in result {
+    each.shares.map(share => share.bin_id)
+      == bins.filter(bin => each.stint.was_present_for(bin)).map(bin => bin.id)
+  }
+
+  var paid = stints.map(stint => PaidStint { stint, shares: [] })
+  var dealt_by_crew = Map<Int, Size>()
+  for done, bin in bins {
+    invariant total_pay(paid) == bins[..done].sum(earlier => earlier.pay)
+    invariant total_bonus(paid) == bins[..done].sum(earlier => earlier.bonus)
+    invariant paid.size == stints.size and every at, each in paid { each.stint == stints[at] }
+    invariant every each in paid {
+      each.shares.map(share => share.bin_id)
+        == bins[..done]
+          .filter(earlier => each.stint.was_present_for(earlier))
+          .map(earlier => earlier.id)
+    }
+
+    edit dealt = dealt_by_crew.get_or_insert(bin.crew_id, 0)
+    share_bin(edit paid, bin, dealt)
+    dealt += bin.pay + bin.bonus
+  }
+
+  paid
+}
