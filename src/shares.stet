@@ -34,13 +34,10 @@ pub fn Stint.was_present_for(self, bin: Bin) -> Bool {
     and bin.filled_at <= (@ended_at else bin.filled_at)
 }
 
-pub spec fn total_pay(paid: [PaidStint]) -> Int {
-  paid.sum(each => each.shares.sum(share => share.pay))
-}
-
-pub spec fn total_bonus(paid: [PaidStint]) -> Int {
-  paid.sum(each => each.shares.sum(share => share.bonus))
-}
+pub spec fn pay_of(paid: PaidStint) -> Int { paid.shares.sum(share => share.pay) }
+pub spec fn bonus_of(paid: PaidStint) -> Int { paid.shares.sum(share => share.bonus) }
+pub spec fn total_pay(paid: [PaidStint]) -> Int { paid.sum(pay_of) }
+pub spec fn total_bonus(paid: [PaidStint]) -> Int { paid.sum(bonus_of) }
 
 spec fn is_equal_part(part: Int, whole: Int, count: Int) -> Bool {
   count > 0 and whole / count <= part <= whole / count + 1

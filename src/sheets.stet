@@ -1,0 +1,217 @@
+// Works out each picker's pay sheet for one day. Nothing here sees a second day, so a good day
+// can't cancel a top-up.
+import ./shares { Bin, PaidStint, Share, Stint }
+import ./split
+
+const seconds_per_hour = 3600
+
+// What a picker did on one block, over all of their stints there that day.
+pub data Work {
+  block_id: Int,
+  seconds: Size,
+  bin_pay: Size,
+  bonus: Size,
+  is_provisional: Bool,  // They haven't been checked out, so `seconds` may change.
+}
+
+// That work, with the part of the day's top-up that's charged to the block.
+pub data Line { work: Work, top_up: Size, needed_top_up: Bool }
+
+pub data Sheet {
+  picker_id: Int,
+  seconds: Size,
+  bin_pay: Size,
+  bonus: Size,
+  top_up: Size,
+  total: Size,
+  lines: List<Line>,
+  shares: List<Share>,
+}
+
+// What's known of the day. A stint that has no end counts until `open_until`.
+pub data Terms { hourly_minimum: Size, open_until: Moment }
+
+pub fn seconds_worked(stint: Stint, open_until: Moment) -> Size {
+  // A stint that's just been logged by a server whose clock is ahead hasn't begun yet.
+  max(((stint.ended_at else open_until) - stint.started_at).seconds(), 0)
+}
+
+// Returns what has to be added to `earned` to reach the minimum, which is rounded up to a peso.
+fn top_up_for(earned: Size, seconds: Size, hourly_minimum: Size) -> Size {
+  claim (earned + result) * 3600 >= hourly_minimum * seconds
+  claim result == 0 or (earned + result - 1) * 3600 < hourly_minimum * seconds
+
+  max((hourly_minimum * seconds).ceil_div(seconds_per_hour) - earned, 0)
+}
+
+// Returns how far this block's pay fell short of the minimum, in 3,600ths of a peso.
+fn Work.shortfall(self, hourly_minimum: Size) -> Size {
+  max(hourly_minimum * @seconds - (@bin_pay + @bonus) * seconds_per_hour, 0)
+}
+
+// Charges a top-up to the blocks that paid less than the minimum, by how far each fell short.
+fn charge(top_up: Size, works: [Work], hourly_minimum: Size) -> List<Line> {
+  require top_up == 0 or works.map(work => work.shortfall(hourly_minimum)).sum() > 0
+  claim result.map(line => line.work) == works
+  claim result.sum(line => line.top_up) == top_up
+  claim every line in result {
+    line.needed_top_up == (top_up > 0 and is_under_minimum(line.work, hourly_minimum))
+      and (line.needed_top_up or line.top_up == 0)
+  }
+
+  if top_up == 0 {
+    return works.map(work => Line { work, top_up: 0, needed_top_up: false })
+  }
+
+  shortfalls = works.map(work => work.shortfall(hourly_minimum))
+  parts = split.by_weight(top_up, shortfalls)
+  var lines = List<Line>()
+  for at, work in works {
+    invariant lines.sum(line => line.top_up) == parts[..at].sum()
+
+    lines.push(Line { work, top_up: parts[at], needed_top_up: shortfalls[at] > 0 })
+  }
+
+  lines
+}
+
+spec fn is_under_minimum(work: Work, hourly_minimum: Int) -> Bool {
+  (work.bin_pay + work.bonus) * 3600 < hourly_minimum * work.seconds
+}
+
+spec fn total_seconds(paid: [PaidStint], open_until: Moment) -> Int {
+  paid.sum(each => seconds_worked(each.stint, open_until))
+}
+
+fn work_on(block_id: Int, there: [PaidStint], open_until: Moment) -> Work {
+  claim result.bin_pay == shares.total_pay(there) and result.bonus == shares.total_bonus(there)
+  claim result.seconds == total_seconds(there, open_until)
+
+  Work {
+    block_id,
+    seconds: there.sum(each => seconds_worked(each.stint, open_until)),
+    bin_pay: there.sum(each => each.shares.sum(share => share.pay)),
+    bonus: there.sum(each => each.shares.sum(share => share.bonus)),
+    is_provisional: there.any(each => each.stint.ended_at is none),
+  }
+}
+
+fn work_by_block(own: [PaidStint], open_until: Moment) -> List<Work> {
+  claim result.sum(work => work.bin_pay) == shares.total_pay(own)
+  claim result.sum(work => work.bonus) == shares.total_bonus(own)
+  claim result.sum(work => work.seconds) == total_seconds(own, open_until)
+
+  by_block = own.group_by(block_of)
+  proof groups_add_up(own, block_of, by_block, open_until)
+  by_block.entry_list().map(block => work_on(block.key, block.value, open_until))
+}
+
+fn block_of(paid: PaidStint) -> Int { paid.stint.block_id }
+fn picker_of(paid: PaidStint) -> Int { paid.stint.picker_id }
+
+// The picker gets the minimum for their time, and is topped up by no more than it takes.
+pub spec fn meets_minimum(sheet: Sheet, hourly_minimum: Int) -> Bool {
+  sheet.total * 3600 >= hourly_minimum * sheet.seconds
+    and (sheet.top_up == 0 or (sheet.total - 1) * 3600 < hourly_minimum * sheet.seconds)
+}
+
+// The total is the sum of its parts, and each part is the sum of its lines.
+pub spec fn adds_up(sheet: Sheet) -> Bool {
+  sheet.total == sheet.bin_pay + sheet.bonus + sheet.top_up
+    and sheet.seconds == sheet.lines.sum(line => line.work.seconds)
+    and sheet.bin_pay == sheet.lines.sum(line => line.work.bin_pay)
+    and sheet.bonus == sheet.lines.sum(line => line.work.bonus)
+    and sheet.top_up == sheet.lines.sum(line => line.top_up)
+}
+
+fn sheet_for(picker_id: Int, own: [PaidStint], terms: Terms) -> Sheet {
+  claim result.picker_id == picker_id and adds_up(result)
+  claim meets_minimum(result, terms.hourly_minimum)
+  claim result.bin_pay == shares.total_pay(own) and result.bonus == shares.total_bonus(own)
+  claim result.seconds == total_seconds(own, terms.open_until)
+
+  works = work_by_block(own, terms.open_until)
+  seconds = works.sum(work => work.seconds)
+  bin_pay = works.sum(work => work.bin_pay)
+  bonus = works.sum(work => work.bonus)
+  top_up = top_up_for(bin_pay + bonus, seconds, terms.hourly_minimum)
+  Sheet {
+    picker_id,
+    seconds,
+    bin_pay,
+    bonus,
+    top_up,
+    total: bin_pay + bonus + top_up,
+    lines: charge(top_up, works, terms.hourly_minimum),
+    shares: own.flat_map(each => each.shares),
+  }
+}
+
+// Returns a sheet for each picker who has a stint, in the order of their first stints.
+pub fn for_day(bins: [Bin], stints: [Stint], terms: Terms) -> List<Sheet> {
+  claim result.sum(sheet => sheet.bin_pay) == bins.sum(bin => bin.pay)
+  claim result.sum(sheet => sheet.bonus) == bins.sum(bin => bin.bonus)
+  claim every sheet in result {
+    adds_up(sheet) and meets_minimum(sheet, terms.hourly_minimum)
+  }
+
+  // Nobody is left out, and the minimum covers all of a picker's time.
+  claim every stint in stints {
+    any sheet in result { sheet.picker_id == stint.picker_id }
+  }
+
+  claim every sheet in result {
+    sheet.seconds == seconds_of(sheet.picker_id, stints, terms.open_until)
+  }
+
+  paid = shares.share_bins(bins, stints)
+  by_picker = paid.group_by(picker_of)
+  proof groups_add_up(paid, picker_of, by_picker, terms.open_until)
+  prove every picker in by_picker.entry_list() {
+    total_seconds(picker.value, terms.open_until)
+      == seconds_of(picker.key, stints, terms.open_until)
+  } by {
+    own_seconds(picker.key, paid, stints, terms.open_until)
+  }
+
+  by_picker.entry_list().map(picker => sheet_for(picker.key, picker.value, terms))
+}
+
+spec fn seconds_of(picker_id: Int, stints: [Stint], open_until: Moment) -> Int {
+  stints.sum(stint => if stint.picker_id == picker_id {
+    seconds_worked(stint, open_until)
+  } else {
+    0
+  })
+}
+
+proof fn own_seconds(picker_id: Int, paid: [PaidStint], stints: [Stint], open_until: Moment) {
+  require paid.map(each => each.stint) == stints
+  claim total_seconds(paid.filter(each => picker_of(each) == picker_id), open_until)
+    == seconds_of(picker_id, stints, open_until)
+
+  filter_sum(
+    paid,
+    each => picker_of(each) == picker_id,
+    each => seconds_worked(each.stint, open_until),
+  )
+}
+
+proof fn groups_add_up(
+  paid: [PaidStint],
+  key: fn(PaidStint) -> Int,
+  groups: Map<Int, List<PaidStint>>,
+  open_until: Moment,
+) {
+  require every each in paid { groups.has(key(each)) }
+  require every id, group in groups { identical(group, paid.filter(each => key(each) == id)) }
+  claim groups.entry_list().sum(group => shares.total_pay(group.value)) == shares.total_pay(paid)
+  claim groups.entry_list().sum(group => shares.total_bonus(group.value))
+    == shares.total_bonus(paid)
+  claim groups.entry_list().sum(group => total_seconds(group.value, open_until))
+    == total_seconds(paid, open_until)
+
+  sum_by_groups(paid, key, groups, shares.pay_of)
+  sum_by_groups(paid, key, groups, shares.bonus_of)
+  sum_by_groups(paid, key, groups, each => seconds_worked(each.stint, open_until))
+}
