@@ -5,9 +5,10 @@ import json { Json }
 import keys
 import sql { Row }
 import server/auth
-import server/http { Staff }
+import server/http { SignedIn, Staff }
 import server/row_ids
 import server/tables
+import server/verbs
 
 // ## Callers
 
@@ -17,6 +18,11 @@ pub Role is Json
 pub Role is Row
 
 pub type Manager = Staff<Text>
+
+// A foreman or a manager.
+pub type Foreman = verbs.HasRole<Text, 1>
+
+fn is_manager(caller: SignedIn<Text>) -> Bool { caller.role == Int(Role.manager) }
 
 // The first migration adds this account, which is a manager's.
 const admin_id: Str = "1"
@@ -54,3 +60,9 @@ pub Accounts is row_ids.Table {
 }
 
 pub fn accounts(_: Manager) -> sql.Writable<Accounts, sql.Everyone> { Accounts.rows() }
+
+// A manager sees every account, and a foreman sees the pickers'.
+pub fn visible_accounts(foreman: Foreman) -> sql.Rows<Accounts> {
+  everyone = Accounts.rows().read_only()
+  if is_manager(foreman.caller) { everyone } else { everyone.where("role = 'picker'") }
+}
