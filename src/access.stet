@@ -66,3 +66,33 @@ pub fn visible_accounts(foreman: Foreman) -> sql.Rows<Accounts> {
   everyone = Accounts.rows().read_only()
   if is_manager(foreman.caller) { everyone } else { everyone.where("role = 'picker'") }
 }
+
+// ## Blocks and rates
+// Everyone who's signed in may read these, and only a manager may change them.
+
+pub type Blocks {}
+
+Blocks is tables.Shared {
+  name = "block"
+  fixed = ["grape", "slope"]
+}
+
+pub Blocks is row_ids.Table {
+  Key = Int
+  fn column() -> row_ids.Column { Blocks.whole().ids_in("id") }
+}
+
+pub fn blocks() -> sql.Rows<Blocks> { Blocks.rows().read_only() }
+pub fn editable_blocks(_: Manager) -> sql.Writable<Blocks, sql.Everyone> { Blocks.rows() }
+
+pub type Rates {}
+Rates is tables.Shared { name = "rate" }
+
+pub fn rates() -> sql.Rows<Rates> { Rates.rows().read_only() }
+pub fn editable_rates(_: Manager) -> sql.Writable<Rates, sql.Everyone> { Rates.rows() }
+
+pub type Minimums {}
+Minimums is tables.Shared { name = "minimum" }
+
+pub fn minimums() -> sql.Rows<Minimums> { Minimums.rows().read_only() }
+pub fn editable_minimums(_: Manager) -> sql.Writable<Minimums, sql.Everyone> { Minimums.rows() }

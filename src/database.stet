@@ -21,5 +21,30 @@ pub Migrations is db.Schema {
         insert into account (name, role) values ('admin', 'manager')
         """,
     ),
+    db.step(
+      "create_block",
+      """
+        create table block (
+          id bigserial primary key,
+          name text not null unique,
+          grape text not null,
+          slope text not null check (slope in ('flat', 'gentle', 'steep')))
+        """,
+    ),
+    db.step(
+      "create_rates",
+      """
+        create table rate (
+          grape text not null,
+          slope text not null check (slope in ('flat', 'gentle', 'steep')),
+          from_day date not null,
+          per_bin bigint not null check (per_bin >= 0),
+          bonus bigint not null check (bonus >= 0),
+          primary key (grape, slope, from_day));
+        create table minimum (
+          from_day date primary key,
+          per_hour bigint not null check (per_hour >= 0))
+        """,
+    ),
   ]
 }

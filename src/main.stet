@@ -11,10 +11,14 @@ import server/db { Db, Tx }
 import server/http
 import ./access { Role }
 import ./accounts
+import ./blocks
 import ./database
+import ./rates
 
 fn add_routes(edit router: http.Router<Text>) {
   accounts.add_routes(edit router)
+  blocks.add_routes(edit router)
+  rates.add_routes(edit router)
   router.health("/healthz", () => true)
 }
 

@@ -31,3 +31,30 @@ pub fn hire(name: Str, role: Str = "picker") -> Person {
   token = manager().post("/accounts/{id}/token", "").text_at("token")
   Person { id, client: with_token(name, token) }
 }
+
+pub fn add_block(name: Str, grape: Str = "merlot", slope: Str = "flat") -> Int {
+  body = json.object().put("name", name).put("grape", grape).put("slope", slope).finish()
+  manager().post("/blocks", body).int_at("id")
+}
+
+pub fn set_rate(
+  from_day: Str,
+  per_bin: Int,
+  bonus: Int = 0,
+  grape: Str = "merlot",
+  slope: Str = "flat",
+) {
+  body = json.object()
+    .put("grape", grape)
+    .put("slope", slope)
+    .put("from_day", from_day)
+    .put("per_bin", per_bin)
+    .put("bonus", bonus)
+    .finish()
+  expect manager().put("/rates", body).status() == 204
+}
+
+pub fn set_minimum(from_day: Str, per_hour: Int) {
+  body = json.object().put("from_day", from_day).put("per_hour", per_hour).finish()
+  expect manager().put("/minimums", body).status() == 204
+}

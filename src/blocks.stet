@@ -1,0 +1,48 @@
+// The vineyard's blocks. A block's grape and slope choose the rate for its bins, so they never
+// change.
+import error
+import json { Json }
+import sql { Row }
+import unicode
+import server/db { Page, Tx }
+import server/http { Created, SignedIn }
+import server/owned
+import server/row_ids { Id }
+import server/verbs { Verbs }
+import ./access { Blocks, Manager }
+import ./names { Name }
+
+pub fn add_routes(edit router: http.Router<Text>) {
+  router.read("GET /blocks", list_blocks)
+  router.change("POST /blocks", add_block)
+  router.change("DELETE /blocks/:id", remove_block)
+}
+
+pub type Slope = flat | gentle | steep
+pub Slope is Json
+pub Slope is Row
+
+// A grape is stored in this form, so that a rate for "Carménère" is found for "CARMÉNÈRE" too.
+pub fn grape_key(grape: Str) -> Text { unicode.name_key(grape) }
+
+data NewBlock is Json { name: Name, grape: Name, slope: Slope }
+pub data Block is Json, Row { id: Id<Blocks>, name: Text, grape: Text, slope: Slope }
+
+fn list_blocks(_: SignedIn<Text>, paging: owned.Wanted<500>) -> Page<Block> {
+  db.page<Block>(access.blocks(), "id", paging.page())
+}
+
+fn add_block(manager: Manager, edit tx: Tx, new: NewBlock) -> Created<Block> {
+  added = tx.execute_one<Block>("""
+    insert into {access.editable_blocks(manager)} (name, grape, slope)
+    values ({new.name}, {grape_key(new.grape)}, {new.slope})
+    on conflict (name) do nothing returning *
+    """)
+  Created(added else fail error.conflict("another block has that name", code: "name_taken"))
+}
+
+// This is for a block that was entered wrongly. Once anyone has worked on it, a foreign key
+// refuses.
+fn remove_block(manager: Manager, edit tx: Tx, id: Int) {
+  tx.must_change("delete from {access.editable_blocks(manager)} where id = {id}")
+}

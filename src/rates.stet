@@ -1,0 +1,52 @@
+// What the vineyard pays: a rate for each grape and slope, and the hourly minimum. Each holds from
+// its day until the next one's, so setting a new one leaves earlier days as they were.
+import json { Json }
+import sql { Row }
+import time { Date }
+import server/db { Page, Tx }
+import server/http { SignedIn }
+import server/owned
+import server/verbs { Verbs }
+import ./access { Manager }
+import ./blocks { Slope }
+import ./names { Name }
+
+pub fn add_routes(edit router: http.Router<Text>) {
+  router.read("GET /rates", list_rates)
+  router.change("PUT /rates", set_rate)
+  router.read("GET /minimums", list_minimums)
+  router.change("PUT /minimums", set_minimum)
+}
+
+// Far above any real rate, and low enough that a day's arithmetic can't overflow.
+type Pesos = Int where 0 <= it <= 1_000_000
+
+data NewRate is Json { grape: Name, slope: Slope, from_day: Date, per_bin: Pesos, bonus: Pesos }
+data Rate is Json, Row { grape: Text, slope: Slope, from_day: Date, per_bin: Pesos, bonus: Pesos }
+
+fn list_rates(_: SignedIn<Text>, paging: owned.Wanted<500>) -> Page<Rate> {
+  db.page<Rate>(access.rates(), "grape, slope, from_day", paging.page())
+}
+
+fn set_rate(manager: Manager, edit tx: Tx, new: NewRate) {
+  tx.execute("""
+    insert into {access.editable_rates(manager)} (grape, slope, from_day, per_bin, bonus)
+    values ({blocks.grape_key(new.grape)}, {new.slope}, {new.from_day}, {new.per_bin}, {new.bonus})
+    on conflict (grape, slope, from_day)
+    do update set per_bin = excluded.per_bin, bonus = excluded.bonus
+    """)
+}
+
+data Minimum is Json, Row { from_day: Date, per_hour: Pesos }
+
+fn list_minimums(_: SignedIn<Text>, paging: owned.Wanted<500>) -> Page<Minimum> {
+  db.page<Minimum>(access.minimums(), "from_day", paging.page())
+}
+
+fn set_minimum(manager: Manager, edit tx: Tx, new: Minimum) {
+  tx.execute("""
+    insert into {access.editable_minimums(manager)} (from_day, per_hour)
+    values ({new.from_day}, {new.per_hour})
+    on conflict (from_day) do update set per_hour = excluded.per_hour
+    """)
+}

@@ -1,0 +1,43 @@
+import keys
+import server/scenarios
+import ./scenes { hire, manager, with_server }
+
+with scenarios
+with Keys, KeyChecks = scenes.server_keys()
+
+test "a rate replaces only the one for the same grape, slope and day" {
+  with_server(() => {
+    scenes.set_rate("2027-02-01", 9000, grape: "Carménère")
+    scenes.set_rate("2027-02-01", 9500, grape: " CARMÉNÈRE")
+    scenes.set_rate("2027-02-15", 9900, grape: "Carménère")
+    scenes.set_rate("2027-02-01", 12_000, grape: "Carménère", slope: "steep")
+    rates = hire("Ana").client.get("/rates")
+    expect rates.int_at("items.size") == 3
+    expect [0, 1, 2].map(at => rates.int_at("items.{at}.per_bin")) == [9500, 9900, 12_000]
+  })
+}
+
+test "a minimum replaces only the one for the same day" {
+  with_server(() => {
+    scenes.set_minimum("2027-02-01", 2900)
+    scenes.set_minimum("2027-02-01", 3000)
+    scenes.set_minimum("2027-03-01", 3100)
+    expect hire("Ana").client.get("/minimums").json_at("items")
+      == `[{"from_day":"2027-02-01","per_hour":3000},{"from_day":"2027-03-01","per_hour":3100}]`
+  })
+}
+
+test "only a manager sets pay, and only in whole pesos" {
+  with_server(() => {
+    rosa = hire("Rosa", "foreman").client
+    rate = `{"grape":"merlot","slope":"flat","from_day":"2027-02-01","per_bin":9000,"bonus":0}`
+    minimum = `{"from_day":"2027-02-01","per_hour":9000}`
+    for (path, body) in [("/rates", rate), ("/minimums", minimum)] {
+      expect rosa.put(path, body).status() == 403
+      expect manager().put(path, body.replace("2027", "0000")).status() == 400
+      for amount in ["-1", "0.5", "1000001"] {
+        expect manager().put(path, body.replace("9000", amount)).status() == 400
+      }
+    }
+  })
+}
