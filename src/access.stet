@@ -24,6 +24,10 @@ pub type Foreman = verbs.HasRole<Text, 1>
 
 fn is_manager(caller: SignedIn<Text>) -> Bool { caller.role == Int(Role.manager) }
 
+fn account_id(caller: SignedIn<Text>) -> Int {
+  caller.id.to_int() else panic("sign_in only returns an account's id")
+}
+
 // The first migration adds this account, which is a manager's.
 const admin_id: Str = "1"
 
@@ -96,3 +100,23 @@ Minimums is tables.Shared { name = "minimum" }
 
 pub fn minimums() -> sql.Rows<Minimums> { Minimums.rows().read_only() }
 pub fn editable_minimums(_: Manager) -> sql.Writable<Minimums, sql.Everyone> { Minimums.rows() }
+
+// ## Crews
+
+pub type Crews {}
+Crews is tables.Shared { name = "crew" }
+
+pub Crews is row_ids.Table {
+  Key = Int
+  fn column() -> row_ids.Column { Crews.whole().ids_in("id") }
+}
+
+pub fn editable_crews(_: Manager) -> sql.Writable<Crews, sql.Everyone> { Crews.rows() }
+
+pub fn visible_crews(foreman: Foreman) -> sql.Rows<Crews> { crews_kept_by(foreman.caller) }
+
+// A manager may keep any crew's log, and a foreman only their own crews'.
+fn crews_kept_by(caller: SignedIn<Text>) -> sql.Rows<Crews> {
+  crews = Crews.rows().read_only()
+  if is_manager(caller) { crews } else { crews.where("foreman_id = {account_id(caller)}") }
+}

@@ -46,5 +46,14 @@ pub Migrations is db.Schema {
           per_hour bigint not null check (per_hour >= 0))
         """,
     ),
+    db.step(
+      "create_crew",
+      """
+        create table crew (
+          id bigserial primary key,
+          name text not null unique,
+          foreman_id bigint not null references account)
+        """,
+    ),
   ]
 }

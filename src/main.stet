@@ -12,6 +12,7 @@ import server/http
 import ./access { Role }
 import ./accounts
 import ./blocks
+import ./crews
 import ./database
 import ./rates
 
@@ -19,6 +20,7 @@ fn add_routes(edit router: http.Router<Text>) {
   accounts.add_routes(edit router)
   blocks.add_routes(edit router)
   rates.add_routes(edit router)
+  crews.add_routes(edit router)
   router.health("/healthz", () => true)
 }
 

@@ -58,3 +58,12 @@ pub fn set_minimum(from_day: Str, per_hour: Int) {
   body = json.object().put("from_day", from_day).put("per_hour", per_hour).finish()
   expect manager().put("/minimums", body).status() == 204
 }
+
+pub data Crew { id: Int, foreman: TestClient }
+
+// Adds a crew, and a foreman of the same name.
+pub fn add_crew(name: Str) -> Crew {
+  foreman = hire(name, "foreman")
+  body = json.object().put("name", name).put("foreman_id", foreman.id).finish()
+  Crew { id: manager().post("/crews", body).int_at("id"), foreman: foreman.client }
+}
