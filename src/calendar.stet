@@ -1,0 +1,32 @@
+// The vineyard's days, which run from midnight to midnight in mainland Chile. Its clocks go back
+// during harvest, so a day may have 25 hours.
+import error
+import time { Date }
+import tzdata
+import zone
+
+const chile: zone.Zone = tzdata.load("America/Santiago") else panic("tzdata has Santiago")
+
+// Returns the day on which work that starts at this time is done.
+pub fn day_starting(at: Moment) -> Date { chile.to_local(at).date }
+
+// Returns the day on which work that ends at this time was done. Midnight ends the day before it.
+pub fn day_ending(at: Moment) -> Date { day_starting(at - 1s) }
+
+pub fn end_of(day: Date) -> Moment {
+  chile.start_of_day(day.plus_days(1) else panic("no work is logged on the calendar's last day"))
+}
+
+// Returns the time to log, in whole seconds: the one that a foreman gave in `field`, or else now.
+pub fn time_to_log(field: Str, given: Moment?, now: Moment) -> Moment {
+  at = given else now
+  if at > now {
+    fail error.with_field(error.bad_request("is in the future"), field)
+  }
+
+  if at < Moment.epoch() {
+    fail error.with_field(error.bad_request("is before 1970"), field)
+  }
+
+  Moment.from_seconds(at.seconds())
+}

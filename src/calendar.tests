@@ -1,0 +1,28 @@
+fn moment(text: Str) -> Moment { time.parse(text) else panic("that's a time") }
+fn date(text: Str) -> Date { Date.parse(text) else panic("that's a date") }
+
+test "a day ends at midnight in Chile, and not in UTC" {
+  midnight = moment("2027-03-02T00:00:00-03:00")
+  expect end_of(date("2027-03-01")) == midnight
+  expect day_starting(midnight - 1s) == date("2027-03-01")
+  expect day_ending(midnight) == date("2027-03-01")
+  expect day_starting(midnight) == date("2027-03-02")
+  expect day_ending(midnight + 1s) == date("2027-03-02")
+}
+
+test "a day has 25 hours when the clocks go back, and 23 when they go forward" {
+  expect end_of(date("2027-04-03")) - end_of(date("2027-04-02")) == 25h
+  expect day_starting(moment("2027-04-03T23:30:00-04:00")) == date("2027-04-03")
+  expect end_of(date("2027-09-05")) - end_of(date("2027-09-04")) == 23h
+}
+
+test "a logged time is in whole seconds, and never in the future" {
+  now = moment("2027-03-01T10:00:00.700Z")
+  expect time_to_log("at", none, now) == moment("2027-03-01T10:00:00Z")
+  expect time_to_log("at", now - 1h, now) == moment("2027-03-01T09:00:00Z")
+  expect time_to_log("at", now + 1s, now) fails error.Error { status: 400, .. }
+  expect time_to_log("at", moment("0001-01-01T00:00:00Z"), now) fails error.Error {
+    status: 400,
+    ..,
+  }
+}
