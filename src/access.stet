@@ -1,10 +1,13 @@
 // Who is calling, and which rows they may reach. A statement takes each table from one of these
 // functions, so a handler can't forget the rule.
 
+import error
 import json { Json }
 import keys
 import sql { Row }
+import time { Date }
 import server/auth
+import server/db { Tx }
 import server/http { SignedIn, Staff }
 import server/row_ids
 import server/tables
@@ -119,4 +122,46 @@ pub fn visible_crews(foreman: Foreman) -> sql.Rows<Crews> { crews_kept_by(forema
 fn crews_kept_by(caller: SignedIn<Text>) -> sql.Rows<Crews> {
   crews = Crews.rows().read_only()
   if is_manager(caller) { crews } else { crews.where("foreman_id = {account_id(caller)}") }
+}
+
+// ## A crew's log
+
+// The foreman of the crew in the path, or a manager. To another foreman, the crew isn't there.
+pub check LogKeeper { pub readonly crew_id: Int }
+
+data InCrew { crew_id: Int }
+
+pub LogKeeper is verbs.Caller<Text> {
+  checks = ["keeps the crew's log"]
+  role = Int(Role.foreman)
+
+  fn admit(take by: SignedIn<Text>, given: InCrew, edit tx: Tx) -> LogKeeper {
+    found = tx.one<Int>("select id from {crews_kept_by(by)} where id = {given.crew_id}")
+    LogKeeper { crew_id: error.found(found) }
+  }
+}
+
+// Any picker may join any crew.
+pub fn pickers(_: LogKeeper) -> sql.Rows<Accounts> {
+  Accounts.rows().read_only().where("role = 'picker'")
+}
+
+pub type Stints {}
+
+Stints is tables.Shared {
+  name = "stint"
+  fixed = ["picker_id", "crew_id", "block_id", "day"]
+}
+
+pub fn stints(keeper: LogKeeper) -> sql.Writable<Stints, sql.Everyone> {
+  Stints.rows().restrict_to("crew_id = {keeper.crew_id}")
+}
+
+// Ends the stints that these pickers are in, as they join the keeper's crew. It's the one change
+// that a foreman can make to another crew's log.
+pub fn leave_for_crew(_: LogKeeper, picker_ids: [Int], day: Date, at: Moment) -> sql.Statement {
+  """
+    update {Stints.rows()} set ended_at = {at}
+    where picker_id = any({picker_ids}) and day = {day} and ended_at is null and started_at < {at}
+    """
 }

@@ -46,3 +46,7 @@ fn add_block(manager: Manager, edit tx: Tx, new: NewBlock) -> Created<Block> {
 fn remove_block(manager: Manager, edit tx: Tx, id: Int) {
   tx.must_change("delete from {access.editable_blocks(manager)} where id = {id}")
 }
+
+pub fn named_in_request(edit tx: Tx, block_id: Int) -> Block {
+  error.check_field("block_id", tx.find<Block>(access.blocks(), block_id), "isn't a block")
+}

@@ -4,8 +4,12 @@ import error
 import time { Date }
 import tzdata
 import zone
+import server/http
 
 const chile: zone.Zone = tzdata.load("America/Santiago") else panic("tzdata has Santiago")
+
+// Reads `?day=2027-03-01`.
+pub data OnDay is http.Query { day: Date }
 
 // Returns the day on which work that starts at this time is done.
 pub fn day_starting(at: Moment) -> Date { chile.to_local(at).date }

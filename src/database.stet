@@ -55,5 +55,26 @@ pub Migrations is db.Schema {
           foreman_id bigint not null references account)
         """,
     ),
+    // A stint with no end takes up the rest of its day. The ids and days are written as ranges so
+    // that the exclusion constraint needs no extension.
+    db.step(
+      "create_stint",
+      """
+        create table stint (
+          id bigserial primary key,
+          picker_id bigint not null references account,
+          crew_id bigint not null references crew,
+          block_id bigint not null references block,
+          day date not null,
+          started_at timestamptz not null,
+          ended_at timestamptz check (ended_at > started_at),
+          constraint one_place_at_a_time exclude using gist (
+            int8range(picker_id, picker_id, '[]') with &&,
+            daterange(day, day, '[]') with &&,
+            tstzrange(started_at, ended_at) with &&));
+        create index stint_by_day on stint (day, crew_id, block_id);
+        create index stint_by_picker on stint (picker_id, day)
+        """,
+    ),
   ]
 }

@@ -11,6 +11,7 @@ import server/db { Db, Tx }
 import server/http
 import ./access { Role }
 import ./accounts
+import ./attendance
 import ./blocks
 import ./crews
 import ./database
@@ -21,6 +22,7 @@ fn add_routes(edit router: http.Router<Text>) {
   blocks.add_routes(edit router)
   rates.add_routes(edit router)
   crews.add_routes(edit router)
+  attendance.add_routes(edit router)
   router.health("/healthz", () => true)
 }
 

@@ -50,3 +50,9 @@ fn set_minimum(manager: Manager, edit tx: Tx, new: Minimum) {
     on conflict (from_day) do update set per_hour = excluded.per_hour
     """)
 }
+
+pub fn hourly_minimum(edit tx: Tx, day: Date) -> Size? {
+  tx.one<Size>(
+    "select per_hour from {access.minimums()} where from_day <= {day} order by from_day desc limit 1"
+  )
+}

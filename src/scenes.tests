@@ -67,3 +67,51 @@ pub fn add_crew(name: Str) -> Crew {
   body = json.object().put("name", name).put("foreman_id", foreman.id).finish()
   Crew { id: manager().post("/crews", body).int_at("id"), foreman: foreman.client }
 }
+
+// Returns a time in Chile on a day of February 2027. A scene begins on the morning of 1 March.
+pub fn at(clock: Str, day: Int = 22) -> Text { "2027-02-{day.zero_pad(2)}T{clock}:00-03:00" }
+
+pub fn Crew.check_in(self, pickers: [Person], block_id: Int, from: Str, to: Str? = none) -> Reply {
+  var body = json.object()
+    .put("picker_ids", pickers.map(picker => picker.id))
+    .put("block_id", block_id)
+    .put("started_at", from)
+  if to is some(end) { body = body.put("ended_at", end) }
+  @foreman.post("/crews/{@id}/check-ins", body.finish())
+}
+
+pub fn Crew.check_out(self, when: Str) -> Reply {
+  @foreman.post("/crews/{@id}/check-outs", json.object().put("ended_at", when).finish())
+}
+
+pub fn Crew.stints(self, day: Int = 22) -> Reply {
+  @foreman.get("/crews/{@id}/stints?day=2027-02-{day.zero_pad(2)}")
+}
+
+// Two crews, three pickers and two flat blocks of merlot.
+pub data Vineyard {
+  red: Crew,
+  blue: Crew,
+  ana: Person,
+  beto: Person,
+  caro: Person,
+  north: Int,
+  south: Int,
+}
+
+// From 1 February, a bin pays 10,000 pesos with a bonus of 1,000, and the minimum is 3,000 an hour.
+pub fn with_vineyard(scene: fn(Vineyard)) {
+  with_server(() => {
+    set_rate("2027-02-01", 10_000, bonus: 1000)
+    set_minimum("2027-02-01", 3000)
+    scene(Vineyard {
+      red: add_crew("Red"),
+      blue: add_crew("Blue"),
+      ana: hire("Ana"),
+      beto: hire("Beto"),
+      caro: hire("Caro"),
+      north: add_block("North"),
+      south: add_block("South"),
+    })
+  })
+}

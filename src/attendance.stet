@@ -1,0 +1,125 @@
+// Foremen log who worked with their crew, on which block, and when.
+import error
+import json { Json }
+import sql { Row }
+import time { Date }
+import server/db { Page, Tx }
+import server/http { Created }
+import server/owned
+import server/verbs { Verbs }
+import ./access { LogKeeper }
+import ./blocks
+import ./calendar { OnDay }
+import ./rates
+
+pub fn add_routes(edit router: http.Router<Text>) {
+  router.read("GET /crews/:crew_id/stints", list_stints)
+  router.change("POST /crews/:crew_id/check-ins", check_in)
+  router.change("POST /crews/:crew_id/check-outs", check_out)
+}
+
+data Stint {
+  id: Int,
+  picker_id: Int,
+  block_id: Int,
+  day: Date,
+  started_at: Moment,
+  ended_at: Moment?,
+}
+
+Stint is Json { writes_null = true }
+Stint is Row
+
+data Stints is Json { items: List<Stint> }
+
+fn list_stints(keeper: LogKeeper, on: OnDay, paging: owned.Wanted<500>) -> Page<Stint> {
+  db.page<Stint>(access.stints(keeper).where("day = {on.day}"), "id", paging.page())
+}
+
+type PickerIds = List<Int> where not it.is_empty()
+
+// With `ended_at`, this logs a stint that's already over.
+data CheckIn is Json {
+  picker_ids: PickerIds,
+  block_id: Int,
+  started_at: Moment? = none,
+  ended_at: Moment? = none,
+}
+
+data Span { day: Date, started_at: Moment, ended_at: Moment? }
+
+fn span_to_log(given_start: Moment?, given_end: Moment?, now: Moment) -> Span {
+  started_at = calendar.time_to_log("started_at", given_start, now)
+  day = calendar.day_starting(started_at)
+  if given_end is none { return Span { day, started_at, ended_at: none } }
+
+  ended_at = calendar.time_to_log("ended_at", given_end, now)
+  if not (started_at < ended_at <= calendar.end_of(day)) {
+    fail error.with_field(
+      error.bad_request("must be after the start, and by that midnight"),
+      "ended_at",
+    )
+  }
+
+  Span { day, started_at, ended_at }
+}
+
+fn check_in(keeper: LogKeeper, edit tx: Tx, new: CheckIn) -> Created<Stints> {
+  span = span_to_log(new.started_at, new.ended_at, Clock.now())
+  block = blocks.named_in_request(edit tx, new.block_id)
+  pickers =
+    Set.of(tx.all<Int>("select id from {access.pickers(keeper)} where id = any({new.picker_ids})"))
+  if new.picker_ids.first_where(id => not pickers.has(id)) is some(id) {
+    fail error.with_field(error.bad_request("{id} isn't a picker"), "picker_ids")
+  }
+
+  if rates.hourly_minimum(edit tx, span.day) is none {
+    fail error.conflict("the manager hasn't set that day's hourly minimum", code: "no_minimum")
+  }
+
+  // A stint that's already over isn't a move, since that would drop the hours after it.
+  if span.ended_at is none {
+    tx.execute(access.leave_for_crew(keeper, new.picker_ids, span.day, span.started_at))
+  }
+
+  added = tx.execute_all<Stint>("""
+    insert into {access.stints(keeper)} (picker_id, crew_id, block_id, day, started_at, ended_at)
+    select id, {keeper.crew_id}, {block.id}, {span.day}::date, {span.started_at}, {span.ended_at}
+    from {access.pickers(keeper)} where id = any({new.picker_ids}) order by id
+    on conflict do nothing returning *
+    """)
+  if left_out(new.picker_ids, added) is some(id) {
+    fail error.conflict("picker {id} has another stint at that time", code: "overlap")
+  }
+
+  Created(Stints { items: added })
+}
+
+fn left_out(picker_ids: [Int], stints: [Stint]) -> Int? {
+  logged = Set.of(stints.map(stint => stint.picker_id))
+  picker_ids.first_where(id => not logged.has(id))
+}
+
+// Without `picker_ids`, this is for the whole crew.
+data CheckOut { picker_ids: PickerIds? = none, ended_at: Moment? = none }
+CheckOut is Json { null_is_none = false }
+
+fn check_out(keeper: LogKeeper, edit tx: Tx, leaving: CheckOut) -> Stints {
+  at = calendar.time_to_log("ended_at", leaving.ended_at, Clock.now())
+  var stints = access.stints(keeper)
+  if leaving.picker_ids is some(ids) { stints = stints.where("picker_id = any({ids})") }
+  ended = tx.execute_all<Stint>("""
+    update {stints} set ended_at = {at}
+    where day = {calendar.day_ending(at)} and ended_at is null and started_at < {at}
+    returning *
+    """)
+  if leaving.picker_ids is some(ids) and left_out(ids, ended) is some(id) {
+    fail error.conflict("picker {id} wasn't checked in here at that time", code: "not_checked_in")
+  }
+
+  if ended.is_empty() {
+    fail error.conflict("nobody was checked in here at that time", code: "not_checked_in")
+  }
+
+  Stints { items: ended.sorted_by(stint => stint.id) }
+}

@@ -1,0 +1,85 @@
+import keys
+import tasks
+import server/scenarios
+import ./scenes { Person, at, manager, with_vineyard }
+
+with scenarios
+with Keys, KeyChecks = scenes.server_keys()
+
+test "checking in to another crew ends the stint in the first" {
+  with_vineyard(v => {
+    expect v.red.check_in([v.ana, v.beto], v.north, at("08:00")).int_at("items.size") == 2
+    expect v.blue.check_in([v.ana], v.south, at("10:00")).status() == 201
+    expect v.red.stints().text_at("items.0.ended_at") == "2027-02-22T13:00:00.000Z"
+    expect v.red.stints().json_at("items.1.ended_at") == "null"
+    expect v.red.check_out(at("17:00")).int_at("items.size") == 1
+    expect v.blue.stints().json_at("items.0.ended_at") == "null"
+  })
+}
+
+test "a check-in that would put a picker in two places is refused for everyone in it" {
+  with_vineyard(v => {
+    _ = v.red.check_in([v.ana], v.north, at("08:00"), at("12:00"))
+    _ = v.red.check_in([v.beto], v.north, at("08:00"))
+    expect v.blue.check_in([v.ana, v.beto], v.south, at("11:00")).text_at("code") == "overlap"
+    expect v.blue.check_in([v.beto], v.south, at("07:00")).text_at("code") == "overlap"
+    expect v.blue.check_in([v.beto], v.south, at("09:00"), at("10:00")).text_at("code") == "overlap"
+    expect v.blue.stints().int_at("items.size") == 0
+    expect v.red.stints().json_at("items.1.ended_at") == "null"
+    expect v.blue.check_in([v.ana], v.south, at("12:00"), at("13:00")).status() == 201
+  })
+}
+
+test "when two foremen check a picker in at once, only one gets them" {
+  with_vineyard(v => {
+    crews = [v.red, v.blue]
+    statuses = tasks.map_index(2, i => crews[i].check_in([v.ana], v.north, at("08:00")).status())
+    expect statuses.sorted() == [201, 409]
+  })
+}
+
+test "a check-out names some of the crew, who have to be checked in" {
+  with_vineyard(v => {
+    _ = v.red.check_in([v.ana, v.beto], v.north, at("08:00"))
+    for (ids, status) in [([v.ana.id, v.caro.id], 409), ([v.ana.id, v.ana.id], 200)] {
+      body = json.object().put("picker_ids", ids).put("ended_at", at("12:00")).finish()
+      expect v.red.foreman.post("/crews/{v.red.id}/check-outs", body).status() == status
+    }
+
+    expect v.red.check_out(at("07:00")).text_at("code") == "not_checked_in"
+    expect v.red.check_out(at("17:00")).int_at("items.0.picker_id") == v.beto.id
+  })
+}
+
+test "a stint stays within its day, so a night crew checks in again at midnight" {
+  with_vineyard(v => {
+    expect v.red.check_in([v.ana], v.north, at("22:00"), at("02:00", 23)).status() == 400
+    _ = v.red.check_in([v.ana], v.north, at("22:00"))
+    expect v.red.check_out(at("02:00", 23)).text_at("code") == "not_checked_in"
+    expect v.red.check_in([v.ana], v.north, at("00:00", 23)).text_at("items.0.day") == "2027-02-23"
+    expect v.red.check_out(at("00:00", 23)).text_at("items.0.day") == "2027-02-22"
+  })
+}
+
+test "a check-in needs pickers, a block, a time that has come and a minimum for its day" {
+  with_vineyard(v => {
+    a_foreman = Person { id: 2, client: v.red.foreman }
+    expect v.red.check_in([a_foreman], v.north, at("08:00")).text_at("field") == "picker_ids"
+    expect v.red.check_in([], v.north, at("08:00")).text_at("field") == "picker_ids"
+    expect v.red.check_in([v.ana], 99, at("08:00")).text_at("field") == "block_id"
+    expect v.red.check_in([v.ana], v.north, at("08:00"), at("08:00")).text_at("field") == "ended_at"
+    expect v.red.check_in([v.ana], v.north, "2027-03-02T08:00:00Z").text_at("field") == "started_at"
+    expect v.red.check_in([v.ana], v.north, "2027-01-31T12:00:00Z").text_at("code") == "no_minimum"
+  })
+}
+
+test "a crew's log is kept by its own foreman or a manager" {
+  with_vineyard(v => {
+    for (client, status) in [(v.ana.client, 403), (v.blue.foreman, 404), (manager(), 201)] {
+      crew = scenes.Crew { id: v.red.id, foreman: client }
+      expect crew.check_in([v.ana], v.north, at("08:00")).status() == status
+    }
+
+    expect manager().delete("/blocks/{v.north}").status() == 409
+  })
+}
