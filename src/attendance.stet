@@ -6,6 +6,7 @@ import time { Date }
 import server/db { Page, Tx }
 import server/http { Created }
 import server/owned
+import server/row
 import server/verbs { Verbs }
 import ./access { LogKeeper }
 import ./blocks
@@ -16,6 +17,8 @@ pub fn add_routes(edit router: http.Router<Text>) {
   router.read("GET /crews/:crew_id/stints", list_stints)
   router.change("POST /crews/:crew_id/check-ins", check_in)
   router.change("POST /crews/:crew_id/check-outs", check_out)
+  router.change("PATCH /crews/:crew_id/stints/:id", correct_stint)
+  router.change("DELETE /crews/:crew_id/stints/:id", remove_stint)
 }
 
 data Stint {
@@ -88,11 +91,13 @@ fn check_in(keeper: LogKeeper, edit tx: Tx, new: CheckIn) -> Created<Stints> {
     from {access.pickers(keeper)} where id = any({new.picker_ids}) order by id
     on conflict do nothing returning *
     """)
-  if left_out(new.picker_ids, added) is some(id) {
-    fail error.conflict("picker {id} has another stint at that time", code: "overlap")
-  }
+  if left_out(new.picker_ids, added) is some(id) { fail overlap(id) }
 
   Created(Stints { items: added })
+}
+
+fn overlap(picker_id: Int) -> error.Error {
+  error.conflict("picker {picker_id} has another stint at that time", code: "overlap")
 }
 
 fn left_out(picker_ids: [Int], stints: [Stint]) -> Int? {
@@ -122,4 +127,29 @@ fn check_out(keeper: LogKeeper, edit tx: Tx, leaving: CheckOut) -> Stints {
   }
 
   Stints { items: ended.sorted_by(stint => stint.id) }
+}
+
+data Times is Json { started_at: Moment, ended_at: Moment? }
+
+// A null `ended_at` opens the stint again.
+fn correct_stint(keeper: LogKeeper, edit tx: Tx, id: Int, patch: http.Patch<Times>) -> Stint {
+  stint = error.found(tx.find<Stint>(access.stints(keeper), id))
+  times = patch.applied_to(Times { started_at: stint.started_at, ended_at: stint.ended_at })
+  span = span_to_log(times.started_at, times.ended_at, Clock.now())
+  if span.day != stint.day {
+    fail error.with_field(error.bad_request("must be on the stint's day"), "started_at")
+  }
+
+  corrected = tx.execute_one<Stint>("""
+    update {access.stints(keeper)} set started_at = {span.started_at}, ended_at = {span.ended_at}
+    where id = {id} returning *
+    """) catch error.Error { cause: :duplicate(_), .. } {
+    fail overlap(stint.picker_id)
+  }
+
+  row.required(corrected)
+}
+
+fn remove_stint(keeper: LogKeeper, edit tx: Tx, id: Int) {
+  tx.must_change("delete from {access.stints(keeper)} where id = {id}")
 }

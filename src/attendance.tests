@@ -83,3 +83,31 @@ test "a crew's log is kept by its own foreman or a manager" {
     expect manager().delete("/blocks/{v.north}").status() == 409
   })
 }
+
+test "a stint's times can be corrected, within its day and clear of the picker's others" {
+  with_vineyard(v => {
+    id = v.red.check_in([v.ana], v.north, at("08:00")).int_at("items.0.id")
+    _ = v.blue.check_in([v.ana], v.north, at("12:00"))
+    expect v.red.correct(id, "started_at", at("07:30")).status() == 200
+    expect v.red.correct(id, "ended_at", at("12:30")).text_at("code") == "overlap"
+    expect v.red.correct(id, "ended_at", at("07:00")).text_at("field") == "ended_at"
+    expect v.blue.correct(id, "started_at", at("11:00")).status() == 404
+
+    other_day = json.object().put("started_at", at("08:00", 21)).put("ended_at", at("09:00", 21))
+    expect v.red.foreman.patch("/crews/{v.red.id}/stints/{id}", other_day.finish()).status() == 400
+    expect v.red.stints().text_at("items.0.started_at") == "2027-02-22T10:30:00.000Z"
+    expect v.red.stints().text_at("items.0.ended_at") == "2027-02-22T15:00:00.000Z"
+  })
+}
+
+test "a move by mistake is undone by removing the new stint and opening the old one again" {
+  with_vineyard(v => {
+    first = v.red.check_in([v.ana], v.north, at("08:00")).int_at("items.0.id")
+    mistake = v.blue.check_in([v.ana], v.north, at("12:00")).int_at("items.0.id")
+    expect v.red.foreman.delete("/crews/{v.red.id}/stints/{mistake}").status() == 404
+    expect v.blue.foreman.delete("/crews/{v.blue.id}/stints/{mistake}").status() == 204
+    expect v.red.foreman.patch("/crews/{v.red.id}/stints/{first}", `{"ended_at":null}`).status()
+      == 200
+    expect v.red.stints().json_at("items.0.ended_at") == "null"
+  })
+}

@@ -84,6 +84,10 @@ pub fn Crew.check_out(self, when: Str) -> Reply {
   @foreman.post("/crews/{@id}/check-outs", json.object().put("ended_at", when).finish())
 }
 
+pub fn Crew.correct(self, stint_id: Int, field: Str, when: Str) -> Reply {
+  @foreman.patch("/crews/{@id}/stints/{stint_id}", json.object().put(field, when).finish())
+}
+
 pub fn Crew.stints(self, day: Int = 22) -> Reply {
   @foreman.get("/crews/{@id}/stints?day=2027-02-{day.zero_pad(2)}")
 }
