@@ -165,3 +165,14 @@ pub fn leave_for_crew(_: LogKeeper, picker_ids: [Int], day: Date, at: Moment) ->
     where picker_id = any({picker_ids}) and day = {day} and ended_at is null and started_at < {at}
     """
 }
+
+pub type Bins {}
+
+Bins is tables.Shared {
+  name = "bin"
+  fixed = ["crew_id", "block_id", "day", "filled_at"]
+}
+
+pub fn bins(keeper: LogKeeper) -> sql.Writable<Bins, sql.Everyone> {
+  Bins.rows().restrict_to("crew_id = {keeper.crew_id}")
+}

@@ -1,5 +1,6 @@
 // The tables, and the rules that the database keeps whichever route writes to them.
 import server/db
+import server/db_rules
 import server/idempotency_sql
 
 pub type Migrations {}
@@ -75,6 +76,35 @@ pub Migrations is db.Schema {
         create index stint_by_day on stint (day, crew_id, block_id);
         create index stint_by_picker on stint (picker_id, day)
         """,
+    ),
+    db.step(
+      "create_bin",
+      """
+        create table bin (
+          id bigserial primary key,
+          crew_id bigint not null references crew,
+          block_id bigint not null references block,
+          day date not null,
+          filled_at timestamptz not null,
+          kilos numeric(6, 1) not null check (kilos > 0),
+          quality text not null default 'unchecked'
+            check (quality in ('unchecked', 'passed', 'failed')));
+        create index bin_by_day on bin (day, crew_id, block_id)
+        """,
+    ),
+    // A bin's pay has to have someone to go to. This means by "present" what Stint.was_present_for
+    // does, and it also refuses a change of attendance that would take a bin's last picker away.
+    db_rules.always(
+      "bin_has_pickers",
+      "bin",
+      """
+        exists (
+          select 1 from stint
+          where stint.day = bin.day and stint.crew_id = bin.crew_id and stint.block_id = bin.block_id
+            and stint.started_at < bin.filled_at
+            and (stint.ended_at is null or bin.filled_at <= stint.ended_at))
+        """,
+      message: "that would leave a bin with no picker present to be paid for it",
     ),
   ]
 }

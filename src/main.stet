@@ -12,6 +12,7 @@ import server/http
 import ./access { Role }
 import ./accounts
 import ./attendance
+import ./bins
 import ./blocks
 import ./crews
 import ./database
@@ -23,6 +24,7 @@ fn add_routes(edit router: http.Router<Text>) {
   rates.add_routes(edit router)
   crews.add_routes(edit router)
   attendance.add_routes(edit router)
+  bins.add_routes(edit router)
   router.health("/healthz", () => true)
 }
 

@@ -8,7 +8,7 @@ import server/http { SignedIn }
 import server/owned
 import server/verbs { Verbs }
 import ./access { Manager }
-import ./blocks { Slope }
+import ./blocks { Block, Slope }
 import ./names { Name }
 
 pub fn add_routes(edit router: http.Router<Text>) {
@@ -55,4 +55,13 @@ pub fn hourly_minimum(edit tx: Tx, day: Date) -> Size? {
   tx.one<Size>(
     "select per_hour from {access.minimums()} where from_day <= {day} order by from_day desc limit 1"
   )
+}
+
+// Rates are never removed, so a bin that had one when it was logged always will.
+pub fn has_rate(edit tx: Tx, block: Block, day: Date) -> Bool {
+  found = tx.one<Date>("""
+    select from_day from {access.rates()}
+    where grape = {block.grape} and slope = {block.slope} and from_day <= {day} limit 1
+    """)
+  found is not none
 }

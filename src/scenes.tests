@@ -92,6 +92,17 @@ pub fn Crew.stints(self, day: Int = 22) -> Reply {
   @foreman.get("/crews/{@id}/stints?day=2027-02-{day.zero_pad(2)}")
 }
 
+pub fn Crew.fill(self, block_id: Int, when: Str, kilos: Int = 400) -> Reply {
+  body = json.object().put("block_id", block_id).put("filled_at", when).put("kilos", kilos)
+  @foreman.post("/crews/{@id}/bins", body.finish())
+}
+
+pub fn Crew.grade(self, bin_id: Int, quality: Str) -> Reply {
+  @foreman.put("/crews/{@id}/bins/{bin_id}/quality", json.object().put("quality", quality).finish())
+}
+
+pub fn Crew.bins(self) -> Reply { @foreman.get("/crews/{@id}/bins?day=2027-02-22") }
+
 // Two crews, three pickers and two flat blocks of merlot.
 pub data Vineyard {
   red: Crew,

@@ -1,0 +1,74 @@
+// Foremen log the bins that their crews fill, and the bins' quality checks.
+import error
+import json { Json }
+import sql { Row }
+import time { Date }
+import server/db { Page, Tx }
+import server/http { Created }
+import server/owned
+import server/row
+import server/verbs { Verbs }
+import ./access { LogKeeper }
+import ./blocks
+import ./calendar { OnDay }
+import ./rates
+
+pub fn add_routes(edit router: http.Router<Text>) {
+  router.read("GET /crews/:crew_id/bins", list_bins)
+  router.change("POST /crews/:crew_id/bins", add_bin)
+  router.change("PUT /crews/:crew_id/bins/:id/quality", record_check)
+  router.change("DELETE /crews/:crew_id/bins/:id", remove_bin)
+}
+
+pub type Kilos = Decimal(1)
+type BinKilos = Kilos where 0 < it <= 10_000
+
+type Quality = unchecked | passed | failed
+Quality is Json
+Quality is Row
+
+data Bin is Json, Row {
+  id: Int,
+  block_id: Int,
+  day: Date,
+  filled_at: Moment,
+  kilos: Kilos,
+  quality: Quality,
+}
+
+fn list_bins(keeper: LogKeeper, on: OnDay, paging: owned.Wanted<500>) -> Page<Bin> {
+  db.page<Bin>(access.bins(keeper).where("day = {on.day}"), "id", paging.page())
+}
+
+data NewBin is Json { block_id: Int, kilos: BinKilos, filled_at: Moment? = none }
+
+// The rule bin_has_pickers refuses a bin that nobody was present for.
+fn add_bin(keeper: LogKeeper, edit tx: Tx, new: NewBin) -> Created<Bin> {
+  filled_at = calendar.time_to_log("filled_at", new.filled_at, Clock.now())
+  day = calendar.day_ending(filled_at)
+  block = blocks.named_in_request(edit tx, new.block_id)
+  if not rates.has_rate(edit tx, block, day) {
+    fail error.conflict("the manager hasn't set that day's rate for this block", code: "no_rate")
+  }
+
+  Created(row.required(tx.execute_one<Bin>("""
+    insert into {access.bins(keeper)} (crew_id, block_id, day, filled_at, kilos)
+    values ({keeper.crew_id}, {block.id}, {day}, {filled_at}, {new.kilos})
+    returning *
+    """)))
+}
+
+data Check is Json { quality: Quality }
+
+// A later check replaces an earlier one.
+fn record_check(keeper: LogKeeper, edit tx: Tx, id: Int, check: Check) -> Bin {
+  error.found(
+    tx.execute_one<Bin>(
+      "update {access.bins(keeper)} set quality = {check.quality} where id = {id} returning *"
+    )
+  )
+}
+
+fn remove_bin(keeper: LogKeeper, edit tx: Tx, id: Int) {
+  tx.must_change("delete from {access.bins(keeper)} where id = {id}")
+}

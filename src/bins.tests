@@ -1,0 +1,78 @@
+import keys
+import tasks
+import server/scenarios
+import ./scenes { at, with_vineyard }
+
+with scenarios
+with Keys, KeyChecks = scenes.server_keys()
+
+test "a foreman logs, checks and removes their own crew's bins" {
+  with_vineyard(v => {
+    _ = v.red.check_in([v.ana], v.north, at("08:00"))
+    id = v.red.fill(v.north, at("09:00")).int_at("id")
+    expect v.red.bins().text_at("items.0.quality") == "unchecked"
+    expect v.blue.grade(id, "failed").status() == 404
+    expect v.red.grade(id, "passed").text_at("quality") == "passed"
+    expect v.blue.foreman.delete("/crews/{v.blue.id}/bins/{id}").status() == 404
+    expect v.red.foreman.delete("/crews/{v.red.id}/bins/{id}").status() == 204
+    expect v.red.bins().int_at("items.size") == 0
+  })
+}
+
+test "a bin needs a weight and a rate" {
+  with_vineyard(v => {
+    hill = scenes.add_block("Hill", slope: "steep")
+    _ = v.red.check_in([v.ana], hill, at("08:00"))
+    scenes.set_rate("2027-02-23", 14_000, slope: "steep")
+    expect v.red.fill(hill, at("09:00")).text_at("code") == "no_rate"
+    scenes.set_rate("2027-02-22", 14_000, slope: "steep")
+    expect v.red.fill(hill, at("09:00"), kilos: 0).text_at("field") == "kilos"
+    expect v.red.fill(hill, at("09:00")).status() == 201
+  })
+}
+
+test "a bin that nobody was present for is refused" {
+  with_vineyard(v => {
+    _ = v.red.check_in([v.ana], v.north, at("08:00"), at("12:00"))
+    _ = v.red.check_in([v.beto], v.north, at("08:00", 21))
+    expect v.red.fill(v.north, at("08:00")).status() == 409
+    expect v.red.fill(v.north, at("12:01")).status() == 409
+    expect v.red.fill(v.south, at("09:00")).status() == 409
+    expect v.blue.fill(v.north, at("09:00")).contains("no picker present")
+    expect v.red.fill(v.north, at("12:00")).status() == 201
+  })
+}
+
+test "no change of attendance takes a bin's last picker away" {
+  with_vineyard(v => {
+    id = v.red.check_in([v.ana], v.north, at("08:00")).int_at("items.0.id")
+    _ = v.red.fill(v.north, at("10:00"))
+    expect v.red.check_out(at("09:00")).status() == 409
+    expect v.blue.check_in([v.ana], v.north, at("09:00")).status() == 409
+    expect v.red.correct(id, "started_at", at("10:00")).status() == 409
+    expect v.red.foreman.delete("/crews/{v.red.id}/stints/{id}").status() == 409
+    expect v.red.check_out(at("10:00")).status() == 200
+  })
+}
+
+test "when a bin is logged just as its only picker is moved, one of the two is refused" {
+  with_vineyard(v => {
+    _ = v.red.check_in([v.ana], v.north, at("08:00"))
+    statuses = tasks.map_index(2, i => {
+      if i == 0 { return v.red.fill(v.north, at("10:00")).status() }
+      v.blue.check_in([v.ana], v.south, at("09:00")).status()
+    })
+
+    expect statuses.sorted() == [201, 409]
+  })
+}
+
+test "a retry doesn't log a bin twice, even if a reply is lost" {
+  with_vineyard(v => {
+    _ = v.red.check_in([v.ana], v.north, at("08:00"))
+    red = scenes.Crew { id: v.red.id, foreman: v.red.foreman.with_header("idempotency-key", "k") }
+    _ = simulate(only: [:lost_reply], () => red.fill(v.north, at("09:00")))
+    expect red.fill(v.north, at("09:00")).status() == 201
+    expect v.red.bins().int_at("items.size") == 1
+  })
+}
