@@ -176,3 +176,47 @@ Bins is tables.Shared {
 pub fn bins(keeper: LogKeeper) -> sql.Writable<Bins, sql.Everyone> {
   Bins.rows().restrict_to("crew_id = {keeper.crew_id}")
 }
+
+// ## Pay
+
+// The part of one day's log that pay is worked out from. It has whole crews.
+pub data DayLog { day: Date, stints: sql.Rows<Stints>, bins: sql.Rows<Bins> }
+
+pub fn whole_log(_: Manager, day: Date) -> DayLog { log_of(day) }
+
+fn log_of(day: Date) -> DayLog {
+  DayLog {
+    day,
+    stints: Stints.rows().read_only().where("day = {day}"),
+    bins: Bins.rows().read_only().where("day = {day}"),
+  }
+}
+
+// Someone who may see this picker's pay: the picker, or a manager.
+pub check PayReader { pub readonly picker_id: Int }
+
+pub fn own_pay(caller: SignedIn<Text>) -> PayReader {
+  if caller.role != Int(Role.picker) { fail error.forbidden("only pickers have pay sheets") }
+  PayReader { picker_id: account_id(caller) }
+}
+
+pub fn pay_of(manager: Manager, edit tx: Tx, id: Int) -> PayReader {
+  found = tx.one<Int>("select id from {accounts(manager)} where id = {id} and role = 'picker'")
+  PayReader { picker_id: error.found(found) }
+}
+
+pub fn PayReader.stints(self) -> sql.Rows<Stints> {
+  Stints.rows().read_only().where("picker_id = {@picker_id}")
+}
+
+// A share depends on who else was there, so this has the log of each crew that the picker was in.
+// Of the sheets that come from it, only the picker's own is complete, and only that may be shown.
+pub fn PayReader.crews_log(self, day: Date) -> DayLog {
+  log = log_of(day)
+  own = @stints().where("day = {day}")
+  DayLog {
+    day,
+    stints: log.stints.where("crew_id in (select crew_id from {own})"),
+    bins: log.bins.where("crew_id in (select crew_id from {own})"),
+  }
+}

@@ -23,9 +23,9 @@ pub fn add_routes(edit router: http.Router<Text>) {
 pub type Kilos = Decimal(1)
 type BinKilos = Kilos where 0 < it <= 10_000
 
-type Quality = unchecked | passed | failed
-Quality is Json
-Quality is Row
+pub type Quality = unchecked | passed | failed
+pub Quality is Json
+pub Quality is Row
 
 data Bin is Json, Row {
   id: Int,
@@ -47,7 +47,7 @@ fn add_bin(keeper: LogKeeper, edit tx: Tx, new: NewBin) -> Created<Bin> {
   filled_at = calendar.time_to_log("filled_at", new.filled_at, Clock.now())
   day = calendar.day_ending(filled_at)
   block = blocks.named_in_request(edit tx, new.block_id)
-  if not rates.has_rate(edit tx, block, day) {
+  if not rates.in_force(edit tx, day).has(block.id.value) {
     fail error.conflict("the manager hasn't set that day's rate for this block", code: "no_rate")
   }
 

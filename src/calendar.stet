@@ -11,6 +11,9 @@ const chile: zone.Zone = tzdata.load("America/Santiago") else panic("tzdata has 
 // Reads `?day=2027-03-01`.
 pub data OnDay is http.Query { day: Date }
 
+// Reads `?from=2027-03-01&to=2027-03-07`, which includes both days.
+pub data Period is http.Query { from: Date, to: Date }
+
 // Returns the day on which work that starts at this time is done.
 pub fn day_starting(at: Moment) -> Date { chile.to_local(at).date }
 

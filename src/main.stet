@@ -16,6 +16,7 @@ import ./bins
 import ./blocks
 import ./crews
 import ./database
+import ./pay
 import ./rates
 
 fn add_routes(edit router: http.Router<Text>) {
@@ -25,6 +26,7 @@ fn add_routes(edit router: http.Router<Text>) {
   crews.add_routes(edit router)
   attendance.add_routes(edit router)
   bins.add_routes(edit router)
+  pay.add_routes(edit router)
   router.health("/healthz", () => true)
 }
 

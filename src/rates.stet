@@ -8,7 +8,7 @@ import server/http { SignedIn }
 import server/owned
 import server/verbs { Verbs }
 import ./access { Manager }
-import ./blocks { Block, Slope }
+import ./blocks { Slope }
 import ./names { Name }
 
 pub fn add_routes(edit router: http.Router<Text>) {
@@ -57,11 +57,16 @@ pub fn hourly_minimum(edit tx: Tx, day: Date) -> Size? {
   )
 }
 
-// Rates are never removed, so a bin that had one when it was logged always will.
-pub fn has_rate(edit tx: Tx, block: Block, day: Date) -> Bool {
-  found = tx.one<Date>("""
-    select from_day from {access.rates()}
-    where grape = {block.grape} and slope = {block.slope} and from_day <= {day} limit 1
+pub data BlockRate { block_id: Int, per_bin: Size, bonus: Size }
+pub BlockRate is Row
+
+// Returns each block's rate on that day, if it has one. Rates are never removed, so a bin that had
+// one when it was logged always will.
+pub fn in_force(edit tx: Tx, day: Date) -> Map<Int, BlockRate> {
+  found = tx.all<BlockRate>("""
+    select distinct on (block.id) block.id as block_id, rate.per_bin, rate.bonus
+    from {access.blocks()} join {access.rates()} using (grape, slope)
+    where rate.from_day <= {day} order by block.id, rate.from_day desc
     """)
-  found is not none
+  Map.of(found, rate => (rate.block_id, rate))
 }

@@ -103,6 +103,10 @@ pub fn Crew.grade(self, bin_id: Int, quality: Str) -> Reply {
 
 pub fn Crew.bins(self) -> Reply { @foreman.get("/crews/{@id}/bins?day=2027-02-22") }
 
+pub const february: Str = "from=2027-02-01&to=2027-02-28"
+
+pub fn Person.pay(self) -> Reply { @client.get("/my-pay?{february}") }
+
 // Two crews, three pickers and two flat blocks of merlot.
 pub data Vineyard {
   red: Crew,

@@ -1,4 +1,5 @@
 // Shares each of a day's bins among the pickers who were there when it was filled.
+import json { Json }
 import sql { Row }
 import ./split
 
@@ -16,9 +17,10 @@ pub Stint is Row
 
 // A bin with what it's worth in pesos. `bonus` is zero unless it passed its quality check.
 pub data Bin { id: Int, crew_id: Int, block_id: Int, filled_at: Moment, pay: Size, bonus: Size }
-pub Bin is Row
 
 pub data Share { bin_id: Int, pay: Size, bonus: Size }
+pub Share is Json
+
 pub data PaidStint { stint: Stint, shares: List<Share> }
 
 // A bin that's filled just as someone moves was picked before the move, so it goes to the picker

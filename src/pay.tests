@@ -1,0 +1,105 @@
+import keys
+import server/scenarios { wait }
+import ./scenes { at, february, manager, with_vineyard }
+
+with scenarios
+with Keys, KeyChecks = scenes.server_keys()
+
+test "a picker who moves gets a share of each crew's bins for the time that they were in it" {
+  with_vineyard(v => {
+    _ = v.red.check_in([v.ana, v.beto, v.caro], v.north, at("08:00"))
+    _ = v.red.grade(v.red.fill(v.north, at("09:00")).int_at("id"), "passed")
+    _ = v.blue.check_in([v.ana], v.south, at("09:00"))
+    _ = v.red.grade(v.red.fill(v.north, at("09:30")).int_at("id"), "failed")
+    _ = v.blue.fill(v.south, at("10:00"))
+    _ = (v.red.check_out(at("12:00")), v.blue.check_out(at("10:00")))
+
+    expect v.ana.pay().json_at("days.0.shares")
+      == `[{"bin_id":1,"pay":3334,"bonus":333},{"bin_id":3,"pay":10000,"bonus":0}]`
+    expect v.ana.pay().int_at("total") == 13_667
+
+    day = manager().get("/pay-sheets?day=2027-02-22")
+    expect day.int_at("total") == 13_667 + 2 * 12_000
+    expect day.json_at("sheets.1")
+      == `{"picker_id":5,"name":"Beto","seconds_worked":14400,`
+        + `"hourly_minimum":3000,"bin_pay":8333,"bonus":334,"top_up":3333,"total":12000,`
+        + `"is_provisional":false,"blocks":`
+        + `[{"block_id":1,"seconds_worked":14400,"bin_pay":8333,"bonus":334,"top_up":3333}]}`
+  })
+}
+
+test "a good day doesn't cancel another day's top-up" {
+  with_vineyard(v => {
+    _ = v.red.check_in([v.ana], v.north, at("08:00"), at("09:00"))
+    for clock in ["08:20", "08:40", "09:00"] { _ = v.red.fill(v.north, at(clock)) }
+    _ = v.red.check_in([v.ana], v.north, at("08:00", 23), at("12:00", 23))
+    _ = v.red.fill(v.north, at("12:00", 23))
+    pay = v.ana.pay()
+    expect (pay.int_at("days.0.top_up"), pay.int_at("days.1.top_up")) == (0, 2000)
+    expect pay.int_at("total") == 42_000
+  })
+}
+
+test "a new rate or minimum leaves earlier days as they were" {
+  with_vineyard(v => {
+    for day in [22, 23] {
+      _ = v.red.check_in([v.ana], v.north, at("08:00", day), at("12:00", day))
+      _ = v.red.fill(v.north, at("12:00", day))
+    }
+
+    scenes.set_rate("2027-02-23", 11_000)
+    scenes.set_rate("2027-02-23", 50_000, slope: "steep")
+    scenes.set_rate("2027-02-23", 50_000, grape: "syrah")
+    scenes.set_minimum("2027-02-23", 4000)
+    pay = v.ana.pay()
+    expect (pay.int_at("days.0.bin_pay"), pay.int_at("days.0.total")) == (10_000, 12_000)
+    expect (pay.int_at("days.1.bin_pay"), pay.int_at("days.1.total")) == (11_000, 16_000)
+  })
+}
+
+test "a bin at midnight is paid on the day that it ends" {
+  with_vineyard(v => {
+    _ = v.red.check_in([v.ana], v.north, at("23:00"))
+    _ = v.red.check_in([v.beto], v.north, at("00:00", 23), at("01:00", 23))
+    _ = v.red.fill(v.north, at("00:00", 23))
+    expect v.ana.pay().int_at("days.0.bin_pay") == 10_000
+    expect v.beto.pay().int_at("days.0.bin_pay") == 0
+  })
+}
+
+test "without a check-out, pay is provisional and counts until now, or that day's midnight" {
+  with_vineyard(v => {
+    _ = v.red.check_in([v.ana], v.north, at("20:00"))
+    expect v.ana.pay().int_at("total") == 12_000 and v.ana.pay().contains(`"is_provisional":true`)
+    _ = v.red.check_out(at("21:00"))
+    expect v.ana.pay().int_at("total") == 3000 and v.ana.pay().contains(`"is_provisional":false`)
+
+    body = json.object().put("picker_ids", [v.ana.id]).put("block_id", v.north).finish()
+    _ = v.red.foreman.post("/crews/{v.red.id}/check-ins", body)
+    wait(1h)
+    today = v.ana.client.get("/my-pay?from=2027-03-01&to=2027-03-01")
+    expect 3600 <= today.int_at("days.0.seconds_worked") <= 3601
+  })
+}
+
+test "only the picker and a manager see a picker's pay" {
+  with_vineyard(v => {
+    _ = v.red.check_in([v.ana], v.north, at("08:00"), at("09:00"))
+    expect manager().get("/pickers/{v.ana.id}/pay?{february}").body == v.ana.pay().body
+    expect v.beto.pay().int_at("days.size") == 0
+    for client in [v.beto.client, v.red.foreman] {
+      expect client.get("/pickers/{v.ana.id}/pay?{february}").status() == 403
+      expect client.get("/pay-sheets?day=2027-02-22").status() == 403
+    }
+
+    expect v.red.foreman.get("/my-pay?{february}").status() == 403
+    expect manager().get("/pickers/1/pay?{february}").status() == 404
+  })
+}
+
+test "a day without work has no sheets, and a period can't run backwards" {
+  with_vineyard(v => {
+    expect manager().get("/pay-sheets?day=9999-12-31").json_at("sheets") == "[]"
+    expect v.ana.client.get("/my-pay?from=2027-02-02&to=2027-02-01").text_at("field") == "to"
+  })
+}
