@@ -182,6 +182,8 @@ pub fn bins(keeper: LogKeeper) -> sql.Writable<Bins, sql.Everyone> {
 // The part of one day's log that pay is worked out from. It has whole crews.
 pub data DayLog { day: Date, stints: sql.Rows<Stints>, bins: sql.Rows<Bins> }
 
+pub fn all_stints(_: Manager) -> sql.Rows<Stints> { Stints.rows().read_only() }
+pub fn all_bins(_: Manager) -> sql.Rows<Bins> { Bins.rows().read_only() }
 pub fn whole_log(_: Manager, day: Date) -> DayLog { log_of(day) }
 
 fn log_of(day: Date) -> DayLog {

@@ -18,6 +18,7 @@ import ./crews
 import ./database
 import ./pay
 import ./rates
+import ./report
 
 fn add_routes(edit router: http.Router<Text>) {
   accounts.add_routes(edit router)
@@ -27,6 +28,7 @@ fn add_routes(edit router: http.Router<Text>) {
   attendance.add_routes(edit router)
   bins.add_routes(edit router)
   pay.add_routes(edit router)
+  report.add_routes(edit router)
   router.health("/healthz", () => true)
 }
 

@@ -27,6 +27,10 @@ pub fn days_worked(edit tx: Tx, stints: sql.Rows<Stints>, period: Period) -> Lis
 // Returns none if nobody worked. The orders here decide who gets the odd pesos, so they have to be
 // the same for every reader.
 pub fn work_out(edit tx: Tx, log: DayLog, now: Moment) -> Payday? {
+  claim if succeeds and result is some(payday) {
+    every sheet in payday.sheets { sheets.adds_up(sheet) }
+  }
+
   stints = tx.all<Stint>("""
     select picker_id, crew_id, block_id, started_at, ended_at from {log.stints}
     order by picker_id, started_at
