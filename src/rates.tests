@@ -41,3 +41,15 @@ test "only a manager sets pay, and only in whole pesos" {
     }
   })
 }
+
+test "rates are listed a page at a time" {
+  with_server(() => {
+    for (slope, per_bin) in [("steep", 12_000), ("flat", 9000)] {
+      scenes.set_rate("2027-02-01", per_bin, slope: slope)
+    }
+
+    first = manager().get("/rates?limit=1")
+    second = manager().get("/rates?limit=1&after={first.text_at("next")}")
+    expect (first.int_at("items.0.per_bin"), second.int_at("items.0.per_bin")) == (9000, 12_000)
+  })
+}

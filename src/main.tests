@@ -1,0 +1,83 @@
+import keys
+import server/access_test { Customer }
+import server/request_search
+import server/scenarios
+import server/test_db
+import ./scenes { at, february, manager, with_server }
+
+with scenarios
+with Keys, KeyChecks = scenes.server_keys()
+
+// A crew, with a foreman and a picker, that has worked on a block of its own.
+fn set_up_crew(name: Str) -> Customer {
+  scenes.set_rate("2027-02-01", 10_000, bonus: 1000)
+  scenes.set_minimum("2027-02-01", 3000)
+  (crew, picker, block) =
+    (scenes.add_crew(name), scenes.hire("{name} picker"), scenes.add_block(name))
+
+  _ = crew.check_in([picker], block, at("06:00"), at("07:00"))
+  stint = crew.check_in([picker], block, at("08:00")).int_at("items.0.id")
+  _ = crew.fill(block, at("09:00"))
+  _ = crew.grade(crew.fill(block, at("10:00")).int_at("id"), "passed")
+  _ = crew.check_out(at("12:00"))
+  _ = crew.correct(stint, "started_at", at("07:30"))
+  mistake = crew.check_in([picker], block, at("13:00")).int_at("items.0.id")
+  _ = crew.foreman.delete("/crews/{crew.id}/stints/{mistake}")
+
+  _ = picker.pay()
+  for list in ["stints", "bins"] {
+    path = "/crews/{crew.id}/{list}?day=2027-02-22"
+    _ = crew.foreman.get("{path}&after={crew.foreman.get("{path}&limit=1").text_at("next")}")
+  }
+
+  _ = manager().get("/pickers/{picker.id}/pay?{february}")
+  _ = manager().get("/pay-sheets?day=2027-02-22")
+  _ = manager().get("/block-costs?{february}")
+
+  Customer {
+    people: [crew.foreman, picker.client],
+    staff: [manager()],
+    staff_only: [
+      "POST /crews", "/pickers/*", "/pay-sheets", "/block-costs", "/accounts/:id/token",
+      "/crews/:id/foreman",
+    ],
+    never_changes: [
+      ([crew.foreman, picker.client], "select id, name, role, token_hash::text from account"),
+      ([crew.foreman, picker.client], "select * from block"),
+      ([crew.foreman, picker.client], "select * from rate"),
+      ([crew.foreman, picker.client], "select * from minimum"),
+      ([crew.foreman, picker.client], "select * from crew"),
+      ([picker.client], "select * from stint"),
+      ([picker.client], "select * from bin"),
+    ],
+    refused: [(picker.client, "/crews/*"), (picker.client, "/accounts/*")],
+  }
+}
+
+// This finds each route by itself, including any that's added later.
+test "each route keeps crews apart, and each role to its own job" {
+  set_time_limit(5m)
+  access_test.run(
+    with_server,
+    set_up_crew,
+    [
+      :shared("/blocks/*"),
+      :shared("/rates"),
+      :shared("/minimums"),
+
+      // Any picker may join any crew, on any block. attendance.tests has the test that a foreman
+      // can't check anyone in to another's crew.
+      :shared_reply("GET /accounts"),
+      :shared("POST /crews/:crew_id/check-ins"),
+    ],
+    read_rows: test_db.rows,
+  )
+}
+
+test "no request gets a 500 or a panic" (seed: request_search.Seed) {
+  set_time_limit(5m)
+
+  // These rightly save nothing when the search repeats them, so it needn't go on until they do.
+  once_only = ["POST /crews/:crew_id/check-ins", "POST /crews/:crew_id/check-outs"]
+  request_search.run(with_server, seed, set_up_crew, except: once_only, requests: 300)
+}
