@@ -1,0 +1,159 @@
+#!/usr/bin/env python3
+"""Three foremen log a disorderly harvest at the same time, corrections and all. Whatever log comes
+of that, the pay sheets and the costs have to agree with a plain model of the rules in NOTES.md."""
+import collections
+import math
+import random
+import sys
+from concurrent.futures import ThreadPoolExecutor
+from datetime import datetime, timedelta
+from fractions import Fraction
+
+sys.dont_write_bytecode = True
+from service import MANAGER, call, must, new_token, running
+
+# Each day's start, its hours and its minimum. Chile's clocks went back at the end of the second.
+DAYS = {
+    "2026-04-03": ("2026-04-03T03:00:00+00:00", 24, 2950),
+    "2026-04-04": ("2026-04-04T03:00:00+00:00", 25, 2950),
+    "2026-04-05": ("2026-04-05T04:00:00+00:00", 24, 3101),
+}
+RATES = {"flat": (9001, 777), "gentle": (23_999, 1000), "steep": (60_007, 0)}
+
+
+def set_up():
+    def add(path, **body):
+        return must(MANAGER, "POST", path, body)["id"]
+
+    for day, (_, _, minimum) in DAYS.items():
+        must(MANAGER, "PUT", "/minimums", {"from_day": day, "per_hour": minimum})
+    blocks = {}
+    for slope, (per_bin, bonus) in RATES.items():
+        rate = {"from_day": "2026-04-01", "per_bin": per_bin, "bonus": bonus}
+        must(MANAGER, "PUT", "/rates", {"grape": "país", "slope": slope, **rate})
+        blocks[add("/blocks", name=slope, grape="País", slope=slope)] = RATES[slope]
+    crews = {}
+    for name in "ABC":
+        foreman = add("/accounts", name=name, role="foreman")
+        crews[add("/crews", name=name, foreman_id=foreman)] = new_token(foreman)
+    pickers = [add("/accounts", name=f"picker {n}", role="picker") for n in range(12)]
+    return blocks, crews, pickers
+
+
+def keep_log(crew, token, blocks, pickers):
+    rng = random.Random(crew)
+
+    def send(method, path, body=None):
+        status, reply = call(token, method, f"/crews/{crew}/{path}", body)
+        assert status in (200, 201, 204, 409), (method, path, body, status, reply)
+        return reply if status != 409 else None
+
+    for start, hours, _ in DAYS.values():
+        def at(half_hours):
+            return (datetime.fromisoformat(start) + timedelta(minutes=30 * half_hours)).isoformat()
+
+        # Times are on the half hour, so that bins and moves often coincide.
+        for now in range(hours * 2):
+            block = rng.choice(list(blocks))
+            if rng.random() < 0.3:
+                joining = {"picker_ids": rng.sample(pickers, 3), "block_id": block}
+                added = send("POST", "check-ins", {**joining, "started_at": at(now)})
+                if added and rng.random() < 0.2:
+                    send("DELETE", f"stints/{added['items'][0]['id']}")
+                if added and rng.random() < 0.3:
+                    send("PATCH", f"stints/{added['items'][1]['id']}", {"ended_at": at(now + 1)})
+            if rng.random() < 0.05:
+                send("POST", "check-outs", {"ended_at": at(now + 1)})
+            kilos = rng.randrange(3000, 5000) / 10
+            bin = send("POST", "bins", {"block_id": block, "kilos": kilos, "filled_at": at(now + 1)})
+            if bin and rng.random() < 0.6:
+                send("PUT", f"bins/{bin['id']}/quality", {"quality": rng.choice(["passed", "failed"])})
+            if bin and rng.random() < 0.1:
+                send("DELETE", f"bins/{bin['id']}")
+
+
+def read_log(kind, day, crews):
+    pages = {crew: must(MANAGER, "GET", f"/crews/{crew}/{kind}?day={day}") for crew in crews}
+    assert not any(page.get("next") for page in pages.values())
+    return [{**item, "crew": crew} for crew, page in pages.items() for item in page["items"]]
+
+
+def seconds(text):
+    return int(datetime.fromisoformat(text.replace("Z", "+00:00")).timestamp())
+
+
+def check_day(day, blocks, crews, pickers, costs):
+    start, hours, minimum = DAYS[day]
+    stints, bins = read_log("stints", day, crews), read_log("bins", day, crews)
+    assert stints and bins
+    for stint in stints:
+        end = seconds(stint["ended_at"]) if stint["ended_at"] else seconds(start) + hours * 3600
+        stint["seconds"] = range(seconds(stint["started_at"]), end)
+
+    query = f"from={day}&to={day}"
+    pay = {id: must(new_token(id), "GET", f"/my-pay?{query}")["days"] for id in pickers}
+    pay = {id: days[0] for id, days in pay.items() if days}
+    assert set(pay) == {stint["picker_id"] for stint in stints}
+
+    earned = collections.Counter()  # by picker and block
+    for bin in bins:
+        block, last_second = bin["block_id"], seconds(bin["filled_at"]) - 1
+        present = [
+            stint["picker_id"] for stint in stints
+            if (stint["crew"], stint["block_id"]) == (bin["crew"], block)
+            and last_second in stint["seconds"]
+        ]
+        shares = [(id, s) for id in pay for s in pay[id]["shares"] if s["bin_id"] == bin["id"]]
+        assert present and sorted(id for id, _ in shares) == sorted(present), bin
+        per_bin, bonus = blocks[block]
+        for part, whole in [("pay", per_bin), ("bonus", bonus if bin["quality"] == "passed" else 0)]:
+            amounts = [share[part] for _, share in shares]
+            assert sum(amounts) == whole and max(amounts) - min(amounts) <= 1, (bin, shares)
+        for id, share in shares:
+            earned[id, block] += share["pay"] + share["bonus"]
+        costs[block]["kilos"] += Fraction(bin["kilos"])
+
+    for id, sheet in pay.items():
+        own = sorted((s for s in stints if s["picker_id"] == id), key=lambda s: s["seconds"].start)
+        assert all(a["seconds"].stop <= b["seconds"].start for a, b in zip(own, own[1:])), own
+        hours_on = {
+            block: Fraction(sum(len(s["seconds"]) for s in own if s["block_id"] == block), 3600)
+            for block in blocks
+        }
+        from_bins = sum(earned[id, block] for block in blocks)
+        top_up = max(math.ceil(minimum * sum(hours_on.values())) - from_bins, 0)
+        assert (sheet["top_up"], sheet["total"]) == (top_up, from_bins + top_up), sheet
+
+        short = {block: max(minimum * hours_on[block] - earned[id, block], 0) for block in blocks}
+        for line in sheet["blocks"]:
+            block = line["block_id"]
+            exact = top_up * short[block] / sum(short.values()) if top_up else 0
+            assert abs(line["top_up"] - exact) < 1, sheet
+            costs[block]["total"] += earned[id, block] + line["top_up"]
+            costs[block]["hours"] += hours_on[block]
+            costs[block]["topped_up_hours"] += hours_on[block] if exact else 0
+
+    # The manager sees the same sheets as the pickers do.
+    whole_day = must(MANAGER, "GET", f"/pay-sheets?day={day}")
+    assert {s["picker_id"]: s["blocks"] for s in whole_day["sheets"]} == {
+        id: sheet["blocks"] for id, sheet in pay.items()
+    }
+    assert whole_day["total"] == sum(sheet["total"] for sheet in pay.values())
+    return whole_day["total"]
+
+
+with running():
+    blocks, crews, pickers = set_up()
+    with ThreadPoolExecutor() as pool:
+        list(pool.map(lambda crew: keep_log(crew, crews[crew], blocks, pickers), crews))
+
+    costs = {block: collections.Counter() for block in blocks}
+    paid = sum(check_day(day, blocks, crews, pickers, costs) for day in DAYS)
+    report = must(MANAGER, "GET", f"/block-costs?from={min(DAYS)}&to={max(DAYS)}")
+    assert report["total"] == paid and len(report["blocks"]) == len(blocks)
+    for row in report["blocks"]:
+        cost = costs[row["block_id"]]
+        assert all(Fraction(row[name]) == cost[name] for name in cost), (row, cost)
+        assert abs(Fraction(row["cost_per_kilo"]) - cost["total"] / cost["kilos"]) <= Fraction(1, 200)
+        assert row["is_flagged"] == (cost["topped_up_hours"] > cost["hours"] / 4), row
+        print(row)
