@@ -18,7 +18,7 @@ DAYS = {
     "2026-04-04": ("2026-04-04T03:00:00+00:00", 25, 2950),
     "2026-04-05": ("2026-04-05T04:00:00+00:00", 24, 3101),
 }
-RATES = {"flat": (9001, 777), "gentle": (23_999, 1000), "steep": (60_007, 0)}
+RATES = {"flat": (3001, 777), "gentle": (6007, 1000), "steep": (16_001, 0)}
 
 
 def set_up():
@@ -156,4 +156,8 @@ with running():
         assert all(Fraction(row[name]) == cost[name] for name in cost), (row, cost)
         assert abs(Fraction(row["cost_per_kilo"]) - cost["total"] / cost["kilos"]) <= Fraction(1, 200)
         assert row["is_flagged"] == (cost["topped_up_hours"] > cost["hours"] / 4), row
-        print(row)
+
+    # The rates are chosen so that both kinds of day come up.
+    topped_up, hours = (sum(c[name] for c in costs.values()) for name in ("topped_up_hours", "hours"))
+    assert 0 < topped_up < hours
+    print(*report["blocks"], sep="\n")
