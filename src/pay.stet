@@ -13,9 +13,11 @@ import ./shares { Share }
 import ./sheets { Sheet }
 
 pub fn add_routes(edit router: http.Router<Text>) {
-  router.query("GET /my-pay", show_own_pay)
-  router.query("GET /pickers/:id/pay", show_pickers_pay)
-  router.query("GET /pay-sheets", show_day)
+  router.with(payroll.route_limits, group => {
+    group.query("GET /my-pay", show_own_pay)
+    group.query("GET /pickers/:id/pay", show_pickers_pay)
+    group.query("GET /pay-sheets", show_day)
+  })
 }
 
 data BlockLine is Json { block_id: Int, seconds_worked: Int, bin_pay: Int, bonus: Int, top_up: Int }

@@ -3,12 +3,17 @@ import error
 import sql { Row }
 import time { Date }
 import server/db { Tx }
+import server/http
 import ./access { DayLog, Stints }
 import ./bins { Quality }
 import ./calendar { Period }
 import ./rates
 import ./shares { Bin, Stint }
 import ./sheets { Sheet, Terms }
+
+// For the routes that work out pay. A day of 600 pickers and 3,600 bins takes about 40 ms, and a
+// report does that for each day of the season.
+pub const route_limits = http.Options { cpu: 5s, time_limit: 2m }
 
 data LoggedBin is Row { id: Int, crew_id: Int, block_id: Int, filled_at: Moment, quality: Quality }
 

@@ -11,7 +11,9 @@ import ./calendar { Period }
 import ./costs { Cost, Percent }
 import ./payroll
 
-pub fn add_routes(edit router: http.Router<Text>) { router.query("GET /block-costs", show_costs) }
+pub fn add_routes(edit router: http.Router<Text>) {
+  router.with(payroll.route_limits, group => group.query("GET /block-costs", show_costs))
+}
 
 type Hundredths = Decimal(2)
 

@@ -1,0 +1,82 @@
+#!/usr/bin/env python3
+"""A large vineyard's whole season: 600 pickers in 40 crews fill 144,000 bins in 40 days. Each read
+has to answer with the right total, and the foremen have to be able to log all at once."""
+import os
+import subprocess
+import sys
+import time
+from concurrent.futures import ThreadPoolExecutor
+
+sys.dont_write_bytecode = True
+from service import MANAGER, must, new_token, running
+
+# Each day has three stints of three hours, and everyone changes crew between them. In each, a crew
+# of 15 fills 30 bins, which pays each picker 2 * 4,000 pesos against a minimum of 9,000. The season
+# is written straight to the database, since the routes would take minutes.
+SEASON = """
+    insert into account (name, role) select 'foreman ' || n, 'foreman' from generate_series(1, 40) n;
+    insert into account (name, role) select 'picker ' || n, 'picker' from generate_series(1, 600) n;
+    insert into crew (name, foreman_id) select n, n + 1 from generate_series(1, 40) n;
+    insert into block (name, grape, slope) select n, 'merlot', 'flat' from generate_series(1, 100) n;
+    insert into rate values ('merlot', 'flat', '2026-01-01', 4000, 0);
+    insert into minimum values ('2026-01-01', 3000);
+    create temporary view shift as
+      select crew, part, date '2026-02-01' + d as day, (crew + 3 * d + part) % 100 + 1 as block,
+        timestamptz '2026-02-01 08:00-03' + d * interval '24h' + part * interval '3h' as start
+      from generate_series(0, 39) d, generate_series(0, 2) part, generate_series(1, 40) crew;
+    insert into stint (picker_id, crew_id, block_id, day, started_at, ended_at)
+      select 42 + (crew + part) % 40 * 15 + seat, crew, block, day, start, start + interval '3h'
+      from shift, generate_series(0, 14) seat;
+    analyze stint;
+    insert into bin (crew_id, block_id, day, filled_at, kilos)
+      select crew, block, day, start + n * interval '6m', 400 from shift, generate_series(1, 30) n;
+    analyze bin;
+"""
+WHOLE_SEASON = "from=0001-01-01&to=9999-12-31"
+PICKERS = range(42, 642)
+
+
+def timed(label, work):
+    began = time.monotonic()
+    result = work()
+    print(f"{label}: {time.monotonic() - began:.2f} s", flush=True)
+    return result
+
+
+def log_a_morning(crew, token):
+    pickers = list(PICKERS[(crew - 1) * 15:crew * 15])
+    joining = {"picker_ids": pickers, "block_id": crew, "started_at": "2026-05-01T08:00:00-04:00"}
+    must(token, "POST", f"/crews/{crew}/check-ins", joining)
+    for minute in range(10, 40):
+        bin = {"block_id": crew, "kilos": 400, "filled_at": f"2026-05-01T09:{minute}:00-04:00"}
+        must(token, "POST", f"/crews/{crew}/bins", bin)
+    must(token, "POST", f"/crews/{crew}/check-outs", {"ended_at": "2026-05-01T10:00:00-04:00"})
+
+
+with running(), ThreadPoolExecutor(40) as pool:
+    psql = ["psql", "-qX", "-v", "ON_ERROR_STOP=1", os.environ["DATABASE_URL"]]
+    timed("loading", lambda: subprocess.run(psql, input=SEASON, text=True, check=True))
+
+    report = timed("costs", lambda: must(MANAGER, "GET", f"/block-costs?{WHOLE_SEASON}"))
+    assert report["total"] == 600 * 40 * 27_000
+    assert sum(block["bins"] for block in report["blocks"]) == 144_000
+    assert all(block["is_flagged"] and block["cost_per_kilo"] == 11.25 for block in report["blocks"])
+
+    day = timed("a day's sheets", lambda: must(MANAGER, "GET", "/pay-sheets?day=2026-03-01"))
+    assert [sheet["top_up"] for sheet in day["sheets"]] == [3000] * 600
+
+    def own_total(token):
+        return must(token, "GET", f"/my-pay?{WHOLE_SEASON}")["total"]
+
+    tokens = [new_token(id) for id in PICKERS[:40]]
+    totals = timed("40 pickers' seasons", lambda: list(pool.map(own_total, tokens)))
+    assert totals == [40 * 27_000] * 40
+
+    crews = range(1, 41)
+    tokens = [new_token(crew + 1) for crew in crews]
+    timed("40 foremen's 1,200 bins", lambda: list(pool.map(log_a_morning, crews, tokens)))
+    assert must(MANAGER, "GET", "/pay-sheets?day=2026-05-01")["total"] == 1200 * 4000
+
+    everyone = {"picker_ids": list(PICKERS), "block_id": 1, "started_at": "2026-05-02T12:00:00Z"}
+    added = timed("one crew of 600", lambda: must(MANAGER, "POST", "/crews/1/check-ins", everyone))
+    assert len(added["items"]) == 600
