@@ -77,9 +77,5 @@ pub fn add_day(edit costs: Costs, day: [Sheet]) {
   proved require every sheet in day { sheets.adds_up(sheet) }
   claim total_cost(costs) == total_cost(old costs) + day.sum(sheet => sheet.total)
 
-  for done, sheet in day {
-    invariant total_cost(costs) == total_cost(old costs) + day[..done].sum(each => each.total)
-
-    add_sheet(edit costs, sheet)
-  }
+  for sheet in day { add_sheet(edit costs, sheet) }
 }

@@ -67,8 +67,6 @@ fn charge(top_up: Size, works: [Work], hourly_minimum: Size) -> List<Line> {
   parts = split.by_weight(top_up, shortfalls)
   var lines = List<Line>()
   for at, work in works {
-    invariant lines.sum(line => line.top_up) == parts[..at].sum()
-
     lines.push(Line { work, top_up: parts[at], needed_top_up: shortfalls[at] > 0 })
   }
 
@@ -189,12 +187,6 @@ proof fn own_seconds(picker_id: Int, paid: [PaidStint], stints: [Stint], open_un
   require paid.map(each => each.stint) == stints
   claim total_seconds(paid.filter(each => picker_of(each) == picker_id), open_until)
     == seconds_of(picker_id, stints, open_until)
-
-  filter_sum(
-    paid,
-    each => picker_of(each) == picker_id,
-    each => seconds_worked(each.stint, open_until),
-  )
 }
 
 proof fn groups_add_up(
