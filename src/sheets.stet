@@ -162,6 +162,12 @@ pub fn for_day(bins: [Bin], stints: [Stint], terms: Terms) -> List<Sheet> {
     sheet.seconds == seconds_of(sheet.picker_id, stints, terms.open_until)
   }
 
+  // What's on a sheet is that picker's own shares.
+  claim every sheet in result {
+    own = shares.share_bins(bins, stints).filter(each => each.stint.picker_id == sheet.picker_id)
+    sheet.bin_pay == shares.total_pay(own) and sheet.bonus == shares.total_bonus(own)
+  }
+
   paid = shares.share_bins(bins, stints)
   by_picker = paid.group_by(picker_of)
   proof groups_add_up(paid, picker_of, by_picker, terms.open_until)
@@ -176,11 +182,8 @@ pub fn for_day(bins: [Bin], stints: [Stint], terms: Terms) -> List<Sheet> {
 }
 
 spec fn seconds_of(picker_id: Int, stints: [Stint], open_until: Moment) -> Int {
-  stints.sum(stint => if stint.picker_id == picker_id {
-    seconds_worked(stint, open_until)
-  } else {
-    0
-  })
+  own = stints.filter(stint => stint.picker_id == picker_id)
+  own.sum(stint => seconds_worked(stint, open_until))
 }
 
 proof fn own_seconds(picker_id: Int, paid: [PaidStint], stints: [Stint], open_until: Moment) {
