@@ -74,10 +74,15 @@ test "each route keeps crews apart, and each role to its own job" {
   )
 }
 
+// The search only sends requests as `people`, so the manager is one of them here.
+fn set_up_with_manager(name: Str) -> Customer {
+  Customer { people: [manager()] + set_up_crew(name).people }
+}
+
 test "no request gets a 500 or a panic" (seed: request_search.Seed) {
   set_time_limit(5m)
 
   // These rightly save nothing when the search repeats them, so it needn't go on until they do.
   once_only = ["POST /crews/:crew_id/check-ins", "POST /crews/:crew_id/check-outs"]
-  request_search.run(with_server, seed, set_up_crew, except: once_only, requests: 300)
+  request_search.run(with_server, seed, set_up_with_manager, except: once_only, requests: 300)
 }
