@@ -27,3 +27,26 @@ SPEC.md is silent on these. Each has the answer that the service gives today.
 6. A block is flagged when too many of its hours needed a top-up, and only then.
 7. Only I and the manager see my pay. Only the manager sets rates, and only a crew's own foreman or
    the manager keeps its log.
+
+## Other rules
+- A day runs from midnight to midnight in mainland Chile (America/Santiago). A stint stays within
+  one, so a night crew checks out and in again at midnight. A bin at midnight belongs to the day
+  that it ends.
+- "Present" means checked in with the bin's crew, on its block, when it was filled, however recently
+  the picker arrived. A bin that's filled at the moment of a move goes to the picker who leaves.
+- A bin's odd pesos go round the crew in turn, starting each day with the lowest account id. So a
+  crew that stays together ends the day within a peso of each other.
+- A bin pays its rate whatever it weighs. Its weight only counts towards the cost per kilo.
+- The minimum is worked out to the second, and rounded up to a peso once for the day. All time
+  between check-in and check-out counts, so an unpaid break is a check-out and a check-in.
+- A rate or a minimum holds from its day until the next one's. It can be replaced, but not removed.
+- Work can't be logged until its day has a minimum, nor a bin until its block has a rate.
+- A bin that nobody was present for is refused, and so is a move, a check-out or a correction that
+  would leave a bin with nobody. Remove the bin first.
+- A check-in or a check-out of several pickers is done for all of them or none.
+- Any foreman can check any picker in, which ends that picker's open stint in another crew. Removing
+  the new stint doesn't open the old one again: its own foreman does, with a null `ended_at`.
+- Times are cut to whole seconds, and can't be in the future. Replies give them in UTC.
+- A block's grape and slope never change. Grapes match whatever their case, but accents count.
+- A rate, a bonus or a minimum is at most 1,000,000 pesos. A bin weighs at most 10,000 kilos, in
+  tenths of a kilo.
