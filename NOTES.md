@@ -50,3 +50,5 @@ SPEC.md is silent on these. Each has the answer that the service gives today.
 - A block's grape and slope never change. Grapes match whatever their case, but accents count.
 - A rate, a bonus or a minimum is at most 1,000,000 pesos. A bin weighs at most 10,000 kilos, in
   tenths of a kilo.
+- The first manager's token only changes with `ADMIN_TOKEN`. Replacing or revoking it is refused.
+- A token is shown once. Asking again makes a new one, even under the same `Idempotency-Key`.

@@ -1,4 +1,5 @@
 // A manager adds accounts and hands out their tokens, and foremen look up the pickers.
+import error
 import json { Json }
 import sql { Row }
 import server/auth
@@ -34,8 +35,16 @@ fn add_account(manager: Manager, edit tx: Tx, new: NewAccount) -> Created<Accoun
     """)))
 }
 
+// No route can stop the admin's token from working, so none may say that it has.
+fn check_token_is_stored(id: Int) {
+  if id == access.admin_id {
+    fail error.conflict("to change this account's token, change ADMIN_TOKEN", code: "admin_token")
+  }
+}
+
 // The account's last token stops working.
 fn replace_token(manager: Manager, edit tx: Tx, id: Int) -> http.Response {
+  check_token_is_stored(id)
   token = auth.new_token()
   tx.must_change("update {access.accounts(manager)} set token_hash = {token.hash} where id = {id}")
   http.json_with_token(201, "token", token)
@@ -43,5 +52,6 @@ fn replace_token(manager: Manager, edit tx: Tx, id: Int) -> http.Response {
 
 // The account stays, since it's on past pay sheets.
 fn revoke_token(manager: Manager, edit tx: Tx, id: Int) {
+  check_token_is_stored(id)
   tx.must_change("update {access.accounts(manager)} set token_hash = null where id = {id}")
 }

@@ -36,3 +36,13 @@ test "only a manager hands out tokens, and one that's replaced or revoked stops 
     expect manager().post("/accounts/99/token", "").status() == 404
   })
 }
+
+test "the admin's token can't be replaced or revoked, since it's a setting" {
+  with_server(() => {
+    ines = hire("Inés", "manager")
+    expect ines.client.post("/accounts/1/token", "").text_at("code") == "admin_token"
+    expect ines.client.delete("/accounts/1/token").text_at("code") == "admin_token"
+    expect manager().delete("/accounts/{ines.id}/token").status() == 204
+    expect ines.client.get("/accounts").status() == 401
+  })
+}
