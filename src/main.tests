@@ -1,33 +1,42 @@
+import json
 import keys
 import server/access_test { Customer }
 import server/request_search
-import server/scenarios
+import server/scenarios { TestClient }
 import server/test_db
 import ./scenes { at, february, manager, with_server }
 
 with scenarios
 with Keys, KeyChecks = scenes.server_keys()
 
-// A crew, with a foreman and a picker, that has worked on a block of its own.
-fn set_up_crew(name: Str) -> Customer {
-  scenes.set_rate("2027-02-01", 10_000, bonus: 1000)
-  scenes.set_minimum("2027-02-01", 3000)
-  (crew, picker, block) =
-    (scenes.add_crew(name), scenes.hire("{name} picker"), scenes.add_block(name))
+fn read_two_pages(client: TestClient, path: Str) {
+  _ = client.get("{path}&after={client.get(path).text_at("next")}")
+}
 
-  _ = crew.check_in([picker], block, at("06:00"), at("07:00"))
-  stint = crew.check_in([picker], block, at("08:00")).int_at("items.0.id")
+// A crew, with a foreman and two pickers, that has worked on a block of its own.
+fn set_up_crew(name: Str) -> Customer {
+  for from_day in ["2027-01-01", "2027-02-01"] {
+    scenes.set_rate(from_day, 10_000, bonus: 1000)
+    scenes.set_minimum(from_day, 3000)
+  }
+
+  (crew, block) = (scenes.add_crew(name), scenes.add_block(name))
+  (picker, partner) = (scenes.hire("{name} picker"), scenes.hire("{name} partner"))
+
+  early = crew.check_in([picker], block, at("06:00"), at("07:00")).int_at("items.0.id")
+  _ = crew.correct(early, "started_at", at("06:30"))
+  _ = crew.check_in([picker, partner], block, at("08:00"))
   _ = crew.fill(block, at("09:00"))
   _ = crew.grade(crew.fill(block, at("10:00")).int_at("id"), "passed")
-  _ = crew.check_out(at("12:00"))
-  _ = crew.correct(stint, "started_at", at("07:30"))
+  leaving = json.object().put("picker_ids", [picker.id, partner.id]).put("ended_at", at("12:00"))
+  _ = crew.foreman.post("/crews/{crew.id}/check-outs", leaving.finish())
   mistake = crew.check_in([picker], block, at("13:00")).int_at("items.0.id")
   _ = crew.foreman.delete("/crews/{crew.id}/stints/{mistake}")
 
   _ = picker.pay()
+  for list in ["rates", "minimums"] { read_two_pages(picker.client, "/{list}?limit=1") }
   for list in ["stints", "bins"] {
-    path = "/crews/{crew.id}/{list}?day=2027-02-22"
-    _ = crew.foreman.get("{path}&after={crew.foreman.get("{path}&limit=1").text_at("next")}")
+    read_two_pages(crew.foreman, "/crews/{crew.id}/{list}?day=2027-02-22&limit=1")
   }
 
   _ = manager().get("/pickers/{picker.id}/pay?{february}")
