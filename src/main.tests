@@ -85,7 +85,15 @@ test "each route keeps crews apart, and each role to its own job" {
 
 // The search only sends requests as `people`, so the manager is one of them here.
 fn set_up_with_manager(name: Str) -> Customer {
-  Customer { people: [manager()] + set_up_crew(name).people }
+  people = [manager()] + set_up_crew(name).people
+
+  // It goes on until each route has saved something, which is slow for these without an example.
+  _ = manager().delete("/blocks/{scenes.add_block("{name} mistake")}")
+  _ = scenes.add_block("{name} unworked")
+  relief = json.object().put("foreman_id", scenes.hire("{name} relief", "foreman").id)
+  _ = manager().put("/crews/{scenes.add_crew("{name} spare").id}/foreman", relief.finish())
+
+  Customer { people }
 }
 
 test "no request gets a 500 or a panic" (seed: request_search.Seed) {
