@@ -76,12 +76,13 @@ Send `Authorization: Bearer TOKEN`. Money is in whole pesos, and times are RFC 3
 - A picker gets one share of each bin that they were present for, and of no other. Shares of a bin's
   pay are equal to within a peso, and so are shares of its bonus. A sheet's bin pay and bonus are the
   sums of that picker's own shares.
-- Everyone who worked has a sheet, whose total reaches the minimum for all of their time that day. A
-  top-up is the least that does so. Measuring a stint's length is only tested.
+- Everyone who worked has one sheet, whose total reaches the minimum for all of their time that day.
+  A top-up is the least that does so. Measuring a stint's length is only tested.
 - A top-up is charged in full, and only to lines of the sheet that paid less than the minimum. The
   blocks' costs grow by exactly what the sheets pay. That each line names the right block, and has
   its proportion of the top-up, is only tested.
 - A block is flagged just when its topped-up time is more than the given percentage of its time.
+  Adding those times up over a period is only tested.
 
 **Kept by the database, on every write:** a picker's stints on a day never overlap, and every bin has
 a picker present.

@@ -87,6 +87,13 @@ fn share_bin(edit paid: List<PaidStint>, bin: Bin, dealt: Size) {
   }
 }
 
+spec fn is_equal_share(share: Share, bin: Bin, stints: [Stint]) -> Bool {
+  present = stints.count(stint => stint.was_present_for(bin))
+  share.bin_id == bin.id
+    and is_equal_part(share.pay, bin.pay, present)
+    and is_equal_part(share.bonus, bin.bonus, present)
+}
+
 // Returns each stint with its shares. The order of the bins and the stints decides who gets the odd
 // pesos, but one crew's shares never depend on another's.
 pub fn share_bins(bins: [Bin], stints: [Stint]) -> List<PaidStint> {
@@ -98,6 +105,13 @@ pub fn share_bins(bins: [Bin], stints: [Stint]) -> List<PaidStint> {
   claim every each in result {
     each.shares.map(share => share.bin_id)
       == bins.filter(bin => each.stint.was_present_for(bin)).map(bin => bin.id)
+  }
+
+  // Each of those is an equal part of its bin.
+  claim every each in result {
+    every share in each.shares {
+      any bin in bins { is_equal_share(share, bin, stints) }
+    }
   }
 
   var paid = stints.map(stint => PaidStint { stint, shares: [] })
@@ -112,6 +126,15 @@ pub fn share_bins(bins: [Bin], stints: [Stint]) -> List<PaidStint> {
           .filter(earlier => each.stint.was_present_for(earlier))
           .map(earlier => earlier.id)
     }
+
+    invariant every each in paid {
+      every share in each.shares {
+        any source in bins { is_equal_share(share, source, stints) }
+      }
+    }
+
+    prove paid.count(each => each.stint.was_present_for(bin))
+      == stints.count(stint => stint.was_present_for(bin))
 
     edit dealt = dealt_by_crew.get_or_insert(bin.crew_id, 0)
     share_bin(edit paid, bin, dealt)

@@ -122,9 +122,18 @@ pub spec fn adds_up(sheet: Sheet) -> Bool {
     and sheet.top_up == sheet.lines.sum(line => line.top_up)
 }
 
+// The top-up falls only on blocks that paid less than the minimum, and just their hours needed it.
+spec fn charges_slow_blocks(sheet: Sheet, hourly_minimum: Int) -> Bool {
+  every line in sheet.lines {
+    line.needed_top_up == (sheet.top_up > 0 and is_under_minimum(line.work, hourly_minimum))
+      and (line.needed_top_up or line.top_up == 0)
+  }
+}
+
 fn sheet_for(picker_id: Int, own: [PaidStint], terms: Terms) -> Sheet {
   claim result.picker_id == picker_id and adds_up(result)
   claim meets_minimum(result, terms.hourly_minimum)
+  claim charges_slow_blocks(result, terms.hourly_minimum)
   claim result.bin_pay == shares.total_pay(own) and result.bonus == shares.total_bonus(own)
   claim result.seconds == total_seconds(own, terms.open_until)
 
@@ -151,6 +160,13 @@ pub fn for_day(bins: [Bin], stints: [Stint], terms: Terms) -> List<Sheet> {
   claim result.sum(sheet => sheet.bonus) == bins.sum(bin => bin.bonus)
   claim every sheet in result {
     adds_up(sheet) and meets_minimum(sheet, terms.hourly_minimum)
+  }
+
+  claim every sheet in result { charges_slow_blocks(sheet, terms.hourly_minimum) }
+
+  // Nobody has two sheets, which could top them up twice.
+  claim every at, sheet in result {
+    every earlier in result[..at] { earlier.picker_id != sheet.picker_id }
   }
 
   // Nobody is left out, and the minimum covers all of a picker's time.
