@@ -26,3 +26,12 @@ test "a logged time is in whole seconds, and never in the future" {
     ..,
   }
 }
+
+test "every day ends where the next starts, through all of Chile's changes of clock" {
+  for days in 0..30_000 {
+    day = date("1970-01-01").plus_days(days) else panic("that's before 2053")
+    midnight = end_of(day)
+    expect [1s, 1h, 2h].all(gap => day_starting(midnight - gap) == day)
+    expect [0s, 1h, 2h].all(gap => day_starting(midnight + gap) == day.plus_days(1))
+  }
+}

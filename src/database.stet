@@ -106,5 +106,25 @@ pub Migrations is db.Schema {
         """,
       message: "that would leave a bin with no picker present to be paid for it",
     ),
+    // one_place_at_a_time only compares the stints of one day, so it needs each to stay within its
+    // own. These two aren't check constraints, which could stop a backup from being restored once
+    // Postgres has newer time zone data.
+    db_rules.always(
+      "stint_is_within_its_day",
+      "stint",
+      """
+        (stint.started_at at time zone 'America/Santiago')::date = stint.day
+          and (stint.ended_at is null
+            or stint.ended_at <= (stint.day + 1)::timestamp at time zone 'America/Santiago')
+        """,
+    ),
+    db_rules.always(
+      "bin_is_within_its_day",
+      "bin",
+      """
+        bin.filled_at > bin.day::timestamp at time zone 'America/Santiago'
+          and bin.filled_at <= (bin.day + 1)::timestamp at time zone 'America/Santiago'
+        """,
+    ),
   ]
 }
