@@ -126,5 +126,59 @@ pub Migrations is db.Schema {
           and bin.filled_at <= (bin.day + 1)::timestamp at time zone 'America/Santiago'
         """,
     ),
+    // Pay can't be worked out without a minimum for each stint and a rate for each bin. As
+    // db_rules, these would have all the foremen take turns to write, at half the speed. They need
+    // no lock, since the rules after them refuse each change that could take a minimum or a rate
+    // away.
+    db.step(
+      "stint_has_minimum",
+      """
+        create function stint_has_minimum() returns trigger language plpgsql as $$
+        begin
+          if not exists (select 1 from minimum where minimum.from_day <= new.day) then
+            raise 'a stint needs a minimum' using errcode = '23R01', constraint = tg_name;
+          end if;
+          return null;
+        end $$;
+        create trigger stint_has_minimum after insert on stint
+          for each row execute function stint_has_minimum()
+        """,
+    ),
+    db.step(
+      "bin_has_rate",
+      """
+        create function bin_has_rate() returns trigger language plpgsql as $$
+        begin
+          if not exists (
+            select 1 from block join rate using (grape, slope)
+            where block.id = new.block_id and rate.from_day <= new.day
+          ) then
+            raise 'a bin needs a rate' using errcode = '23R01', constraint = tg_name;
+          end if;
+          return null;
+        end $$;
+        create trigger bin_has_rate after insert on bin
+          for each row execute function bin_has_rate()
+        """,
+    ),
+    db_rules.on_update("stint_keeps_its_day", "stint", "new.day = old.day"),
+    db_rules.on_update(
+      "bin_keeps_its_day_and_block",
+      "bin",
+      "new.day = old.day and new.block_id = old.block_id",
+    ),
+    db_rules.on_update(
+      "block_keeps_its_grape_and_slope",
+      "block",
+      "new.grape = old.grape and new.slope = old.slope",
+    ),
+    db_rules.on_update("minimum_keeps_its_day", "minimum", "new.from_day = old.from_day"),
+    db_rules.on_update(
+      "rate_keeps_its_key",
+      "rate",
+      "new.grape = old.grape and new.slope = old.slope and new.from_day = old.from_day",
+    ),
+    db_rules.on_delete("minimum_is_never_removed", "minimum", "false"),
+    db_rules.on_delete("rate_is_never_removed", "rate", "false"),
   ]
 }

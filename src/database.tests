@@ -3,6 +3,7 @@ import keys
 import sql
 import server/scenarios
 import server/test_db
+import ./main
 import ./scenes { at, with_vineyard }
 
 with scenarios
@@ -71,5 +72,82 @@ test "the database and the routes agree on where a day ends when the clocks chan
       expect v.red.fill(v.north, to).text_at("day") == day
       expect v.ana.client.get("/my-pay?from={day}&to={day}").int_at("total") == hours * 3000
     }
+  })
+}
+
+test "the database refuses a stint with no minimum, and a bin with no rate" {
+  with_vineyard(v => {
+    for (day, expected) in [("2027-01-31", "stint_has_minimum"), ("2027-02-01", "saved")] {
+      expect outcome("""
+        insert into stint (picker_id, crew_id, block_id, day, started_at)
+        values ({v.ana.id}, {v.red.id}, {v.north}, {day}::date, ({day} || 'T12:00Z')::timestamptz)
+        """)
+        .contains(expected)
+    }
+
+    hill = scenes.add_block("Hill", grape: "syrah", slope: "steep")
+    _ = v.red.check_in([v.ana], hill, at("08:00"))
+    for (from_day, grape, slope, expected) in [
+      ("2027-02-22", "syrah", "flat", "bin_has_rate"),
+      ("2027-02-22", "merlot", "steep", "bin_has_rate"),
+      ("2027-02-23", "syrah", "steep", "bin_has_rate"),
+      ("2027-02-22", "syrah", "steep", "saved"),
+    ] {
+      scenes.set_rate(from_day, 14_000, 0, grape, slope)
+      expect outcome("""
+        insert into bin (crew_id, block_id, day, filled_at, kilos)
+        values ({v.red.id}, {hill}, '2027-02-22', {at("09:00")}::timestamptz, 400)
+        """)
+        .contains(expected)
+    }
+  })
+}
+
+test "the database refuses each change that could leave logged work with no minimum or rate" {
+  with_vineyard(v => {
+    _ = v.red.check_in([v.ana], v.north, at("08:00"), at("09:00"))
+    expect outcome("""
+      update stint set day = day - 30,
+        started_at = started_at - interval '720h', ended_at = ended_at - interval '720h'
+      """)
+      .contains("stint_keeps_its_day")
+
+    _ = v.red.fill(v.north, at("09:00"))
+    hill = scenes.add_block("Hill", slope: "steep")
+    expect outcome(
+      "with moved as (update stint set block_id = {hill}) update bin set block_id = {hill}"
+    ).contains("bin_keeps_its_day_and_block")
+    expect outcome("update block set grape = 'syrah'").contains("block_keeps_its_grape_and_slope")
+    expect outcome("update block set slope = 'steep'").contains("block_keeps_its_grape_and_slope")
+    expect outcome("update minimum set from_day = '2027-02-23'").contains("minimum_keeps_its_day")
+    expect outcome("update rate set from_day = '2027-02-23'").contains("rate_keeps_its_key")
+    expect outcome("update rate set grape = 'syrah'").contains("rate_keeps_its_key")
+    expect outcome("update rate set slope = 'steep'").contains("rate_keeps_its_key")
+    expect outcome("delete from minimum").contains("minimum_is_never_removed")
+    expect outcome("delete from rate").contains("rate_is_never_removed")
+
+    // The manager can still replace them.
+    scenes.set_rate("2027-02-01", 2000)
+    scenes.set_minimum("2027-02-01", 3500)
+    expect (v.ana.pay().int_at("days.0.bin_pay"), v.ana.pay().int_at("total")) == (2000, 3500)
+  })
+}
+
+test "a database that was in use before these rules takes them on, and pays as it did" {
+  steps = Migrations.steps
+  old_log: Sql = """
+    insert into account (name, role) values ('Ana', 'picker');
+    insert into crew (name, foreman_id) values ('Red', 1);
+    insert into block (name, grape, slope) values ('North', 'merlot', 'flat');
+    insert into rate values ('merlot', 'flat', '2027-02-22', 10000, 0);
+    insert into minimum values ('2027-02-22', 3000);
+    insert into stint (picker_id, crew_id, block_id, day, started_at, ended_at)
+      values (2, 1, 1, '2027-02-22', '2027-02-22 00:00-03', '2027-02-23 00:00-03');
+    insert into bin (crew_id, block_id, day, filled_at, kilos)
+      values (1, 1, '2027-02-22', '2027-02-23 00:00-03', 400)
+    """
+  test_db.run(main.main, steps[..9], inserts: [old_log], () => {
+    expect scenes.manager().get("/pay-sheets?day=2027-02-22").int_at("total") == 72_000
+    expect outcome("delete from rate").contains("rate_is_never_removed")
   })
 }
