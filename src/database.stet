@@ -93,7 +93,8 @@ pub Migrations is db.Schema {
         """,
     ),
     // A bin's pay has to have someone to go to. This means by "present" what Stint.was_present_for
-    // does, and it also refuses a change of attendance that would take a bin's last picker away.
+    // does, as a test checks. It also refuses a change of attendance that would take a bin's last
+    // picker away.
     db_rules.always(
       "bin_has_pickers",
       "bin",

@@ -1,10 +1,12 @@
 // These write straight to the database, as a route that forgot a check would.
 import keys
 import sql
+import time
 import server/scenarios
 import server/test_db
 import ./main
 import ./scenes { at, with_vineyard }
+import ./shares { Bin, Stint }
 
 with scenarios
 with Keys, KeyChecks = scenes.server_keys()
@@ -151,3 +153,39 @@ test "a database that was in use before these rules takes them on, and pays as i
     expect outcome("delete from rate").contains("rate_is_never_removed")
   })
 }
+
+// If the database were the looser, a day's pay couldn't be read. If it were the stricter, it would
+// refuse a bin that someone had picked.
+test "bin_has_pickers and was_present_for mean the same by present" {
+  with_vineyard(v => {
+    (from, to) = (moment(at("08:00")), moment(at("12:00")))
+    edges = [from - 1us, from, from + 1us, to - 1us, to, to + 1us, moment(at("00:00", 23))]
+    _ = v.red.check_in([v.ana], v.north, at("08:00"))
+    for ended_at in [none, some(to)] {
+      expect outcome("update stint set ended_at = {ended_at}") == "saved"
+      stint = Stint {
+        picker_id: v.ana.id,
+        crew_id: v.red.id,
+        block_id: v.north,
+        started_at: from,
+        ended_at,
+      }
+
+      for (crew_id, block_id) in [(v.red.id, v.north), (v.red.id, v.south), (v.blue.id, v.north)] {
+        for filled_at in edges {
+          is_present =
+            stint.was_present_for(Bin { id: 1, crew_id, block_id, filled_at, pay: 1, bonus: 0 })
+          expect outcome("""
+            insert into bin (crew_id, block_id, day, filled_at, kilos)
+            values ({crew_id}, {block_id}, '2027-02-22', {filled_at}, 400)
+            """)
+            .contains(if is_present { "saved" } else { "no picker present" })
+        }
+      }
+
+      expect outcome("delete from bin") == "saved"
+    }
+  })
+}
+
+fn moment(text: Str) -> Moment { time.parse(text) else panic("that's a time") }
