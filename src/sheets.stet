@@ -32,6 +32,15 @@ pub data Sheet {
 pub data Terms { hourly_minimum: Size, open_until: Moment }
 
 pub fn seconds_worked(stint: Stint, open_until: Moment) -> Size {
+  // Every whole second from the start to the end is counted, and no other.
+  spec end = if stint.ended_at is some(left_at) { left_at } else { open_until }
+  spec micros = end.micros() - stint.started_at.micros()
+  claim if micros < 0 {
+    result == 0
+  } else {
+    result * 1_000_000 <= micros < (result + 1) * 1_000_000
+  }
+
   // A stint that's just been logged by a server whose clock is ahead hasn't begun yet.
   max(((stint.ended_at else open_until) - stint.started_at).seconds(), 0)
 }
@@ -59,6 +68,8 @@ fn charge(top_up: Size, works: [Work], hourly_minimum: Size) -> List<Line> {
       and (line.needed_top_up or line.top_up == 0)
   }
 
+  claim every line in result { has_its_part(line, top_up, works, hourly_minimum) }
+
   if top_up == 0 {
     return works.map(work => Line { work, top_up: 0, needed_top_up: false })
   }
@@ -77,8 +88,43 @@ spec fn is_under_minimum(work: Work, hourly_minimum: Int) -> Bool {
   (work.bin_pay + work.bonus) * 3600 < hourly_minimum * work.seconds
 }
 
+spec fn short_by(work: Work, hourly_minimum: Int) -> Int {
+  if not is_under_minimum(work, hourly_minimum) { return 0 }
+  hourly_minimum * work.seconds - (work.bin_pay + work.bonus) * 3600
+}
+
+// To within a peso, the line's part of the top-up is its part of all that the blocks fell short by.
+spec fn has_its_part(line: Line, top_up: Int, works: [Work], hourly_minimum: Int) -> Bool {
+  whole = works.sum(work => short_by(work, hourly_minimum))
+  top_up == 0
+    or (line.top_up - 1) * whole
+      < top_up * short_by(line.work, hourly_minimum)
+      < (line.top_up + 1) * whole
+}
+
 spec fn total_seconds(paid: [PaidStint], open_until: Moment) -> Int {
   paid.sum(each => seconds_worked(each.stint, open_until))
+}
+
+// The work is what these stints come to on the block that it names.
+spec fn is_work_on_its_block(work: Work, own: [PaidStint], open_until: Moment) -> Bool {
+  there = own.filter(each => each.stint.block_id == work.block_id)
+  there.size > 0
+    and work.seconds == total_seconds(there, open_until)
+    and work.bin_pay == shares.total_pay(there)
+    and work.bonus == shares.total_bonus(there)
+    and work.is_provisional == there.any(each => each.stint.ended_at is none)
+}
+
+// Each block that these stints were on is listed once, with the work that was done there.
+spec fn lists_each_block(works: [Work], own: [PaidStint], open_until: Moment) -> Bool {
+  every work in works { is_work_on_its_block(work, own, open_until) }
+    and every each in own {
+      any work in works { work.block_id == each.stint.block_id }
+    }
+    and every at, work in works {
+      every earlier in works[..at] { earlier.block_id != work.block_id }
+    }
 }
 
 fn work_on(block_id: Int, there: [PaidStint], open_until: Moment) -> Work {
@@ -98,6 +144,7 @@ fn work_by_block(own: [PaidStint], open_until: Moment) -> List<Work> {
   claim result.sum(work => work.bin_pay) == shares.total_pay(own)
   claim result.sum(work => work.bonus) == shares.total_bonus(own)
   claim result.sum(work => work.seconds) == total_seconds(own, open_until)
+  claim lists_each_block(result, own, open_until)
 
   by_block = own.group_by(block_of)
   proof groups_add_up(own, block_of, by_block, open_until)
@@ -122,13 +169,22 @@ pub spec fn adds_up(sheet: Sheet) -> Bool {
     and sheet.top_up == sheet.lines.sum(line => line.top_up)
 }
 
+// The shares that a picker is shown come to their sheet's bin pay and bonus.
+pub spec fn shares_add_up(sheet: Sheet) -> Bool {
+  sheet.bin_pay == sheet.shares.sum(share => share.pay)
+    and sheet.bonus == sheet.shares.sum(share => share.bonus)
+}
+
 // The top-up falls only on blocks that paid less than the minimum, and just their hours needed it.
 spec fn charges_slow_blocks(sheet: Sheet, hourly_minimum: Int) -> Bool {
   every line in sheet.lines {
     line.needed_top_up == (sheet.top_up > 0 and is_under_minimum(line.work, hourly_minimum))
       and (line.needed_top_up or line.top_up == 0)
+      and has_its_part(line, sheet.top_up, works_of(sheet), hourly_minimum)
   }
 }
+
+spec fn works_of(sheet: Sheet) -> [Work] { sheet.lines.map(line => line.work) }
 
 fn sheet_for(picker_id: Int, own: [PaidStint], terms: Terms) -> Sheet {
   claim result.picker_id == picker_id and adds_up(result)
@@ -136,7 +192,10 @@ fn sheet_for(picker_id: Int, own: [PaidStint], terms: Terms) -> Sheet {
   claim charges_slow_blocks(result, terms.hourly_minimum)
   claim result.bin_pay == shares.total_pay(own) and result.bonus == shares.total_bonus(own)
   claim result.seconds == total_seconds(own, terms.open_until)
+  claim lists_each_block(works_of(result), own, terms.open_until)
+  claim result.shares == own.flat_map(each => each.shares) and shares_add_up(result)
 
+  proof listed_shares_add_up(own)
   works = work_by_block(own, terms.open_until)
   seconds = works.sum(work => work.seconds)
   bin_pay = works.sum(work => work.bin_pay)
@@ -159,7 +218,7 @@ pub fn for_day(bins: [Bin], stints: [Stint], terms: Terms) -> List<Sheet> {
   claim result.sum(sheet => sheet.bin_pay) == bins.sum(bin => bin.pay)
   claim result.sum(sheet => sheet.bonus) == bins.sum(bin => bin.bonus)
   claim every sheet in result {
-    adds_up(sheet) and meets_minimum(sheet, terms.hourly_minimum)
+    adds_up(sheet) and shares_add_up(sheet) and meets_minimum(sheet, terms.hourly_minimum)
   }
 
   claim every sheet in result { charges_slow_blocks(sheet, terms.hourly_minimum) }
@@ -178,10 +237,14 @@ pub fn for_day(bins: [Bin], stints: [Stint], terms: Terms) -> List<Sheet> {
     sheet.seconds == seconds_of(sheet.picker_id, stints, terms.open_until)
   }
 
-  // What's on a sheet is that picker's own shares.
+  // What's on a sheet is that picker's own shares, each on the line of the block where it was
+  // earned.
   claim every sheet in result {
     own = shares.share_bins(bins, stints).filter(each => each.stint.picker_id == sheet.picker_id)
-    sheet.bin_pay == shares.total_pay(own) and sheet.bonus == shares.total_bonus(own)
+    sheet.bin_pay == shares.total_pay(own)
+      and sheet.bonus == shares.total_bonus(own)
+      and sheet.shares == own.flat_map(each => each.shares)
+      and lists_each_block(works_of(sheet), own, terms.open_until)
   }
 
   paid = shares.share_bins(bins, stints)
@@ -206,6 +269,11 @@ proof fn own_seconds(picker_id: Int, paid: [PaidStint], stints: [Stint], open_un
   require paid.map(each => each.stint) == stints
   claim total_seconds(paid.filter(each => picker_of(each) == picker_id), open_until)
     == seconds_of(picker_id, stints, open_until)
+}
+
+proof fn listed_shares_add_up(own: [PaidStint]) {
+  claim own.flat_map(each => each.shares).sum(share => share.pay) == shares.total_pay(own)
+  claim own.flat_map(each => each.shares).sum(share => share.bonus) == shares.total_bonus(own)
 }
 
 proof fn groups_add_up(

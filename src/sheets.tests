@@ -39,3 +39,8 @@ test "a stint with no end counts so far, and is provisional" {
   expect sheets.map(sheet => (sheet.total, sheet.lines[0].work.is_provisional))
     == [(6000, true), (0, true), (3000, false)]
 }
+
+test "the highest minimum for the longest day doesn't overflow" {
+  terms = Terms { hourly_minimum: 1_000_000, open_until: hour(25) }
+  expect for_day([], [stint(1, 0, none)], terms)[0].lines[0].top_up == 25_000_000
+}
