@@ -184,7 +184,12 @@ pub data DayLog { day: Date, stints: sql.Rows<Stints>, bins: sql.Rows<Bins> }
 
 pub fn all_stints(_: Manager) -> sql.Rows<Stints> { Stints.rows().read_only() }
 pub fn all_bins(_: Manager) -> sql.Rows<Bins> { Bins.rows().read_only() }
-pub fn whole_log(_: Manager, day: Date) -> DayLog { log_of(day) }
+
+pub fn whole_log(_: Manager, day: Date) -> DayLog {
+  claim result.day == day
+
+  log_of(day)
+}
 
 fn log_of(day: Date) -> DayLog {
   DayLog {

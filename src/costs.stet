@@ -25,57 +25,82 @@ pub fn Cost.is_flagged(self, above: Percent) -> Bool {
   @topped_up_seconds > @seconds * above / 100
 }
 
-// By the block's id. A block that nobody has worked on isn't here.
-pub type Costs = Map<Int, Cost>
+pub spec fn lines_of(paid: [Sheet]) -> [Line] { paid.flat_map(sheet => sheet.lines) }
 
-pub fn cost_of(costs: Costs, block_id: Int) -> Cost { costs.get(block_id) else Cost {} }
-
-spec fn total_cost(costs: Costs) -> Int {
-  costs.values().sum(cost => cost.bin_pay + cost.bonus + cost.top_up)
+pub spec fn lines_on(block_id: Int, lines: [Line]) -> [Line] {
+  lines.filter(line => line.work.block_id == block_id)
 }
 
-spec fn pay_for(line: Line) -> Int { line.work.bin_pay + line.work.bonus + line.top_up }
+pub spec fn topped_up_seconds(lines: [Line]) -> Int {
+  lines.sum(line => if line.needed_top_up { line.work.seconds } else { 0 })
+}
 
-// The line goes to its own block, and no other block changes.
-fn add_line(edit costs: Costs, line: Line) {
-  claim total_cost(costs) == total_cost(old costs) + pay_for(line)
+pub spec fn is_sum_of(cost: Cost, lines: [Line]) -> Bool {
+  cost.seconds == lines.sum(line => line.work.seconds)
+    and cost.topped_up_seconds == topped_up_seconds(lines)
+    and cost.bin_pay == lines.sum(line => line.work.bin_pay)
+    and cost.bonus == lines.sum(line => line.work.bonus)
+    and cost.top_up == lines.sum(line => line.top_up)
+    and cost.is_provisional == lines.any(line => line.work.is_provisional)
+}
+
+pub type Costs {
+  by_block: Map<Int, Cost> = Map(),  // A block that nobody has worked on isn't here.
+  pub readonly lines: ProofOnly<List<Line>> = proof_only([]),  // All that have been added.
+}
+  // Each block's cost is the sum of the lines that name it.
   claim every id: Int {
-    id == line.work.block_id or costs.get(id) == (old costs).get(id)
+    is_sum_of(@by_block.get(id) else Cost {}, lines_on(id, @lines))
   }
 
-  spec before = cost_of(old costs, line.work.block_id)
-  claim costs.get(line.work.block_id) is some(after)
-    and after.seconds == before.seconds + line.work.seconds
-    and after.topped_up_seconds - before.topped_up_seconds
-      == if line.needed_top_up { line.work.seconds } else { 0 }
+pub fn Costs.new() -> Costs { Costs {} }
 
-  edit cost = costs.get_or_insert(line.work.block_id, Cost {})
+pub fn Costs.of_block(self, block_id: Int) -> Cost {
+  claim is_sum_of(result, lines_on(block_id, @lines))
+
+  @by_block.get(block_id) else Cost {}
+}
+
+spec fn total_cost(costs: Costs) -> Int {
+  costs.by_block.values().sum(cost => cost.bin_pay + cost.bonus + cost.top_up)
+}
+
+pub spec fn pay_for(line: Line) -> Int { line.work.bin_pay + line.work.bonus + line.top_up }
+
+fn Costs.add_line(edit self, line: Line) {
+  claim total_cost(self) == total_cost(old self) + pay_for(line)
+  claim @lines == old @lines + [line]
+
+  edit cost = @by_block.get_or_insert(line.work.block_id, Cost {})
   cost.seconds += line.work.seconds
   if line.needed_top_up { cost.topped_up_seconds += line.work.seconds }
   cost.bin_pay += line.work.bin_pay
   cost.bonus += line.work.bonus
   cost.top_up += line.top_up
   if line.work.is_provisional { cost.is_provisional = true }
+  @lines = proof_only(@lines + [line])
 }
 
-fn add_sheet(edit costs: Costs, sheet: Sheet) {
-  claim if sheets.adds_up(sheet) { total_cost(costs) == total_cost(old costs) + sheet.total }
+fn Costs.add_sheet(edit self, sheet: Sheet) {
+  claim if sheets.adds_up(sheet) { total_cost(self) == total_cost(old self) + sheet.total }
+  claim @lines == old @lines + sheet.lines
 
   for done, line in sheet.lines {
-    invariant total_cost(costs)
-      == total_cost(old costs)
+    invariant total_cost(self)
+      == total_cost(old self)
         + sheet.lines[..done].sum(each => each.work.bin_pay)
         + sheet.lines[..done].sum(each => each.work.bonus)
         + sheet.lines[..done].sum(each => each.top_up)
 
-    add_line(edit costs, line)
+    @add_line(line)
   }
 }
 
 // The blocks' costs grow by exactly what the pickers are paid.
-pub fn add_day(edit costs: Costs, day: [Sheet]) {
+pub fn Costs.add_day(edit self, day: [Sheet]) {
   proved require every sheet in day { sheets.adds_up(sheet) }
-  claim total_cost(costs) == total_cost(old costs) + day.sum(sheet => sheet.total)
+  claim total_cost(self) == total_cost(old self) + day.sum(sheet => sheet.total)
+  claim @lines == old @lines + lines_of(day)
 
-  for sheet in day { add_sheet(edit costs, sheet) }
+  for sheet in day { @add_sheet(sheet) }
 }

@@ -33,7 +33,7 @@ pub fn days_worked(edit tx: Tx, stints: sql.Rows<Stints>, period: Period) -> Lis
 // the same for every reader.
 pub fn work_out(edit tx: Tx, log: DayLog, now: Moment) -> Payday? {
   claim if succeeds and result is some(payday) {
-    every sheet in payday.sheets { sheets.adds_up(sheet) }
+    payday.day == log.day and every sheet in payday.sheets { sheets.adds_up(sheet) }
   }
 
   stints = tx.all<Stint>("""

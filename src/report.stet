@@ -1,4 +1,6 @@
 // The manager's report of what each block cost to harvest.
+part proofs/report
+
 import json { Json }
 import sql { Row }
 import server/db { Tx }
@@ -8,8 +10,9 @@ import ./access { Manager }
 import ./bins { Kilos }
 import ./blocks { Block, Slope }
 import ./calendar { Period }
-import ./costs { Cost, Percent }
-import ./payroll
+import ./costs { Cost, Costs, Percent }
+import ./payroll { Payday }
+import ./sheets { Line, Sheet }
 
 pub fn add_routes(edit router: http.Router<Text>) {
   router.with(payroll.route_limits, group => group.query("GET /block-costs", show_costs))
@@ -41,15 +44,90 @@ data Report is Json { total: Int, flag_above_percent: Int, blocks: List<BlockCos
 data Threshold is http.Query { flag_above_percent: Percent = 25 }
 data Harvest is Row { block: Block, bins: Int, kilos: Kilos }
 
-fn show_costs(manager: Manager, edit tx: Tx, period: Period, threshold: Threshold) -> Report {
-  now = Clock.now()
-  var by_block = Map<Int, Cost>()
-  for day in payroll.days_worked(edit tx, access.all_stints(manager), period) {
-    payday = payroll.work_out(edit tx, access.whole_log(manager, day), now)
-      else panic("someone worked that day")
-    costs.add_day(edit by_block, payday.sheets)
+// The row's figures are the sums of these lines, and its flag and cost per kilo follow from those.
+spec fn reports(row: BlockCost, lines: [Line], flag_above: Int) -> Bool {
+  seconds = lines.sum(line => line.work.seconds)
+  topped_up = costs.topped_up_seconds(lines)
+  row.bin_pay == lines.sum(line => line.work.bin_pay)
+    and row.bonus == lines.sum(line => line.work.bonus)
+    and row.top_up == lines.sum(line => line.top_up)
+    and row.total == lines.sum(costs.pay_for)
+    and is_nearest(row.hours, seconds, 3600)
+    and is_nearest(row.topped_up_hours, topped_up, 3600)
+    and row.is_flagged == (topped_up * 100 > flag_above * seconds)
+    and row.is_provisional == lines.any(line => line.work.is_provisional)
+    and if row.cost_per_kilo is some(cost) {
+      is_nearest(cost, row.total * 10, row.kilos.units)
+    } else {
+      row.kilos == 0
+    }
+}
+
+// `shown` is `amount / per` to the nearest hundredth, with a half rounded up.
+spec fn is_nearest(shown: Hundredths, amount: Int, per: Int) -> Bool {
+  (2 * shown.units - 1) * per <= 200 * amount < (2 * shown.units + 1) * per
+}
+
+// Each day that has been worked out for this report.
+spec fn paydays() -> [Payday] {
+  payroll.work_out.calls.flat_map(call => if call.result is some(some(payday)) {
+    [payday]
+  } else {
+    []
+  })
+}
+
+spec fn sheets_of(days: [Payday]) -> [Sheet] { days.flat_map(payday => payday.sheets) }
+
+fn costs_over(manager: Manager, edit tx: Tx, period: Period) -> Costs {
+  claim if succeeds { result.lines == costs.lines_of(sheets_of(paydays())) }
+  claim if succeeds {
+    every sheet in sheets_of(paydays()) { sheets.adds_up(sheet) }
   }
 
+  // No day that was worked is left out, or counted twice.
+  claim if succeeds {
+    last payroll.days_worked returned worked and paydays().map(payday => payday.day) == worked
+  }
+
+  now = Clock.now()
+  var by_block = Costs()
+  days = payroll.days_worked(edit tx, access.all_stints(manager), period)
+  for done, day in days {
+    invariant by_block.lines == costs.lines_of(sheets_of(paydays()))
+    invariant every sheet in sheets_of(paydays()) { sheets.adds_up(sheet) }
+    invariant paydays().map(each => each.day) == days[..done]
+
+    spec earlier = paydays()
+    payday = payroll.work_out(edit tx, access.whole_log(manager, day), now)
+      else panic("someone worked that day")
+    prove payday.day == day
+    prove identical(paydays(), earlier + [payday])
+    by_block.add_day(payday.sheets)
+  }
+
+  by_block
+}
+
+spec fn has_row_for_each(rows: [BlockCost], lines: [Line]) -> Bool {
+  every line in lines { rows.count(row => row.block_id == line.work.block_id) == 1 }
+}
+
+fn show_costs(manager: Manager, edit tx: Tx, period: Period, threshold: Threshold) -> Report {
+  claim before payroll.days_worked(_, _, asked) { asked == period }
+  claim if succeeds {
+    lines = costs.lines_of(sheets_of(paydays()))
+    every row in result.blocks {
+      reports(row, costs.lines_on(row.block_id, lines), threshold.flag_above_percent)
+    }
+  }
+
+  // The total is what the pickers are paid, as long as the query below lists each block once.
+  claim if succeeds and has_row_for_each(result.blocks, costs.lines_of(sheets_of(paydays()))) {
+    result.total == sheets_of(paydays()).sum(sheet => sheet.total)
+  }
+
+  by_block = costs_over(manager, edit tx, period)
   harvests = tx.all<Harvest>("""
     select block.*, coalesce(picked.bins, 0) as bins, coalesce(picked.kilos, 0) as kilos
     from {access.blocks()} left join (
@@ -59,11 +137,18 @@ fn show_costs(manager: Manager, edit tx: Tx, period: Period, threshold: Threshol
     order by block.id
     """)
   above = threshold.flag_above_percent
-  rows = harvests.map(each => describe(each, costs.cost_of(by_block, each.block.id.value), above))
+  rows = harvests.map(each => describe(each, by_block.of_block(each.block.id.value), above))
+  proof rows_add_up(rows, by_block.lines)
+  proof lines_add_up(sheets_of(paydays()))
   Report { total: rows.sum(row => row.total), flag_above_percent: above, blocks: rows }
 }
 
 fn describe(harvest: Harvest, cost: Cost, flag_above: Percent) -> BlockCost {
+  claim result.block_id == harvest.block.id.value
+  claim every lines: [Line] {
+    if costs.is_sum_of(cost, lines) { reports(result, lines, flag_above) }
+  }
+
   BlockCost {
     block_id: harvest.block.id.value,
     name: harvest.block.name,
@@ -89,5 +174,8 @@ fn per_kilo(pesos: Int, kilos: Kilos) -> Hundredths? {
 }
 
 fn ratio(amount: Int, per: Int) -> Hundredths {
+  require amount >= 0 and per > 0
+  claim is_nearest(result, amount, per)
+
   Hundredths.from_ratio(amount, per, :half_up) else panic("no harvest is that large")
 }
