@@ -7,7 +7,7 @@ import server/http
 import ./access { DayLog, Stints }
 import ./bins { Quality }
 import ./calendar { Period }
-import ./rates
+import ./rates { BlockRate }
 import ./shares { Bin, Stint }
 import ./sheets { Sheet, Terms }
 
@@ -33,7 +33,37 @@ pub fn days_worked(edit tx: Tx, stints: sql.Rows<Stints>, period: Period) -> Lis
 // the same for every reader.
 pub fn work_out(edit tx: Tx, log: DayLog, now: Moment) -> Payday? {
   claim if succeeds and result is some(payday) {
-    payday.day == log.day and every sheet in payday.sheets { sheets.adds_up(sheet) }
+    payday.day == log.day and every sheet in payday.sheets {
+      sheets.adds_up(sheet)
+        and sheets.shares_add_up(sheet)
+        and sheets.meets_minimum(sheet, payday.hourly_minimum)
+    }
+  }
+
+  claim if succeeds {
+    last Tx.all<Stint> returned worked and (result is none) == worked.is_empty()
+  }
+
+  // The sheets come from the rows that this call read, at that day's own rates and minimum, and
+  // from nothing else. So no other day can make up for this one.
+  claim before rates.in_force(_, day) { day == log.day }
+  claim before rates.hourly_minimum(_, day) { day == log.day }
+  claim if succeeds and result is some(payday) {
+    last rates.hourly_minimum returned minimum
+      and minimum == payday.hourly_minimum
+      and last sheets.for_day returned found
+      and found == payday.sheets
+  }
+
+  claim before sheets.for_day(given_bins, given_stints, given_terms) {
+    last Tx.all<Stint> returned worked
+      and given_stints == worked
+      and last Tx.all<LoggedBin> returned filled
+      and last rates.in_force returned in_force
+      and are_priced(given_bins, filled, in_force)
+      and last rates.hourly_minimum returned minimum
+      and minimum == given_terms.hourly_minimum
+      and given_terms.open_until == min(now, calendar.end_of(log.day))
   }
 
   stints = tx.all<Stint>("""
@@ -56,7 +86,24 @@ pub fn work_out(edit tx: Tx, log: DayLog, now: Moment) -> Payday? {
   Payday { day: log.day, hourly_minimum, sheets: sheets.for_day(priced, stints, terms) }
 }
 
-fn price(bin: LoggedBin, rate: rates.BlockRate) -> Bin {
+// A bin pays its rate whatever its check found, and earns the bonus just if it passed.
+spec fn is_priced(bin: Bin, logged: LoggedBin, rate: BlockRate) -> Bool {
+  (bin.id, bin.crew_id, bin.block_id, bin.filled_at)
+      == (logged.id, logged.crew_id, logged.block_id, logged.filled_at)
+    and bin.pay == rate.per_bin
+    and bin.bonus == if logged.quality is :passed { rate.bonus } else { 0 }
+}
+
+// Each bin that was logged is here once, at its own block's rate.
+spec fn are_priced(priced: [Bin], logged: [LoggedBin], rate_by_block: Map<Int, BlockRate>) -> Bool {
+  priced.size == logged.size and every at, bin in logged {
+    rate_by_block.get(bin.block_id) is some(rate) and is_priced(priced[at], bin, rate)
+  }
+}
+
+fn price(bin: LoggedBin, rate: BlockRate) -> Bin {
+  claim is_priced(result, bin, rate)
+
   Bin {
     id: bin.id,
     crew_id: bin.crew_id,
