@@ -218,6 +218,7 @@ pub fn PayReader.stints(self) -> sql.Rows<Stints> {
 
 // A share depends on who else was there, so this has the log of each crew that the picker was in.
 // Of the sheets that come from it, only the picker's own is complete, and only that may be shown.
+// sheets.picker_and_manager_agree needs those crews' whole day, since it decides the odd pesos.
 pub fn PayReader.crews_log(self, day: Date) -> DayLog {
   log = log_of(day)
   own = @stints().where("day = {day}")

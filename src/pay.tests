@@ -28,6 +28,33 @@ test "a picker who moves gets a share of each crew's bins for the time that they
   })
 }
 
+// The proof that they agree supposes that the picker's query finds the whole day of each of their
+// crews, in the manager's order. Here a narrower one, or another order, would move an odd peso.
+test "a picker and the manager see the same odd pesos, which earlier bins of the crew's decide" {
+  with_vineyard(v => {
+    scenes.set_rate("2027-02-01", 10_001, bonus: 1001)
+    _ = v.blue.check_in([v.caro], v.north, at("08:00"), at("10:00"))
+    _ = v.blue.check_in([v.ana], v.north, at("08:00"), at("10:00"))
+    _ = v.red.check_in([v.ana, v.caro], v.north, at("10:00"), at("12:00"))
+    _ = v.blue.fill(v.north, at("09:00"))
+    _ = v.red.grade(v.red.fill(v.north, at("11:00")).int_at("id"), "passed")
+
+    // This is logged late, and was before Ana came, on a block that she never worked.
+    _ = v.red.check_in([v.beto], v.south, at("06:00"), at("07:00"))
+    _ = v.red.fill(v.south, at("07:00"))
+
+    expect v.ana.pay().json_at("days.0.shares")
+      == `[{"bin_id":1,"pay":5001,"bonus":0},{"bin_id":2,"pay":5000,"bonus":501}]`
+    day = manager().get("/pay-sheets?day=2027-02-22")
+    for place, picker in [v.ana, v.beto, v.caro] {
+      pay = picker.pay()
+      for field in ["seconds_worked", "bin_pay", "bonus", "top_up", "total", "blocks"] {
+        expect pay.json_at("days.0.{field}") == day.json_at("sheets.{place}.{field}")
+      }
+    }
+  })
+}
+
 test "a good day doesn't cancel another day's top-up" {
   with_vineyard(v => {
     _ = v.red.check_in([v.ana], v.north, at("08:00"), at("09:00"))

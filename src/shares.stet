@@ -1,4 +1,6 @@
 // Shares each of a day's bins among the pickers who were there when it was filled.
+part proofs/shares
+
 import json { Json }
 import sql { Row }
 import ./split
@@ -45,6 +47,38 @@ spec fn is_equal_part(part: Int, whole: Int, count: Int) -> Bool {
   count > 0 and whole / count <= part <= whole / count + 1
 }
 
+spec fn shared_by(crew_id: Int, bins: [Bin]) -> Int {
+  bins.filter(bin => bin.crew_id == crew_id).sum(bin => bin.pay + bin.bonus)
+}
+
+spec fn present_for(bin: Bin, stints: [Stint]) -> Int {
+  stints.count(stint => stint.was_present_for(bin))
+}
+
+spec fn is_dealt_share(share: Share, bin: Bin, place: Int, count: Int, dealt: Int) -> Bool {
+  share.bin_id == bin.id
+    and share.pay == split.dealt_to(place, bin.pay, count, dealt)
+    and share.bonus == split.dealt_to(place, bin.bonus, count, dealt + bin.pay)
+}
+
+// Says what a stint's shares are, to the peso. `ahead` has the stints that are listed before it.
+spec fn are_shares_of(
+  own: [Share],
+  stint: Stint,
+  ahead: [Stint],
+  bins: [Bin],
+  stints: [Stint],
+) -> Bool {
+  bin = bins.last() else return own.is_empty()
+  earlier = bins[..bins.size - 1]
+  if not stint.was_present_for(bin) { return are_shares_of(own, stint, ahead, earlier, stints) }
+
+  share = own.last() else return false
+  dealt = shared_by(bin.crew_id, earlier)
+  is_dealt_share(share, bin, present_for(bin, ahead), present_for(bin, stints), dealt)
+    and are_shares_of(own[..own.size - 1], stint, ahead, earlier, stints)
+}
+
 // Gives a share of the bin to each picker who was present. The database refuses a log in which a
 // bin has nobody. `dealt` is how many pesos the crew has shared so far that day.
 fn share_bin(edit paid: List<PaidStint>, bin: Bin, dealt: Size) {
@@ -68,6 +102,13 @@ fn share_bin(edit paid: List<PaidStint>, bin: Bin, dealt: Size) {
       } else {
         paid[at].shares == before.shares
       }
+  }
+
+  claim every at, before in old paid {
+    if before.stint.was_present_for(bin) {
+      place = (old paid)[..at].count(each => each.stint.was_present_for(bin))
+      paid[at].shares.last() is some(share) and is_dealt_share(share, bin, place, present, dealt)
+    }
   }
 
   count = paid.count(each => each.stint.was_present_for(bin))
@@ -114,6 +155,11 @@ pub fn share_bins(bins: [Bin], stints: [Stint]) -> List<PaidStint> {
     }
   }
 
+  // The odd pesos go round the crew in turn.
+  claim every at, each in result {
+    are_shares_of(each.shares, stints[at], stints[..at], bins, stints)
+  }
+
   var paid = stints.map(stint => PaidStint { stint, shares: [] })
   var dealt_by_crew = Map<Int, Size>()
   for done, bin in bins {
@@ -133,6 +179,18 @@ pub fn share_bins(bins: [Bin], stints: [Stint]) -> List<PaidStint> {
       }
     }
 
+    invariant every crew_id: Int {
+      (dealt_by_crew.get(crew_id) else 0) == shared_by(crew_id, bins[..done])
+    }
+
+    invariant every at, each in paid {
+      are_shares_of(each.shares, stints[at], stints[..at], bins[..done], stints)
+    }
+
+    prove every at in 0..paid.size {
+      paid[..at].count(each => each.stint.was_present_for(bin)) == present_for(bin, stints[..at])
+    }
+
     prove paid.count(each => each.stint.was_present_for(bin))
       == stints.count(stint => stint.was_present_for(bin))
 
@@ -142,4 +200,25 @@ pub fn share_bins(bins: [Bin], stints: [Stint]) -> List<PaidStint> {
   }
 
   paid
+}
+
+pub spec fn bins_of(crews: [Int], bins: [Bin]) -> [Bin] {
+  bins.filter(bin => crews.has(bin.crew_id))
+}
+
+pub spec fn stints_in(crews: [Int], stints: [Stint]) -> [Stint] {
+  stints.filter(stint => crews.has(stint.crew_id))
+}
+
+// Some crews' part of the log gives them the same shares, to the peso, as the whole log does.
+pub proof fn other_crews_change_no_share(crews: [Int], bins: [Bin], stints: [Stint]) {
+  claim if share_bins(bins, stints) returns whole
+      and share_bins(bins_of(crews, bins), stints_in(crews, stints)) returns theirs {
+    identical(theirs, whole.filter(each => crews.has(each.stint.crew_id)))
+  }
+
+  if share_bins(bins, stints) returns whole
+      and share_bins(bins_of(crews, bins), stints_in(crews, stints)) returns theirs {
+    same_paid_stints(crews, whole, theirs, stints, bins, stints)
+  }
 }

@@ -1,5 +1,7 @@
 // Works out each picker's pay sheet for one day. Nothing here sees a second day, so a good day
 // can't cancel a top-up.
+part proofs/sheets
+
 import ./shares { Bin, PaidStint, Share, Stint }
 import ./split
 
@@ -228,6 +230,11 @@ pub fn for_day(bins: [Bin], stints: [Stint], terms: Terms) -> List<Sheet> {
     every earlier in result[..at] { earlier.picker_id != sheet.picker_id }
   }
 
+  // Nor does anyone have one who didn't work.
+  claim every sheet in result {
+    any stint in stints { stint.picker_id == sheet.picker_id }
+  }
+
   // Nobody is left out, and the minimum covers all of a picker's time.
   claim every stint in stints {
     any sheet in result { sheet.picker_id == stint.picker_id }
@@ -247,6 +254,12 @@ pub fn for_day(bins: [Bin], stints: [Stint], terms: Terms) -> List<Sheet> {
       and lists_each_block(works_of(sheet), own, terms.open_until)
   }
 
+  // Nobody else's shares or hours go into it.
+  claim every sheet in result {
+    own = shares.share_bins(bins, stints).filter(each => each.stint.picker_id == sheet.picker_id)
+    sheet == sheet_for(sheet.picker_id, own, terms)
+  }
+
   paid = shares.share_bins(bins, stints)
   by_picker = paid.group_by(picker_of)
   proof groups_add_up(paid, picker_of, by_picker, terms.open_until)
@@ -260,37 +273,54 @@ pub fn for_day(bins: [Bin], stints: [Stint], terms: Terms) -> List<Sheet> {
   by_picker.entry_list().map(picker => sheet_for(picker.key, picker.value, terms))
 }
 
+// A picker's sheet is worked out from the logs of the crews that they were in, and the manager's
+// from every crew's. The two are the same, in every figure, line and share.
+pub proof fn picker_and_manager_agree(
+  picker_id: Int,
+  crews: [Int],
+  bins: [Bin],
+  stints: [Stint],
+  terms: Terms,
+) {
+  require every stint in stints {
+    if stint.picker_id == picker_id { crews.has(stint.crew_id) }
+  }
+
+  spec their_bins = shares.bins_of(crews, bins)
+  spec their_stints = shares.stints_in(crews, stints)
+  claim if for_day(bins, stints, terms) returns managers
+      and for_day(their_bins, their_stints, terms) returns pickers {
+    pickers.first_where(sheet => sheet.picker_id == picker_id)
+      == managers.first_where(sheet => sheet.picker_id == picker_id)
+  }
+
+  shares.other_crews_change_no_share(crews, bins, stints)
+  if for_day(bins, stints, terms) returns managers
+      and for_day(their_bins, their_stints, terms) returns pickers {
+    whole = shares.share_bins(bins, stints)
+    theirs = shares.share_bins(their_bins, their_stints)
+    prove shares.share_bins(bins, stints) returns _
+    prove shares.share_bins(their_bins, their_stints) returns _
+    prove identical(theirs, whole.filter(each => crews.has(each.stint.crew_id)))
+    own_stints_are_kept(picker_id, crews, whole)
+    own = whole.filter(each => each.stint.picker_id == picker_id)
+    prove identical(own, theirs.filter(each => each.stint.picker_id == picker_id))
+    prove every sheet in managers {
+      if sheet.picker_id == picker_id { sheet == sheet_for(picker_id, own, terms) }
+    }
+
+    prove every sheet in pickers {
+      if sheet.picker_id == picker_id { sheet == sheet_for(picker_id, own, terms) }
+    }
+
+    prove their_stints.any(stint => stint.picker_id == picker_id)
+      == stints.any(stint => stint.picker_id == picker_id)
+    prove pickers.any(sheet => sheet.picker_id == picker_id)
+      == managers.any(sheet => sheet.picker_id == picker_id)
+  }
+}
+
 spec fn seconds_of(picker_id: Int, stints: [Stint], open_until: Moment) -> Int {
   own = stints.filter(stint => stint.picker_id == picker_id)
   own.sum(stint => seconds_worked(stint, open_until))
-}
-
-proof fn own_seconds(picker_id: Int, paid: [PaidStint], stints: [Stint], open_until: Moment) {
-  require paid.map(each => each.stint) == stints
-  claim total_seconds(paid.filter(each => picker_of(each) == picker_id), open_until)
-    == seconds_of(picker_id, stints, open_until)
-}
-
-proof fn listed_shares_add_up(own: [PaidStint]) {
-  claim own.flat_map(each => each.shares).sum(share => share.pay) == shares.total_pay(own)
-  claim own.flat_map(each => each.shares).sum(share => share.bonus) == shares.total_bonus(own)
-}
-
-proof fn groups_add_up(
-  paid: [PaidStint],
-  key: fn(PaidStint) -> Int,
-  groups: Map<Int, List<PaidStint>>,
-  open_until: Moment,
-) {
-  require every each in paid { groups.has(key(each)) }
-  require every id, group in groups { identical(group, paid.filter(each => key(each) == id)) }
-  claim groups.entry_list().sum(group => shares.total_pay(group.value)) == shares.total_pay(paid)
-  claim groups.entry_list().sum(group => shares.total_bonus(group.value))
-    == shares.total_bonus(paid)
-  claim groups.entry_list().sum(group => total_seconds(group.value, open_until))
-    == total_seconds(paid, open_until)
-
-  sum_by_groups(paid, key, groups, shares.pay_of)
-  sum_by_groups(paid, key, groups, shares.bonus_of)
-  sum_by_groups(paid, key, groups, each => seconds_worked(each.stint, open_until))
 }

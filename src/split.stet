@@ -1,5 +1,14 @@
 // Divides whole pesos so that none is lost.
 
+// What the person at `place` is dealt. The odd pesos go to those whose turns come first.
+pub spec fn dealt_to(place: Int, pesos: Int, count: Int, dealt: Int) -> Int {
+  opaque
+  if count <= 0 { return 0 }
+  next = dealt % count
+  turn = if place >= next { place - next } else { place - next + count }
+  pesos / count + if turn < pesos % count { 1 } else { 0 }
+}
+
 // Deals `pesos` to `count` people one at a time, as cards are dealt, carrying on from where an
 // earlier `dealt` pesos left off. So over a run of amounts, the odd pesos go to each person in
 // turn.
@@ -7,6 +16,7 @@ pub fn evenly(pesos: Size, count: Size, dealt: Size) -> List<Size> {
   require count > 0
   claim result.size == count and result.sum() == pesos
   claim every share in result { pesos / count <= share <= pesos / count + 1 }
+  claim every place, share in result { share == dealt_to(place, pesos, count, dealt) }
 
   base = pesos / count
   first = dealt % count
