@@ -8,3 +8,6 @@ limits src/main.stet
   // One file says which rows a statement can reach. Plain SQL can reach any.
   only src/access may use server/tables
   nobody may use db.unchecked
+
+  // A day's sheets have everyone's pay, so they only go to the routes whose claims say who sees it.
+  only src/pay, src/report may use src/payroll.work_out

@@ -209,7 +209,8 @@ pub fn own_pay(caller: SignedIn<Text>) -> PayReader {
 
 pub fn pay_of(manager: Manager, edit tx: Tx, id: Int) -> PayReader {
   found = tx.one<Int>("select id from {accounts(manager)} where id = {id} and role = 'picker'")
-  PayReader { picker_id: error.found(found) }
+  if found is none { fail error.not_found() }
+  PayReader { picker_id: id }
 }
 
 pub fn PayReader.stints(self) -> sql.Rows<Stints> {
@@ -220,6 +221,8 @@ pub fn PayReader.stints(self) -> sql.Rows<Stints> {
 // Of the sheets that come from it, only the picker's own is complete, and only that may be shown.
 // sheets.picker_and_manager_agree needs those crews' whole day, since it decides the odd pesos.
 pub fn PayReader.crews_log(self, day: Date) -> DayLog {
+  claim result.day == day
+
   log = log_of(day)
   own = @stints().where("day = {day}")
   DayLog {

@@ -6,11 +6,11 @@ import time { Date }
 import server/db { Tx }
 import server/http { SignedIn }
 import server/verbs { Verbs }
-import ./access { Manager, PayReader }
+import ./access { Manager, PayReader, Role }
 import ./calendar { OnDay, Period }
 import ./payroll { Payday }
 import ./shares { Share }
-import ./sheets { Sheet }
+import ./sheets { Line, Sheet }
 
 pub fn add_routes(edit router: http.Router<Text>) {
   router.with(payroll.route_limits, group => {
@@ -33,7 +33,35 @@ data SheetView is Json {
   blocks: List<BlockLine>,
 }
 
+// The specs here take each reply apart, so a new field won't compile until they say what's in it.
+spec fn shows_line(shown: BlockLine, line: Line) -> Bool {
+  BlockLine { block_id, seconds_worked, bin_pay, bonus, top_up } = shown
+  (block_id, seconds_worked) == (line.work.block_id, line.work.seconds)
+    and (bin_pay, bonus, top_up) == (line.work.bin_pay, line.work.bonus, line.top_up)
+}
+
+spec fn shows(shown: SheetView, sheet: Sheet, minimum: Int) -> Bool {
+  SheetView {
+    seconds_worked,
+    hourly_minimum,
+    bin_pay,
+    bonus,
+    top_up,
+    total,
+    is_provisional,
+    blocks,
+  } = shown
+
+  (seconds_worked, hourly_minimum) == (sheet.seconds, minimum)
+    and (bin_pay, bonus, top_up, total) == (sheet.bin_pay, sheet.bonus, sheet.top_up, sheet.total)
+    and is_provisional == sheet.lines.any(line => line.work.is_provisional)
+    and blocks.size == sheet.lines.size
+    and every at, line in sheet.lines { shows_line(blocks[at], line) }
+}
+
 fn view(sheet: Sheet, hourly_minimum: Int) -> SheetView {
+  claim shows(result, sheet, hourly_minimum)
+
   SheetView {
     seconds_worked: sheet.seconds,
     hourly_minimum,
@@ -55,20 +83,59 @@ fn view(sheet: Sheet, hourly_minimum: Int) -> SheetView {
 data PickersDay is Json { day: Date, sheet: format.Flat<SheetView>, shares: List<Share> }
 data PickersPay is Json { picker_id: Int, total: Int, days: List<PickersDay> }
 
+spec fn shows_own_sheet(shown: PickersDay, picker_id: Int, payday: Payday) -> Bool {
+  PickersDay { day, sheet, shares: listed } = shown
+  day == payday.day and any own in payday.sheets {
+    own.picker_id == picker_id
+      and shows(sheet.value, own, payday.hourly_minimum)
+      and listed == own.shares
+  }
+}
+
+// The reply has this picker's sheet for each of the days, their total, and nothing else.
+spec fn is_pay_of(reply: PickersPay, owner_id: Int, paydays: [Payday]) -> Bool {
+  PickersPay { picker_id, total, days } = reply
+  picker_id == owner_id
+    and total == days.sum(day => day.sheet.value.total)
+    and days.size == paydays.size
+    and every at, payday in paydays { shows_own_sheet(days[at], owner_id, payday) }
+}
+
 fn show_own_pay(caller: SignedIn<Text>, edit tx: Tx, period: Period) -> PickersPay {
+  claim if succeeds {
+    caller.id.to_int() is some(id) and is_pay_of(result, id, payroll.paydays())
+  }
+
+  claim fails == (caller.role != Int(Role.picker) or pay_over failed _)
+
   pay_over(edit tx, access.own_pay(caller), period)
 }
 
 fn show_pickers_pay(manager: Manager, edit tx: Tx, id: Int, period: Period) -> PickersPay {
+  claim if succeeds { is_pay_of(result, id, payroll.paydays()) }
+
   pay_over(edit tx, access.pay_of(manager, edit tx, id), period)
 }
 
 fn pay_over(edit tx: Tx, reader: PayReader, period: Period) -> PickersPay {
+  claim if succeeds { is_pay_of(result, reader.picker_id, payroll.paydays()) }
+  claim if succeeds { payroll.has_worked_out(period) }
+
+  // No refusal can come of what's on a sheet.
+  claim fails == (payroll.days_worked failed _ or payroll.work_out failed _)
+
   now = Clock.now()
   var days = List<PickersDay>()
-  for day in payroll.days_worked(edit tx, reader.stints(), period) {
+  worked = payroll.days_worked(edit tx, reader.stints(), period)
+  for done, day in worked {
+    invariant payroll.paydays().map(each => each.day) == worked[..done]
+    invariant days.size == done
+      and every at, each in payroll.paydays() { shows_own_sheet(days[at], reader.picker_id, each) }
+
+    spec earlier = payroll.paydays()
     payday =
       payroll.work_out(edit tx, reader.crews_log(day), now) else panic("they worked that day")
+    prove identical(payroll.paydays(), earlier + [payday])
     own = payday.sheets.first_where(sheet => sheet.picker_id == reader.picker_id)
       else panic("whoever has a stint has a sheet")
     days.push(PickersDay {
@@ -85,7 +152,22 @@ data NamedSheet is Json { picker_id: Int, name: Text, sheet: format.Flat<SheetVi
 data DaysPay is Json { day: Date, total: Int, sheets: List<NamedSheet> }
 data Named is Row { id: Int, name: Text }
 
+spec fn shows_everyone(reply: DaysPay, found: Payday?) -> Bool {
+  payday = found else return reply.total == 0 and reply.sheets.is_empty()
+  reply.total == payday.sheets.sum(sheet => sheet.total)
+    and reply.sheets.size == payday.sheets.size
+    and every at, sheet in payday.sheets {
+      reply.sheets[at].picker_id == sheet.picker_id
+        and shows(reply.sheets[at].sheet.value, sheet, payday.hourly_minimum)
+    }
+}
+
 fn show_day(manager: Manager, edit tx: Tx, on: OnDay) -> DaysPay {
+  claim before payroll.work_out(_, log, _) { log.day == on.day }
+  claim if succeeds {
+    last payroll.work_out returned found and shows_everyone(result, found)
+  }
+
   payday = payroll.work_out(edit tx, access.whole_log(manager, on.day), Clock.now())
     else return DaysPay { day: on.day, total: 0, sheets: [] }
 

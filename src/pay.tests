@@ -1,5 +1,10 @@
 import keys
+import server/db { Schema }
 import server/scenarios { wait }
+import server/test_db
+import server/two_worlds
+import ./database
+import ./main
 import ./scenes { at, february, manager, with_vineyard }
 
 with scenarios
@@ -121,6 +126,50 @@ test "only the picker and a manager see a picker's pay" {
 
     expect v.red.foreman.get("/my-pay?{february}").status() == 403
     expect manager().get("/pickers/1/pay?{february}").status() == 404
+  })
+}
+
+// Ana (3) and Beto (4) fill a bin together, and he fills another after she has left. The
+// rows are inserted, since two_worlds tries every word of a scene in every input.
+fn with_shared_morning(scene: fn()) {
+  rows: Sql = """
+    insert into account (name, role)
+      values ('Rosa', 'foreman'), ('Ana', 'picker'), ('Beto', 'picker');
+    insert into crew (name, foreman_id) values ('Red', 2);
+    insert into block (name, grape, slope) values ('North', 'merlot', 'flat');
+    insert into rate values ('merlot', 'flat', '2027-02-22', 10000, 1000);
+    insert into minimum values ('2027-02-22', 3000);
+    insert into stint (picker_id, crew_id, block_id, day, started_at, ended_at) values
+      (3, 1, 1, '2027-02-22', '2027-02-22 08:00-03', '2027-02-22 09:00-03'),
+      (4, 1, 1, '2027-02-22', '2027-02-22 08:00-03', null);
+    insert into bin (crew_id, block_id, day, filled_at, kilos) values
+      (1, 1, '2027-02-22', '2027-02-22 09:00-03', 400),
+      (1, 1, '2027-02-22', '2027-02-22 10:00-03', 400)
+    """
+  test_db.run(main.main, database.Migrations.steps, inserts: [rows], scene)
+}
+
+// Beto's whole day is in the log that Ana's sheet is worked out from.
+test "no route tells a picker a crewmate's hours, bonus, top-up or total" {
+  set_time_limit(5m)
+  two_worlds.run(with_shared_morning, worlds => {
+    (ana, beto) = (scenes.sign_in("Ana", 3), scenes.sign_in("Beto", 4))
+    red = scenes.Crew { id: 1, foreman: manager() }
+    _ = worlds.secretly_either(
+      owner: beto.client,
+      outsiders: [ana.client],
+      () => {
+        _ = red.grade(2, "passed")
+        red.check_out(at("10:00"))
+      },
+      () => red.check_out(at("17:00")),
+    )
+    worlds.also_get([
+      "/my-pay?{february}",
+      "/pickers/4/pay?{february}",
+      "/pay-sheets?day=2027-02-22",
+      "/block-costs?{february}",
+    ])
   })
 }
 

@@ -44,6 +44,14 @@ pub fn work_out(edit tx: Tx, log: DayLog, now: Moment) -> Payday? {
     last Tx.all<Stint> returned worked and (result is none) == worked.is_empty()
   }
 
+  // It only fails if the database does, so no refusal can give anyone's pay away.
+  claim if fails {
+    Tx.all<Stint> failed _
+      or Tx.all<LoggedBin> failed _
+      or rates.in_force failed _
+      or rates.hourly_minimum failed _
+  }
+
   // The sheets come from the rows that this call read, at that day's own rates and minimum, and
   // from nothing else. So no other day can make up for this one.
   claim before rates.in_force(_, day) { day == log.day }
@@ -84,6 +92,18 @@ pub fn work_out(edit tx: Tx, log: DayLog, now: Moment) -> Payday? {
     rates.hourly_minimum(edit tx, log.day) else panic("a stint is only logged with a minimum")
   terms = Terms { hourly_minimum, open_until: min(now, calendar.end_of(log.day)) }
   Payday { day: log.day, hourly_minimum, sheets: sheets.for_day(priced, stints, terms) }
+}
+
+// Each day that a handler has worked out so far.
+pub spec fn paydays() -> [Payday] {
+  work_out.calls.flat_map(call => if call.result is some(some(payday)) { [payday] } else { [] })
+}
+
+// None of the days that were found in the period has been left out, or counted twice.
+pub spec fn has_worked_out(period: Period) -> Bool {
+  last days_worked(_, _, asked) returned days
+    and asked == period
+    and paydays().map(payday => payday.day) == days
 }
 
 // A bin pays its rate whatever its check found, and earns the bonus just if it passed.

@@ -68,41 +68,29 @@ spec fn is_nearest(shown: Hundredths, amount: Int, per: Int) -> Bool {
   (2 * shown.units - 1) * per <= 200 * amount < (2 * shown.units + 1) * per
 }
 
-// Each day that has been worked out for this report.
-spec fn paydays() -> [Payday] {
-  payroll.work_out.calls.flat_map(call => if call.result is some(some(payday)) {
-    [payday]
-  } else {
-    []
-  })
-}
-
 spec fn sheets_of(days: [Payday]) -> [Sheet] { days.flat_map(payday => payday.sheets) }
 
 fn costs_over(manager: Manager, edit tx: Tx, period: Period) -> Costs {
-  claim if succeeds { result.lines == costs.lines_of(sheets_of(paydays())) }
+  claim if succeeds { result.lines == costs.lines_of(sheets_of(payroll.paydays())) }
   claim if succeeds {
-    every sheet in sheets_of(paydays()) { sheets.adds_up(sheet) }
+    every sheet in sheets_of(payroll.paydays()) { sheets.adds_up(sheet) }
   }
 
-  // No day that was worked is left out, or counted twice.
-  claim if succeeds {
-    last payroll.days_worked returned worked and paydays().map(payday => payday.day) == worked
-  }
+  claim if succeeds { payroll.has_worked_out(period) }
 
   now = Clock.now()
   var by_block = Costs()
   days = payroll.days_worked(edit tx, access.all_stints(manager), period)
   for done, day in days {
-    invariant by_block.lines == costs.lines_of(sheets_of(paydays()))
-    invariant every sheet in sheets_of(paydays()) { sheets.adds_up(sheet) }
-    invariant paydays().map(each => each.day) == days[..done]
+    invariant by_block.lines == costs.lines_of(sheets_of(payroll.paydays()))
+    invariant every sheet in sheets_of(payroll.paydays()) { sheets.adds_up(sheet) }
+    invariant payroll.paydays().map(each => each.day) == days[..done]
 
-    spec earlier = paydays()
+    spec earlier = payroll.paydays()
     payday = payroll.work_out(edit tx, access.whole_log(manager, day), now)
       else panic("someone worked that day")
     prove payday.day == day
-    prove identical(paydays(), earlier + [payday])
+    prove identical(payroll.paydays(), earlier + [payday])
     by_block.add_day(payday.sheets)
   }
 
@@ -114,17 +102,18 @@ spec fn has_row_for_each(rows: [BlockCost], lines: [Line]) -> Bool {
 }
 
 fn show_costs(manager: Manager, edit tx: Tx, period: Period, threshold: Threshold) -> Report {
-  claim before payroll.days_worked(_, _, asked) { asked == period }
+  claim if succeeds { payroll.has_worked_out(period) }
   claim if succeeds {
-    lines = costs.lines_of(sheets_of(paydays()))
+    lines = costs.lines_of(sheets_of(payroll.paydays()))
     every row in result.blocks {
       reports(row, costs.lines_on(row.block_id, lines), threshold.flag_above_percent)
     }
   }
 
   // The total is what the pickers are paid, as long as the query below lists each block once.
-  claim if succeeds and has_row_for_each(result.blocks, costs.lines_of(sheets_of(paydays()))) {
-    result.total == sheets_of(paydays()).sum(sheet => sheet.total)
+  claim if succeeds
+      and has_row_for_each(result.blocks, costs.lines_of(sheets_of(payroll.paydays()))) {
+    result.total == sheets_of(payroll.paydays()).sum(sheet => sheet.total)
   }
 
   by_block = costs_over(manager, edit tx, period)
@@ -139,7 +128,7 @@ fn show_costs(manager: Manager, edit tx: Tx, period: Period, threshold: Threshol
   above = threshold.flag_above_percent
   rows = harvests.map(each => describe(each, by_block.of_block(each.block.id.value), above))
   proof rows_add_up(rows, by_block.lines)
-  proof lines_add_up(sheets_of(paydays()))
+  proof lines_add_up(sheets_of(payroll.paydays()))
   Report { total: rows.sum(row => row.total), flag_above_percent: above, blocks: rows }
 }
 

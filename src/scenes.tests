@@ -27,7 +27,10 @@ pub data Person { id: Int, client: TestClient }
 
 pub fn hire(name: Str, role: Str = "picker") -> Person {
   body = json.object().put("name", name).put("role", role).finish()
-  id = manager().post("/accounts", body).int_at("id")
+  sign_in(name, manager().post("/accounts", body).int_at("id"))
+}
+
+pub fn sign_in(name: Str, id: Int) -> Person {
   token = manager().post("/accounts/{id}/token", "").text_at("token")
   Person { id, client: with_token(name, token) }
 }
