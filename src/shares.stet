@@ -222,3 +222,22 @@ pub proof fn other_crews_change_no_share(crews: [Int], bins: [Bin], stints: [Sti
     same_paid_stints(crews, whole, theirs, stints, bins, stints)
   }
 }
+
+// No stint runs backwards, and each of a picker's has ended by the start of their next. The
+// database sees to that, for stints that are listed in order.
+pub spec fn are_apart(stints: [Stint]) -> Bool {
+  stints.all(stint => stint.started_at <= (stint.ended_at else stint.started_at))
+    and every at, later in stints {
+      every earlier in stints[..at] {
+        earlier.picker_id != later.picker_id
+          or (earlier.ended_at is some(end) and end <= later.started_at)
+      }
+    }
+}
+
+// Shares go to stints, but nobody gets two of one bin, even if they leave and come back as it's
+// filled.
+pub proof fn nobody_is_present_twice(picker_id: Int, bin: Bin, stints: [Stint]) {
+  require are_apart(stints)
+  claim stints.count(stint => stint.picker_id == picker_id and stint.was_present_for(bin)) <= 1
+}

@@ -324,3 +324,32 @@ spec fn seconds_of(picker_id: Int, stints: [Stint], open_until: Moment) -> Int {
   own = stints.filter(stint => stint.picker_id == picker_id)
   own.sum(stint => seconds_worked(stint, open_until))
 }
+
+// A sheet never has more time on it than passed between the picker's coming and their going.
+pub proof fn no_hour_is_paid_twice(
+  picker_id: Int,
+  stints: [Stint],
+  open_until: Moment,
+  came: Moment,
+  went: Moment,
+) {
+  require shares.are_apart(stints) and came <= went
+  require every stint in stints {
+    if stint.picker_id == picker_id {
+      came <= stint.started_at <= went and (stint.ended_at else open_until) <= went
+    }
+  }
+
+  claim seconds_of(picker_id, stints, open_until) * 1_000_000 <= went.micros() - came.micros()
+
+  latest = stints.last() else return
+  earlier = stints[..stints.size - 1]
+  prove identical(stints, earlier + [latest])
+  no_hour_is_paid_twice(
+    picker_id,
+    earlier,
+    open_until,
+    came,
+    if latest.picker_id == picker_id { latest.started_at } else { went },
+  )
+}
