@@ -89,6 +89,34 @@ test "a new rate or minimum leaves earlier days as they were" {
   })
 }
 
+test "each day has the latest rate and minimum, even if they fell or were set out of order" {
+  with_vineyard(v => {
+    for day in [21, 22, 23, 24] {
+      _ = v.red.check_in([v.ana], v.north, at("08:00", day), at("12:00", day))
+      _ = v.red.grade(v.red.fill(v.north, at("12:00", day)).int_at("id"), "passed")
+    }
+
+    scenes.set_rate("2027-02-23", 7000, bonus: 200)
+    scenes.set_rate("2027-02-22", 12_000, bonus: 3000)
+    scenes.set_minimum("2027-02-23", 2000)
+    scenes.set_minimum("2027-02-22", 5000)
+    pay = v.ana.client.get("/my-pay?from=2027-02-22&to=2027-02-23")
+    fields = ["bin_pay", "bonus", "top_up"]
+    expect fields.map(field => pay.int_at("days.0.{field}")) == [12_000, 3000, 5000]
+    expect fields.map(field => pay.int_at("days.1.{field}")) == [7000, 200, 800]
+    expect (pay.int_at("days.size"), pay.int_at("total")) == (2, 28_000)
+  })
+}
+
+test "bins that are filled at the same moment are shared in the order that they were logged" {
+  with_vineyard(v => {
+    _ = v.red.check_in([v.ana, v.beto, v.caro], v.north, at("08:00"), at("09:00"))
+    for _ in 0..2 { _ = v.red.fill(v.north, at("09:00")) }
+    expect v.beto.pay().json_at("days.0.shares")
+      == `[{"bin_id":1,"pay":3333,"bonus":0},{"bin_id":2,"pay":3334,"bonus":0}]`
+  })
+}
+
 test "a bin at midnight is paid on the day that it ends" {
   with_vineyard(v => {
     _ = v.red.check_in([v.ana], v.north, at("23:00"))

@@ -27,6 +27,25 @@ test "a block's cost per kilo includes its bonuses and top-ups" {
   })
 }
 
+test "a report has the kilos and the pay of the same bins, failed ones too, and only the period's" {
+  with_vineyard(v => {
+    for day in [21, 22, 23, 24] {
+      _ = v.red.check_in([v.ana], v.north, at("08:00", day), at("09:00", day))
+      _ = v.red.grade(v.red.fill(v.north, at("09:00", day)).int_at("id"), "failed")
+      _ = v.red.check_in([v.ana], v.south, at("23:00", day))
+      _ = v.red.fill(v.south, at("00:00", day + 1), kilos: day * 10)
+    }
+
+    report = manager().get("/block-costs?from=2027-02-22&to=2027-02-23")
+    fields = ["bins", "kilos", "total", "cost_per_kilo"]
+    expect fields.map(field => report.json_at("blocks.0.{field}"))
+      == ["2", "800.0", "20000", "25.00"]
+    expect fields.map(field => report.json_at("blocks.1.{field}"))
+      == ["2", "450.0", "20000", "44.44"]
+    expect (report.int_at("blocks.size"), report.int_at("total")) == (2, 40_000)
+  })
+}
+
 test "a block is flagged when more than a quarter of the period's hours needed a top-up" {
   with_vineyard(v => {
     _ = v.red.check_in([v.ana], v.north, at("08:00"), at("11:00"))
