@@ -132,10 +132,8 @@ fn pay_over(edit tx: Tx, reader: PayReader, period: Period) -> PickersPay {
     invariant days.size == done
       and every at, each in payroll.paydays() { shows_own_sheet(days[at], reader.picker_id, each) }
 
-    spec earlier = payroll.paydays()
     payday =
       payroll.work_out(edit tx, reader.crews_log(day), now) else panic("they worked that day")
-    prove identical(payroll.paydays(), earlier + [payday])
     own = payday.sheets.first_where(sheet => sheet.picker_id == reader.picker_id)
       else panic("whoever has a stint has a sheet")
     days.push(PickersDay {

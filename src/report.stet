@@ -83,13 +83,11 @@ fn costs_over(manager: Manager, edit tx: Tx, period: Period) -> Costs {
   days = payroll.days_worked(edit tx, access.all_stints(manager), period)
   for done, day in days {
     invariant by_block.lines == costs.lines_of(sheets_of(payroll.paydays()))
-    invariant every sheet in sheets_of(payroll.paydays()) { sheets.adds_up(sheet) }
     invariant payroll.paydays().map(each => each.day) == days[..done]
 
     spec earlier = payroll.paydays()
     payday = payroll.work_out(edit tx, access.whole_log(manager, day), now)
       else panic("someone worked that day")
-    prove payday.day == day
     prove identical(payroll.paydays(), earlier + [payday])
     by_block.add_day(payday.sheets)
   }
@@ -127,6 +125,15 @@ fn show_costs(manager: Manager, edit tx: Tx, period: Period, threshold: Threshol
     """)
   above = threshold.flag_above_percent
   rows = harvests.map(each => describe(each, by_block.of_block(each.block.id.value), above))
+
+  // Without this step, the first claim takes a long search.
+  prove every row in rows {
+    reports(row, costs.lines_on(row.block_id, by_block.lines), above)
+  }
+
+  // The rows' totals are the lines' pay, block by block.
+  prove rows.sum(row => row.total)
+    == rows.sum(row => costs.lines_on(row.block_id, by_block.lines).sum(costs.pay_for))
   proof rows_add_up(rows, by_block.lines)
   proof lines_add_up(sheets_of(payroll.paydays()))
   Report { total: rows.sum(row => row.total), flag_above_percent: above, blocks: rows }

@@ -11,7 +11,6 @@ proof fn rows_add_up(rows: [BlockCost], lines: [Line]) {
     earlier = lines[..lines.size - 1]
     rows_add_up(rows, earlier)
     one_more_line(rows, earlier, line)
-    prove identical(lines, earlier + [line])
   }
 }
 

@@ -35,8 +35,6 @@ proof fn same_shares(
 
   bin = bins.last() else return
   earlier = bins[..bins.size - 1]
-  prove identical(bins, earlier + [bin])
-  prove identical(bins_of(crews, bins), bins_of(crews, earlier) + bins_of(crews, [bin]))
   if stint.was_present_for(bin) {
     same_people_are_present(crews, bin, ahead)
     same_people_are_present(crews, bin, stints)
@@ -72,9 +70,6 @@ proof fn same_paid_stints(
   stint = listed.last() else return
   at = listed.size - 1
   ahead = listed[..at]
-  prove identical(listed, ahead + [stint])
-  prove identical(whole, whole[..at] + [whole[at]])
-  prove identical(stints_in(crews, listed), stints_in(crews, ahead) + stints_in(crews, [stint]))
   if crews.has(stint.crew_id) {
     their_at = theirs.size - 1
     same_shares(crews, whole[at].shares, theirs[their_at].shares, stint, ahead, bins, stints)
