@@ -16,6 +16,9 @@ SPEC.md is silent on these. Each has the answer that the service gives today.
   know when wages were handed over.
 - **What if nobody checks a picker out?** Their time runs until now, or at most until midnight, and
   every sheet and cost that this touches is marked provisional until a foreman gives the end.
+- **Is it enough that pay isn't shown?** Yes. Everyone who's signed in can read the rates, so a foreman
+  can work out what a picker earned in their crew from its log. A picker knows that a crewmate's share
+  of a bin is within a peso of their own.
 
 ## Rules that must always hold
 1. Every peso of a bin's pay and bonus goes to a picker. None is lost, and none is made up.

@@ -16,6 +16,10 @@ It needs Postgres 14 or later. `ADMIN_TOKEN` signs in the first manager.
 That serves http://127.0.0.1:8080 on a development database. To use your own, set `DATABASE_URL` and
 run the program by itself. `HOST`, `PORT` and `HOSTS` (the names that it answers to) are optional.
 
+The program and Postgres each have a copy of Chile's clock changes. If the law changes those, rebuild
+the one and update the other. While they disagree about a midnight, an entry within an hour of it
+may get a 500.
+
 Once it's listening, this logs a slow morning on an empty database. The manager may keep any crew's
 log, so one token does for all but the last call.
 
@@ -71,26 +75,51 @@ Send `Authorization: Bearer TOKEN`. Money is in whole pesos, and times are RFC 3
 `GET /healthz` needs no token.
 
 ## What's proved, and what's tested
-**Proved,** of the arithmetic on one day's priced bins and stints, whenever it returns an answer:
-- The sheets' bin pay and bonuses add up to exactly what the bins were worth.
-- A picker gets one share of each bin that they were present for, and of no other. Shares of a bin's
-  pay are equal to within a peso, and so are shares of its bonus. A sheet's bin pay and bonus are the
-  sums of that picker's own shares.
-- Everyone who worked has one sheet, whose total reaches the minimum for all of their time that day.
-  A top-up is the least that does so. Measuring a stint's length is only tested.
-- A top-up is charged in full, and only to lines of the sheet that paid less than the minimum. The
-  blocks' costs grow by exactly what the sheets pay. That each line names the right block, and has
-  its proportion of the top-up, is only tested.
-- A block is flagged just when its topped-up time is more than the given percentage of its time.
-  Adding those times up over a period is only tested.
+The numbers are those of the rules in NOTES.md. Each proof starts from the rows that the database
+returns, ends at the record that's sent as JSON, and covers the calls that return an answer.
 
-**Kept by the database, on every write:** a picker's stints on a day never overlap, and every bin has
-a picker present.
+**Proved**
+- **Bins (1, 2).** A bin is worth its block's rate, and its bonus too just if it passed. The sheets'
+  bin pay and bonuses add up to exactly that. A picker gets one share of each bin that they were
+  present for, and of no other. Shares of a bin's pay are equal to within a peso, as are shares of
+  its bonus, and the odd pesos go round in turn. The shares on a sheet are that picker's own, and add
+  up to its bin pay and bonus.
+- **The minimum (3).** Everyone who worked has one sheet, whose total reaches the minimum for each
+  whole second of their stints. A top-up is the least that does so. A day's sheets come from one
+  reading of the log, the rates and the minimum, and the last two are asked for by that log's day.
+- **Hours (4).** A sheet never has more time than passed from the picker's first start to their last
+  end. This, and that nobody gets two shares of a bin, suppose that the database has kept their stints
+  apart and returned them in order.
+- **Lines (5, 6).** A sheet has one line for each block that the picker worked on, with the time, bin
+  pay and bonus of their stints there. Its top-up is charged in full, to the lines that paid less
+  than the minimum, in proportion to how far each fell short, to within a peso.
+- **Costs (5, 6).** The report adds each day that it finds once. A block's bin pay, bonus, top-up,
+  hours and topped-up hours are the sums of its own lines. It's flagged just when its topped-up time
+  is more than the given percentage of its time. Its cost per kilo is its total over the kilos that
+  were found, and that and its hours are rounded to the nearest hundredth. The report's total is the
+  sheets' total, if it lists each block once, which is only tested.
+- **One sheet for both readers (2, 7).** The log of a picker's own crews gives them the same sheet as
+  the whole day's log does, in every figure, line and share. That their query finds all of those
+  crews' log, in the manager's order, is only tested.
+- **What a picker is shown (7).** `GET /my-pay` has the signed-in picker's own sheet for each day that
+  it finds, with that day's minimum, their total, and nothing else. It never refuses because of what's
+  on a sheet. The manager's two routes show the sheets' figures unchanged too. This says nothing of
+  timing or panics, or of what someone can work out from their own shares (see NOTES.md).
 
-**Only tested:** which day a time falls on, finding a day's log, rates and minimum (and so that each
-day is checked separately), which bins earn a bonus, cost per kilo, the JSON replies, who may see and
-do what, retries, and foremen writing at once. test/model.py compares the running service with a
-plain model, and test/season.py runs a season of 600 pickers and 144,000 bins, whose cost report
-takes a few seconds.
+**Kept by the database,** whichever route writes. src/database.tests tries these with plain SQL.
+- A stint's and a bin's times lie in its day, and a picker's stints on a day never overlap.
+- Every bin has a picker present. That the database means the same by "present" as the sheets do is
+  tested, on each side of a stint's start and end.
+- A stint is only added with a minimum, and a bin with a rate. No update or delete can take it away.
+
+**Only tested**
+- Which rows each query finds: the days of a period, a day's log, rates and minimum, the blocks and
+  their kilos.
+- Which day a time falls on, that a valid entry is accepted and saved as it was sent, the JSON,
+  retries, and foremen writing at once.
+- Signing in, and who may call each route. No route tells a picker a crewmate's hours, bonus, top-up
+  or total, in a test that compares two worlds where those differ.
+- test/model.py compares the running service with a plain model, and test/season.py runs a season of
+  600 pickers and 144,000 bins, whose cost report takes a few seconds.
 
 **Checked at run time:** the ranges of inputs, and that no sum overflows.
