@@ -142,6 +142,22 @@ test "without a check-out, pay is provisional and counts until now, or that day'
   })
 }
 
+test "pay is provisional while a crewmate who shared one of its bins isn't checked out" {
+  with_vineyard(v => {
+    _ = v.red.check_in([v.caro], v.north, at("07:00"), at("08:30"))
+    _ = v.red.check_in([v.ana], v.north, at("08:00"), at("09:00"))
+    _ = v.red.check_in([v.beto], v.north, at("08:00"))
+    for clock in ["08:00", "09:00"] { _ = v.red.fill(v.north, at(clock)) }
+    day = manager().get("/pay-sheets?day=2027-02-22")
+    expect [0, 1, 2].map(i => day.json_at("sheets.{i}.is_provisional")) == ["true", "true", "false"]
+    expect v.ana.pay().int_at("total") == 5000 and v.ana.pay().contains(`"is_provisional":true`)
+
+    // It turns out that Beto had left before their bin was full.
+    _ = v.red.check_out(at("08:30"))
+    expect v.ana.pay().int_at("total") == 10_000 and v.ana.pay().contains(`"is_provisional":false`)
+  })
+}
+
 test "only the picker and a manager see a picker's pay" {
   with_vineyard(v => {
     _ = v.red.check_in([v.ana], v.north, at("08:00"), at("09:00"))
