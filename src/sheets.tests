@@ -40,6 +40,19 @@ test "a stint with no end counts so far, and is provisional" {
     == [(6000, true), (0, true), (3000, false)]
 }
 
+fn is_final(sheet: Sheet) -> Bool { not sheet.lines.any(line => line.work.is_provisional) }
+
+test "a sheet that isn't provisional stays as it is when the missing check-outs are given" (
+  shifts: List<samples.Shift>,
+) {
+  day = samples.day_of(shifts)
+  later = for_day(day.bins, day.completed, Terms { hourly_minimum: 3000, open_until: hour(24) })
+  expect later.all(is_final)
+  for at, sheet in sheets_at_3000(day.bins, day.as_kept) {
+    if is_final(sheet) { expect later[at] == sheet }
+  }
+}
+
 test "the highest minimum for the longest day doesn't overflow" {
   terms = Terms { hourly_minimum: 1_000_000, open_until: hour(25) }
   expect for_day([], [stint(1, 0, none)], terms)[0].lines[0].top_up == 25_000_000
