@@ -20,8 +20,16 @@ pub Stint is Row
 // A bin with what it's worth in pesos. `bonus` is zero unless it passed its quality check.
 pub data Bin { id: Int, crew_id: Int, block_id: Int, filled_at: Moment, pay: Size, bonus: Size }
 
-pub data Share { bin_id: Int, pay: Size, bonus: Size }
-pub Share is Json
+pub data Share {
+  bin_id: Int,
+  pay: Size,
+  bonus: Size,
+
+  // One of the bin's pickers isn't checked out, and may turn out to have left before it was full.
+  is_provisional: Bool = false,
+}
+
+pub Share is Json { skip is_provisional }
 
 pub data PaidStint { stint: Stint, shares: List<Share> }
 
@@ -55,6 +63,10 @@ spec fn present_for(bin: Bin, stints: [Stint]) -> Int {
   stints.count(stint => stint.was_present_for(bin))
 }
 
+spec fn awaits_check_out(bin: Bin, stints: [Stint]) -> Bool {
+  stints.any(stint => stint.ended_at is none and stint.was_present_for(bin))
+}
+
 spec fn is_dealt_share(share: Share, bin: Bin, place: Int, count: Int, dealt: Int) -> Bool {
   share.bin_id == bin.id
     and share.pay == split.dealt_to(place, bin.pay, count, dealt)
@@ -76,12 +88,13 @@ spec fn are_shares_of(
   share = own.last() else return false
   dealt = shared_by(bin.crew_id, earlier)
   is_dealt_share(share, bin, present_for(bin, ahead), present_for(bin, stints), dealt)
+    and share.is_provisional == awaits_check_out(bin, stints)
     and are_shares_of(own[..own.size - 1], stint, ahead, earlier, stints)
 }
 
 // Gives a share of the bin to each picker who was present. The database refuses a log in which a
 // bin has nobody. `dealt` is how many pesos the crew has shared so far that day.
-fn share_bin(edit paid: List<PaidStint>, bin: Bin, dealt: Size) {
+fn share_bin(edit paid: List<PaidStint>, bin: Bin, dealt: Size, is_provisional: Bool) {
   require paid.count(each => each.stint.was_present_for(bin)) > 0
 
   // Nothing is lost.
@@ -97,6 +110,7 @@ fn share_bin(edit paid: List<PaidStint>, bin: Bin, dealt: Size) {
         paid[at].shares.last() is some(share)
           and paid[at].shares == before.shares + [share]
           and share.bin_id == bin.id
+          and share.is_provisional == is_provisional
           and is_equal_part(share.pay, bin.pay, present)
           and is_equal_part(share.bonus, bin.bonus, present)
       } else {
@@ -122,7 +136,13 @@ fn share_bin(edit paid: List<PaidStint>, bin: Bin, dealt: Size) {
     invariant total_bonus(paid) == total_bonus(old paid) + bonuses[..next].sum()
 
     if paid[at].stint.was_present_for(bin) {
-      paid[at].shares.push(Share { bin_id: bin.id, pay: pays[next], bonus: bonuses[next] })
+      paid[at].shares.push(Share {
+        bin_id: bin.id,
+        pay: pays[next],
+        bonus: bonuses[next],
+        is_provisional,
+      })
+
       next += 1
     }
   }
@@ -155,13 +175,15 @@ pub fn share_bins(bins: [Bin], stints: [Stint]) -> List<PaidStint> {
     }
   }
 
-  // The odd pesos go round the crew in turn.
+  // The odd pesos go round the crew in turn, and a share is provisional just if someone who was
+  // present isn't checked out.
   claim every at, each in result {
     are_shares_of(each.shares, stints[at], stints[..at], bins, stints)
   }
 
   var paid = stints.map(stint => PaidStint { stint, shares: [] })
   var dealt_by_crew = Map<Int, Size>()
+  unfinished = stints.filter(stint => stint.ended_at is none)
   for done, bin in bins {
     invariant total_pay(paid) == bins[..done].sum(earlier => earlier.pay)
     invariant total_bonus(paid) == bins[..done].sum(earlier => earlier.bonus)
@@ -195,7 +217,7 @@ pub fn share_bins(bins: [Bin], stints: [Stint]) -> List<PaidStint> {
       == stints.count(stint => stint.was_present_for(bin))
 
     edit dealt = dealt_by_crew.get_or_insert(bin.crew_id, 0)
-    share_bin(edit paid, bin, dealt)
+    share_bin(edit paid, bin, dealt, unfinished.any(stint => stint.was_present_for(bin)))
     dealt += bin.pay + bin.bonus
   }
 

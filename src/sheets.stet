@@ -13,7 +13,7 @@ pub data Work {
   seconds: Size,
   bin_pay: Size,
   bonus: Size,
-  is_provisional: Bool,  // They haven't been checked out, so `seconds` may change.
+  is_provisional: Bool,  // They, or someone who shared one of their bins, haven't been checked out.
 }
 
 // That work, with the part of the day's top-up that's charged to the block.
@@ -115,7 +115,9 @@ spec fn is_work_on_its_block(work: Work, own: [PaidStint], open_until: Moment) -
     and work.seconds == total_seconds(there, open_until)
     and work.bin_pay == shares.total_pay(there)
     and work.bonus == shares.total_bonus(there)
-    and work.is_provisional == there.any(each => each.stint.ended_at is none)
+    and work.is_provisional
+      == (there.any(each => each.stint.ended_at is none)
+        or there.any(each => each.shares.any(share => share.is_provisional)))
 }
 
 // Each block that these stints were on is listed once, with the work that was done there.
@@ -138,7 +140,9 @@ fn work_on(block_id: Int, there: [PaidStint], open_until: Moment) -> Work {
     seconds: there.sum(each => seconds_worked(each.stint, open_until)),
     bin_pay: there.sum(each => each.shares.sum(share => share.pay)),
     bonus: there.sum(each => each.shares.sum(share => share.bonus)),
-    is_provisional: there.any(each => each.stint.ended_at is none),
+    is_provisional: there.any(each => {
+      each.stint.ended_at is none or each.shares.any(share => share.is_provisional)
+    }),
   }
 }
 

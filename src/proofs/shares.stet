@@ -4,6 +4,7 @@ part of shares
 proof fn same_people_are_present(crews: [Int], bin: Bin, stints: [Stint]) {
   require crews.has(bin.crew_id)
   claim present_for(bin, stints_in(crews, stints)) == present_for(bin, stints)
+  claim awaits_check_out(bin, stints_in(crews, stints)) == awaits_check_out(bin, stints)
 }
 
 proof fn same_pesos_were_shared(crews: [Int], crew_id: Int, bins: [Bin]) {
