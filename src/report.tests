@@ -74,6 +74,24 @@ test "a block's cost is provisional while someone there isn't checked out" {
   })
 }
 
+test "a slow block's cost is provisional while its picker isn't checked out of another" {
+  with_vineyard(v => {
+    _ = v.red.check_in([v.ana], v.north, at("08:00"), at("12:00"))
+    _ = v.red.check_in([v.ana], v.south, at("12:00"))
+    for _ in 0..2 { _ = v.red.fill(v.south, at("13:00")) }
+    expect north_in_february() == ["12000", "true", "true"]
+
+    // Her hour on South turns out to have made up for the morning.
+    _ = v.red.check_out(at("13:00"))
+    expect north_in_february() == ["0", "false", "false"]
+  })
+}
+
+fn north_in_february() -> List<Text> {
+  report = manager().get("/block-costs?{february}")
+  ["top_up", "is_flagged", "is_provisional"].map(field => report.json_at("blocks.0.{field}"))
+}
+
 test "only a manager sees costs, and a threshold is a percentage" {
   with_vineyard(v => {
     expect v.red.foreman.get("/block-costs?{february}").status() == 403
