@@ -41,7 +41,7 @@ pub spec fn is_sum_of(cost: Cost, lines: [Line]) -> Bool {
     and cost.bin_pay == lines.sum(line => line.work.bin_pay)
     and cost.bonus == lines.sum(line => line.work.bonus)
     and cost.top_up == lines.sum(line => line.top_up)
-    and cost.is_provisional == lines.any(line => line.work.is_provisional)
+    and cost.is_provisional == lines.any(line => line.is_cost_provisional)
 }
 
 pub type Costs {
@@ -77,7 +77,7 @@ fn Costs.add_line(edit self, line: Line) {
   cost.bin_pay += line.work.bin_pay
   cost.bonus += line.work.bonus
   cost.top_up += line.top_up
-  if line.work.is_provisional { cost.is_provisional = true }
+  if line.is_cost_provisional { cost.is_provisional = true }
   @lines = proof_only(@lines + [line])
 }
 

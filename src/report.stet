@@ -55,7 +55,7 @@ spec fn reports(row: BlockCost, lines: [Line], flag_above: Int) -> Bool {
     and is_nearest(row.hours, seconds, 3600)
     and is_nearest(row.topped_up_hours, topped_up, 3600)
     and row.is_flagged == (topped_up * 100 > flag_above * seconds)
-    and row.is_provisional == lines.any(line => line.work.is_provisional)
+    and row.is_provisional == lines.any(line => line.is_cost_provisional)
     and if row.cost_per_kilo is some(cost) {
       is_nearest(cost, row.total * 10, row.kilos.units)
     } else {

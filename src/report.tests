@@ -69,9 +69,17 @@ test "a block's cost is provisional while someone there isn't checked out" {
   with_vineyard(v => {
     _ = v.red.check_in([v.ana], v.north, at("08:00"), at("12:00"))
     _ = v.red.check_in([v.ana], v.south, at("12:00"))
-    report = manager().get("/block-costs?{february}")
-    expect [0, 1].map(i => report.json_at("blocks.{i}.is_provisional")) == ["false", "true"]
+    expect provisional_marks() == ["true", "true"]
+
+    // Once North has paid her the minimum, no top-up can fall on it.
+    for _ in 0..2 { _ = v.red.fill(v.north, at("12:00")) }
+    expect provisional_marks() == ["false", "true"]
   })
+}
+
+fn provisional_marks() -> List<Text> {
+  report = manager().get("/block-costs?{february}")
+  [0, 1].map(i => report.json_at("blocks.{i}.is_provisional"))
 }
 
 test "a slow block's cost is provisional while its picker isn't checked out of another" {

@@ -17,7 +17,13 @@ pub data Work {
 }
 
 // That work, with the part of the day's top-up that's charged to the block.
-pub data Line { work: Work, top_up: Size, needed_top_up: Bool }
+pub data Line {
+  work: Work,
+  top_up: Size,
+  needed_top_up: Bool,
+  // A missing check-out, here or on another block, may change this line.
+  is_cost_provisional: Bool,
+}
 
 pub data Sheet {
   picker_id: Int,
@@ -71,16 +77,25 @@ fn charge(top_up: Size, works: [Work], hourly_minimum: Size) -> List<Line> {
   }
 
   claim every line in result { has_its_part(line, top_up, works, hourly_minimum) }
-
-  if top_up == 0 {
-    return works.map(work => Line { work, top_up: 0, needed_top_up: false })
-  }
+  claim every line in result { is_marked(line, works, hourly_minimum) }
 
   shortfalls = works.map(work => work.shortfall(hourly_minimum))
-  parts = split.by_weight(top_up, shortfalls)
+  parts = if top_up == 0 {
+    List.filled(works.size, Size(0))
+  } else {
+    split.by_weight(top_up, shortfalls)
+  }
+
+  may_top_up_change = works.any(work => work.is_provisional)
   var lines = List<Line>()
   for at, work in works {
-    lines.push(Line { work, top_up: parts[at], needed_top_up: shortfalls[at] > 0 })
+    is_slow = shortfalls[at] > 0
+    lines.push(Line {
+      work,
+      top_up: parts[at],
+      needed_top_up: is_slow and top_up > 0,
+      is_cost_provisional: work.is_provisional or (is_slow and may_top_up_change),
+    })
   }
 
   lines
@@ -102,6 +117,16 @@ spec fn has_its_part(line: Line, top_up: Int, works: [Work], hourly_minimum: Int
     or (line.top_up - 1) * whole
       < top_up * short_by(line.work, hourly_minimum)
       < (line.top_up + 1) * whole
+}
+
+// A top-up depends on the whole day, so a block that may be charged for one waits for all of it.
+spec fn is_marked(line: Line, works: [Work], hourly_minimum: Int) -> Bool {
+  line.is_cost_provisional
+    == if is_under_minimum(line.work, hourly_minimum) {
+      works.any(work => work.is_provisional)
+    } else {
+      line.work.is_provisional
+    }
 }
 
 spec fn total_seconds(paid: [PaidStint], open_until: Moment) -> Int {
@@ -187,6 +212,7 @@ spec fn charges_slow_blocks(sheet: Sheet, hourly_minimum: Int) -> Bool {
     line.needed_top_up == (sheet.top_up > 0 and is_under_minimum(line.work, hourly_minimum))
       and (line.needed_top_up or line.top_up == 0)
       and has_its_part(line, sheet.top_up, works_of(sheet), hourly_minimum)
+      and is_marked(line, works_of(sheet), hourly_minimum)
   }
 }
 
