@@ -51,6 +51,20 @@ test "a check-out names some of the crew, who have to be checked in" {
   })
 }
 
+test "a check-out that comes after its stint has ended says to correct the stint" {
+  with_vineyard(v => {
+    _ = v.red.check_in([v.ana], v.north, at("08:00"))
+    _ = v.blue.check_in([v.ana], v.south, at("14:00"))
+    advice = "To change an end that's already logged, correct the stint."
+    body = json.object().put("picker_ids", [v.ana.id]).put("ended_at", at("12:00")).finish()
+    expect v.red.foreman.post("/crews/{v.red.id}/check-outs", body).text_at("error")
+      == "picker {v.ana.id} has no open stint here at that time. {advice}"
+    expect v.red.check_out(at("12:00")).text_at("error")
+      == "nobody has an open stint here at that time. {advice}"
+    expect v.red.correct(1, "ended_at", at("12:00")).status() == 200
+  })
+}
+
 test "a stint stays within its day, so a night crew checks in again at midnight" {
   with_vineyard(v => {
     expect v.red.check_in([v.ana], v.north, at("22:00"), at("02:00", 23)).status() == 400
