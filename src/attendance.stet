@@ -119,14 +119,22 @@ fn check_out(keeper: LogKeeper, edit tx: Tx, leaving: CheckOut) -> Stints {
     returning *
     """)
   if leaving.picker_ids is some(ids) and left_out(ids, ended) is some(id) {
-    fail error.conflict("picker {id} wasn't checked in here at that time", code: "not_checked_in")
+    fail not_checked_in("picker {id} has no open stint here at that time")
   }
 
   if ended.is_empty() {
-    fail error.conflict("nobody was checked in here at that time", code: "not_checked_in")
+    fail not_checked_in("nobody has an open stint here at that time")
   }
 
   Stints { items: ended.sorted_by(stint => stint.id) }
+}
+
+// They may well have been there, in a stint that a later move or check-out has ended.
+fn not_checked_in(why: error.Sentence) -> error.Error {
+  error.conflict(
+    "{why}. To change an end that's already logged, correct the stint.",
+    code: "not_checked_in",
+  )
 }
 
 data Times is Json { started_at: Moment, ended_at: Moment? }
