@@ -3,6 +3,18 @@
 ## Open questions
 SPEC.md is silent on these. Each has the answer that the service gives today.
 
+- **May one foreman cut short a stint in another's crew?** Yes. Any foreman can check any picker in,
+  from any past time, which ends that picker's open stint elsewhere and takes away their share of its
+  later bins. Removing the new stint doesn't open the old one again: its own foreman does, with a
+  null `ended_at`. Until then the picker's day can be as little as 1 peso, and isn't provisional.
+  Instead, a move that takes bins away could need the first foreman or the manager.
+- **Should a late check-out shorten a stint that has already ended?** No, it only ends open ones. If
+  Red stops at 12:00, but Ana's move to Blue at 14:00 is logged first, Red's check-out of the whole
+  crew succeeds without her. She's paid until 14:00 unless her stint is corrected. Instead, it could
+  end hers too, which would also cut short someone who really stayed on.
+- **Does the vineyard pick at night?** If so, the crew has to be checked in again at midnight. If
+  that's forgotten, their time stops there, and later bins go wholly to anyone who was checked in
+  after it. Instead, a shift could belong to the day that it starts.
 - **What earns a bonus?** A bin that passes its quality check earns the bonus in its rate. A bin
   that fails, or that nobody checks, earns none, but is still paid in full.
 - **Does a bonus count towards the minimum?** Yes. The top-up is whatever bin pay and bonuses
@@ -13,12 +25,23 @@ SPEC.md is silent on these. Each has the answer that the service gives today.
 - **How many hours are "too many"?** More than 25%. The manager can ask for another percentage.
 - **Is a day ever final?** No. Pay is worked out from the log each time that it's read, so a
   correction, or a rate that's set from a past day, changes that day's sheets. The service doesn't
-  know when wages were handed over.
+  know when wages were handed over. Instead, the manager could close a day once it's paid.
 - **What if nobody checks a picker out?** Their time runs until now, or at most until midnight, and
-  every sheet and cost that this touches is marked provisional until a foreman gives the end.
+  every sheet and cost that this touches is marked provisional until a foreman gives the end. That
+  includes the sheet of anyone who shared a bin with them, and the cost of any block that paid one of
+  those pickers less than the minimum that day.
 - **Is it enough that pay isn't shown?** Yes. Everyone who's signed in can read the rates, so a foreman
   can work out what a picker earned in their crew from its log. A picker knows that a crewmate's share
-  of a bin is within a peso of their own.
+  of a bin is within a peso of their own, and can tell that one of them isn't checked out. Instead,
+  rates could be for the manager alone.
+- **What if a grape or a slope is mistyped?** A rate for a grape that no block has, such as
+  "Carmenere" for "Carménère", is accepted, and the blocks stay on their old rate. A block that has
+  been worked on keeps its wrong grape or slope. Instead, such a rate could be refused, and the
+  manager could correct a block.
+- **How much may a foreman log?** There's no limit. A day's work grows with its stints times its bins,
+  so 400 check-ins of 600 pickers, on a day of 3,600 bins, make that day's `/pay-sheets`, and each
+  report that covers it, fail with 500 until the stints are removed. Instead, there could be a limit
+  on a picker's stints and a crew's bins in a day.
 
 ## Rules that must always hold
 1. Every peso of a bin's pay and bonus goes to a picker. None is lost, and none is made up.
@@ -29,7 +52,8 @@ SPEC.md is silent on these. Each has the answer that the service gives today.
 5. The blocks' costs add up to exactly what the pickers are paid, top-ups included.
 6. A block is flagged when too many of its hours needed a top-up, and only then.
 7. Only I and the manager see my pay. Only the manager sets rates, and only a crew's own foreman or
-   the manager keeps its log.
+   the manager keeps its log, except that a move to another crew ends my open stint.
+8. A sheet or a cost that isn't marked provisional doesn't change when a missing check-out is given.
 
 ## Other rules
 - A day runs from midnight to midnight in mainland Chile (America/Santiago). A stint stays within
@@ -38,7 +62,8 @@ SPEC.md is silent on these. Each has the answer that the service gives today.
 - "Present" means checked in with the bin's crew, on its block, when it was filled, however recently
   the picker arrived. A bin that's filled at the moment of a move goes to the picker who leaves.
 - A bin's odd pesos go round the crew in turn, starting each day with the lowest account id. So a
-  crew that stays together ends the day within a peso of each other.
+  crew that stays together ends the day within a peso of each other. In one that's split between
+  blocks, the same picker may get the odd peso of every bin.
 - A bin pays its rate whatever it weighs. Its weight only counts towards the cost per kilo.
 - The minimum is worked out to the second, and rounded up to a peso once for the day. All time
   between check-in and check-out counts, so an unpaid break is a check-out and a check-in.
@@ -47,8 +72,6 @@ SPEC.md is silent on these. Each has the answer that the service gives today.
 - A bin that nobody was present for is refused, and so is a move, a check-out or a correction that
   would leave a bin with nobody. Remove the bin first.
 - A check-in or a check-out of several pickers is done for all of them or none.
-- Any foreman can check any picker in, which ends that picker's open stint in another crew. Removing
-  the new stint doesn't open the old one again: its own foreman does, with a null `ended_at`.
 - Times are cut to whole seconds, and can't be in the future. Replies give them in UTC.
 - A block's grape and slope never change. Grapes match whatever their case, but accents count.
 - A rate, a bonus or a minimum is at most 1,000,000 pesos. A bin weighs at most 10,000 kilos, in

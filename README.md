@@ -63,7 +63,7 @@ Send `Authorization: Bearer TOKEN`. Money is in whole pesos, and times are RFC 3
 | | `GET /block-costs?from=&to=` | Costs and flags. `flag_above_percent` is 25 unless you pass it |
 | Foreman or manager | `GET /accounts`, `/crews` | For a foreman, the pickers and their own crews |
 | The crew's foreman, or a manager | `POST /crews/:id/check-ins` | `picker_ids`, `block_id`, `started_at?`. It moves them from wherever they were. With `ended_at`, it logs a stint that's over |
-| | `POST /crews/:id/check-outs` | `ended_at?`, and `picker_ids?` if it isn't the whole crew |
+| | `POST /crews/:id/check-outs` | `ended_at?`, and `picker_ids?` if it isn't the whole crew. It only ends stints that are still open |
 | | `PATCH`, `DELETE /crews/:id/stints/:id` | Corrects `started_at` or `ended_at`, or removes the stint |
 | | `POST /crews/:id/bins` | `block_id`, `kilos`, `filled_at?` |
 | | `PUT /crews/:id/bins/:id/quality` | `quality`: passed, failed or unchecked |
@@ -82,8 +82,8 @@ returns, ends at the record that's sent as JSON, and covers the calls that retur
 - **Bins (1, 2).** A bin is worth its block's rate, and its bonus too just if it passed. The sheets'
   bin pay and bonuses add up to exactly that. A picker gets one share of each bin that they were
   present for, and of no other. Shares of a bin's pay are equal to within a peso, as are shares of
-  its bonus, and the odd pesos go round in turn. The shares on a sheet are that picker's own, and add
-  up to its bin pay and bonus.
+  its bonus, and the odd pesos go round in turn while the crew stays together. The shares on a sheet
+  are that picker's own, and add up to its bin pay and bonus.
 - **The minimum (3).** Everyone who worked has one sheet, whose total reaches the minimum for each
   whole second of their stints. A top-up is the least that does so. A day's sheets come from one
   reading of the log, the rates and the minimum, and the last two are asked for by that log's day.
@@ -98,6 +98,9 @@ returns, ends at the record that's sent as JSON, and covers the calls that retur
   is more than the given percentage of its time. Its cost per kilo is its total over the kilos that
   were found, and that and its hours are rounded to the nearest hundredth. The report's total is the
   sheets' total, if it lists each block once, which is only tested.
+- **What's marked provisional (8).** A sheet is, just when its picker, or someone who shared one of
+  their bins, isn't checked out. A block's cost is, just when that's so of someone's work there, or
+  the block paid less than the minimum on a provisional sheet.
 - **One sheet for both readers (2, 7).** The log of a picker's own crews gives them the same sheet as
   the whole day's log does, in every figure, line and share. That their query finds all of those
   crews' log, in the manager's order, is only tested.
@@ -115,6 +118,10 @@ returns, ends at the record that's sent as JSON, and covers the calls that retur
 **Only tested**
 - Which rows each query finds: the days of a period, a day's log, rates and minimum, the blocks and
   their kilos.
+- That nothing but what's marked provisional changes when the missing check-outs are given (8), on
+  generated days.
+- That the routes pass the current time on, for a stint with no end, and that the names on the
+  manager's sheets and in the report are the right ones.
 - Which day a time falls on, that a valid entry is accepted and saved as it was sent, the JSON,
   retries, and foremen writing at once.
 - Signing in, and who may call each route. No route tells a picker a crewmate's hours, bonus, top-up
