@@ -12,32 +12,11 @@ SPEC.md is silent on these. Each has the answer that the service gives today.
   Red stops at 12:00, but Ana's move to Blue at 14:00 is logged first, Red's check-out of the whole
   crew succeeds without her. She's paid until 14:00 unless her stint is corrected. Instead, it could
   end hers too, which would also cut short someone who really stayed on.
-- **Does the vineyard pick at night?** If so, the crew has to be checked in again at midnight. If
-  that's forgotten, their time stops there, and later bins go wholly to anyone who was checked in
-  after it. Instead, a shift could belong to the day that it starts.
-- **What earns a bonus?** A bin that passes its quality check earns the bonus in its rate. A bin
-  that fails, or that nobody checks, earns none, but is still paid in full.
-- **Does a bonus count towards the minimum?** Yes. The top-up is whatever bin pay and bonuses
-  together fall short by.
-- **Which block pays for a top-up, when the picker worked on several?** Those that paid the picker
-  less than the minimum for the time spent there, in proportion to how far each fell short. Only
-  those hours count as having needed a top-up, so a good block isn't flagged for its neighbor.
-- **How many hours are "too many"?** More than 25%. The manager can ask for another percentage.
 - **Is a day ever final?** No. Pay is worked out from the log each time that it's read, so a
   correction, or a rate that's set from a past day, changes that day's sheets. The service doesn't
   know when wages were handed over. Instead, the manager could close a day once it's paid.
-- **What if nobody checks a picker out?** Their time runs until now, or at most until midnight, and
-  every sheet and cost that this touches is marked provisional until a foreman gives the end. That
-  includes the sheet of anyone who shared a bin with them, and the cost of any block that paid one of
-  those pickers less than the minimum that day.
-- **Is it enough that pay isn't shown?** Yes. Everyone who's signed in can read the rates, so a foreman
-  can work out what a picker earned in their crew from its log. A picker knows that a crewmate's share
-  of a bin is within a peso of their own, and can tell that one of them isn't checked out. Instead,
-  rates could be for the manager alone.
-- **What if a grape or a slope is mistyped?** A rate for a grape that no block has, such as
-  "Carmenere" for "Carménère", is accepted, and the blocks stay on their old rate. A block that has
-  been worked on keeps its wrong grape or slope. Instead, such a rate could be refused, and the
-  manager could correct a block.
+- **What if a rate's grape is mistyped?** A rate for a grape that no block has, such as "Carmenere"
+  for "Carménère", is accepted, and the blocks stay on their old rate. Instead, it could be refused.
 - **How much may a foreman log?** There's no limit. A day's work grows with its stints times its bins,
   so 400 check-ins of 600 pickers, on a day of 3,600 bins, make that day's `/pay-sheets`, and each
   report that covers it, fail with 500 until the stints are removed. Instead, there could be a limit
@@ -65,6 +44,18 @@ SPEC.md is silent on these. Each has the answer that the service gives today.
   crew that stays together ends the day within a peso of each other. In one that's split between
   blocks, the same picker may get the odd peso of every bin.
 - A bin pays its rate whatever it weighs. Its weight only counts towards the cost per kilo.
+- A bin that passes its quality check earns the bonus in its rate. One that fails, or that nobody
+  checks, earns none, but is still paid in full.
+- A bonus counts towards the minimum, so the top-up is what bin pay and bonuses together fall short by.
+- A top-up is charged to the blocks that paid the picker less than the minimum for the time spent
+  there, in proportion to how far each fell short. Only those hours count as having needed one.
+- "Too many" hours is more than 25%, unless the manager asks for another percentage.
+- Without a check-out, a picker's time runs until now, or at most until midnight. Until a foreman
+  gives the end, their sheet is provisional. So is that of anyone who shared a bin with them, and the
+  cost of their block and of any that paid one of those pickers less than the minimum that day.
+- Everyone who's signed in can read the rates, so a foreman can work out what a picker earned in their
+  crew. A picker knows that a crewmate's share of a bin is within a peso of their own, and can tell
+  that one of them isn't checked out.
 - The minimum is worked out to the second, and rounded up to a peso once for the day. All time
   between check-in and check-out counts, so an unpaid break is a check-out and a check-in.
 - A rate or a minimum holds from its day until the next one's. It can be replaced, but not removed.
@@ -73,7 +64,8 @@ SPEC.md is silent on these. Each has the answer that the service gives today.
   would leave a bin with nobody. Remove the bin first.
 - A check-in or a check-out of several pickers is done for all of them or none.
 - Times are cut to whole seconds, and can't be in the future. Replies give them in UTC.
-- A block's grape and slope never change. Grapes match whatever their case, but accents count.
+- A block's grape and slope never change, so one that has been worked on keeps them even if they're
+  wrong. Grapes match whatever their case, but accents count.
 - A rate, a bonus or a minimum is at most 1,000,000 pesos. A bin weighs at most 10,000 kilos, in
   tenths of a kilo.
 - The first manager's token only changes with `ADMIN_TOKEN`. Replacing or revoking it is refused.

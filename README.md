@@ -74,6 +74,10 @@ Send `Authorization: Bearer TOKEN`. Money is in whole pesos, and times are RFC 3
 
 `GET /healthz` needs no token.
 
+**A night crew must be checked in again at midnight,** because the day ends then. If that's forgotten,
+their time stops at midnight, and later bins are refused, or go wholly to anyone who was checked in
+after it.
+
 ## What's proved, and what's tested
 The numbers are those of the rules in NOTES.md. Each proof starts from the rows that the database
 returns, ends at the record that's sent as JSON, and covers the calls that return an answer.
