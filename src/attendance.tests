@@ -1,7 +1,7 @@
 import keys
 import tasks
 import server/scenarios
-import ./scenes { Person, at, manager, with_vineyard }
+import ./scenes { Person, at, manager, with_morning, with_vineyard }
 
 with scenarios
 with Keys, KeyChecks = scenes.server_keys()
@@ -123,5 +123,57 @@ test "a move by mistake is undone by removing the new stint and opening the old 
     expect v.red.foreman.patch("/crews/{v.red.id}/stints/{first}", `{"ended_at":null}`).status()
       == 200
     expect v.red.stints().json_at("items.0.ended_at") == "null"
+  })
+}
+
+test "another crew's foreman can't move a picker away from a bin that's logged" {
+  with_morning(v => {
+    _ = v.red.fill(v.north, at("11:00"))
+    for from in [at("08:01"), "2027-02-22T10:59:59-03:00"] {
+      reply = v.blue.check_in([v.caro, v.ana], v.north, from)
+      expect reply.status() == 409 and reply.text_at("code") == "takes_bins"
+      expect reply.text_at("error")
+        == "picker {v.ana.id} would lose their share of a bin that's already logged. "
+          + "Their crew's foreman must check them out first."
+    }
+
+    expect v.blue.stints().int_at("items.size") == 0
+    _ = v.red.check_out(at("12:00"))
+    expect (v.ana.pay().int_at("total"), v.beto.pay().int_at("total")) == (24_000, 24_000)
+  })
+}
+
+test "any foreman can move a picker as of the moment of her last bin" {
+  with_morning(v => {
+    _ = v.red.fill(v.north, at("11:00"))
+    expect v.blue.check_in([v.ana], v.north, at("11:00")).status() == 201
+    expect v.ana.pay().int_at("days.0.bin_pay") == 24_000
+  })
+}
+
+test "the manager, or a foreman of both crews, can move a picker away from a bin" {
+  is_manager = each(true, false)
+  with_morning(v => {
+    _ = v.red.fill(v.north, at("11:00"))
+    if not is_manager {
+      id = v.red.foreman.get("/crews").int_at("items.0.foreman_id")
+      _ = manager().put("/crews/{v.blue.id}/foreman", json.object().put("foreman_id", id).finish())
+    }
+
+    blue = scenes.Crew {
+      id: v.blue.id,
+      foreman: if is_manager { manager() } else { v.red.foreman },
+    }
+
+    expect blue.check_in([v.ana], v.north, at("10:00")).status() == 201
+    expect [v.ana, v.beto].map(picker => picker.pay().int_at("days.0.bin_pay")) == [12_000, 36_000]
+  })
+}
+
+test "a move that takes a bin's last picker is refused for taking her bin" {
+  with_vineyard(v => {
+    _ = v.red.check_in([v.ana], v.north, at("08:00"))
+    _ = v.red.fill(v.north, at("10:00"))
+    expect v.blue.check_in([v.ana], v.north, at("09:00")).text_at("code") == "takes_bins"
   })
 }

@@ -91,6 +91,8 @@ pub fn Crew.correct(self, stint_id: Int, field: Str, when: Str) -> Reply {
   @foreman.patch("/crews/{@id}/stints/{stint_id}", json.object().put(field, when).finish())
 }
 
+pub fn Crew.remove_stint(self, id: Int) -> Reply { @foreman.delete("/crews/{@id}/stints/{id}") }
+
 pub fn Crew.stints(self, day: Int = 22) -> Reply {
   @foreman.get("/crews/{@id}/stints?day=2027-02-{day.zero_pad(2)}")
 }
@@ -135,5 +137,16 @@ pub fn with_vineyard(scene: fn(Vineyard)) {
       north: add_block("North"),
       south: add_block("South"),
     })
+  })
+}
+
+// A bin pays 24,000 pesos. Ana and Beto have been with Red on North since 08:00, in stints 1 and 2,
+// and filled a bin at 09:00.
+pub fn with_morning(scene: fn(Vineyard)) {
+  with_vineyard(v => {
+    set_rate("2027-02-01", 24_000)
+    expect v.red.check_in([v.ana, v.beto], v.north, at("08:00")).status() == 201
+    expect v.red.fill(v.north, at("09:00")).status() == 201
+    scene(v)
   })
 }
