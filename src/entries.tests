@@ -1,0 +1,141 @@
+// Three foremen keep a disorderly log, drawn from a seed. Each test here says what
+// no entry may do, whatever came before it.
+import json { Json }
+import keys
+import random
+import server/scenarios { Reply }
+import server/test_db
+import ./scenes { Crew, Person, Vineyard, manager }
+
+with scenarios
+with Keys, KeyChecks = scenes.server_keys()
+
+type Kind = check_in | past_stint | check_out | bin | correct_start | correct_end | reopen | remove
+
+// Each kind uses the fields that it needs.
+data Entry {
+  kind: Kind,
+  crew: Crew,
+  pickers: List<Person>,
+  block_id: Int,
+  hour: Int,
+  stint_id: Int,
+}
+
+data Stint { id: Int, picker_id: Int, started_at: Moment, ended_at: Moment?, crew_id: Int = 0 }
+data Stints is Json { items: List<Stint> }
+
+data Day { v: Vineyard, crews: List<Crew> }
+
+fn Day.pickers(self) -> List<Person> { [@v.ana, @v.beto, @v.caro] }
+
+// Every crew's stints, in the order that they were logged.
+fn Day.stints(self) -> List<Stint> {
+  var all = List<Stint>()
+  for crew in @crews {
+    for stint in json.decode<Stints>(crew.stints().body).items {
+      all.push(Stint { ..stint, crew_id: crew.id })
+    }
+  }
+
+  all.sorted_by(stint => stint.id)
+}
+
+fn at(hour: Int) -> Text { scenes.at("{hour.zero_pad(2)}:00") }
+
+fn Entry.send(self) -> Reply {
+  match @kind {
+    :check_in => @crew.check_in(@pickers, @block_id, at(@hour))
+    :past_stint => @crew.check_in(@pickers, @block_id, at(@hour), at(@hour + 1))
+    :check_out => @crew.check_out(at(@hour))
+    :bin => @crew.fill(@block_id, at(@hour + 1))
+    :correct_start => @crew.correct(@stint_id, "started_at", at(@hour))
+    :correct_end => @crew.correct(@stint_id, "ended_at", at(@hour))
+    :reopen => @crew.foreman.patch("/crews/{@crew.id}/stints/{@stint_id}", `{"ended_at":null}`)
+    :remove => @crew.remove_stint(@stint_id)
+  }
+}
+
+const commoner_kinds: List<Kind> = [:check_in, :check_in, :check_in, :bin, :remove]
+
+// Calls `step` with each entry, for it to send. Times are on the hour, so they often coincide, and
+// they drift forwards, so many entries are a little late.
+fn for_each_entry(seed: u64, step: fn(Day, Entry)) {
+  scenes.with_vineyard(v => {
+    day = Day { v, crews: [v.red, v.blue, scenes.add_crew("Green")] }
+    var rng = random.new(seed)
+    for count in 0..100 {
+      var pickers = day.pickers()
+      rng.shuffle(edit pickers)
+      var entry = Entry {
+        kind: if rng.below(2) == 0 {
+          Kind.all[rng.below(Kind.all.size)]
+        } else {
+          commoner_kinds[rng.below(commoner_kinds.size)]
+        },
+        crew: day.crews[rng.below(3)],
+        pickers: pickers[..1 + rng.below(2)],
+        block_id: if rng.below(4) == 0 { v.south } else { v.north },
+        hour: count / 6 + rng.below(5),
+        stint_id: 0,
+      }
+
+      own = json.decode<Stints>(entry.crew.stints().body).items
+      if rng.choice(own.last_items(4)) is some(stint) { entry.stint_id = stint.id }
+      step(day, entry)
+    }
+  })
+}
+
+// Returns a picker's id and a bin's for each share on the sheets, apart from those of this crew's
+// bins.
+fn Day.shares_outside(self, crew: Crew) -> Set<(Int, Int)> {
+  bins = crew.bins()
+  own = List.filled_by(bins.int_at("items.size"), i => bins.int_at("items.{i}.id"))
+  var shares = Set<(Int, Int)>()
+  for picker in @pickers() {
+    pay = picker.pay()
+    if pay.int_at("days.size") == 0 { continue }
+    for i in 0..pay.int_at("days.0.shares.size") {
+      bin_id = pay.int_at("days.0.shares.{i}.bin_id")
+      if not own.has(bin_id) { shares.add((picker.id, bin_id)) }
+    }
+  }
+
+  shares
+}
+
+test "no foreman's check-in costs anyone a share of another crew's bin" (seed: u64) {
+  set_time_limit(120s)
+  for_each_entry(seed, (day, entry) => {
+    if entry.kind is not :check_in | :past_stint {
+      _ = entry.send()
+      return
+    }
+
+    crew = entry.crew
+    before = day.shares_outside(crew)
+    reply = entry.send()
+    expect day.shares_outside(crew) == before
+
+    // Nor is one refused for that needlessly, as the manager shows by making the same move.
+    by_manager = Entry { ..copy entry, crew: Crew { id: crew.id, foreman: manager() } }
+    if reply.contains("takes_bins") and by_manager.send().status() == 201 {
+      expect not day.shares_outside(crew).has_all(before)
+    }
+  })
+}
+
+fn saved_log() -> List<List<Text?>> {
+  test_db.rows("select stint::text from stint union all select bin::text from bin order by 1")
+}
+
+test "a refused entry changes nothing" (seed: u64) {
+  set_time_limit(120s)
+  for_each_entry(seed, (_, entry) => {
+    before = saved_log()
+    status = entry.send().status()
+    expect status < 500
+    if status >= 400 { expect saved_log() == before }
+  })
+}
