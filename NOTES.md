@@ -3,11 +3,6 @@
 ## Open questions
 SPEC.md is silent on these. Each has the answer that the service gives today.
 
-- **May one foreman cut short a stint in another's crew?** Yes. Any foreman can check any picker in,
-  from any past time, which ends that picker's open stint elsewhere and takes away their share of its
-  later bins. Removing the new stint doesn't open the old one again: its own foreman does, with a
-  null `ended_at`. Until then the picker's day can be as little as 1 peso, and isn't provisional.
-  Instead, a move that takes bins away could need the first foreman or the manager.
 - **Should a late check-out shorten a stint that has already ended?** No, it only ends open ones. If
   Red stops at 12:00, but Ana's move to Blue at 14:00 is logged first, Red's check-out of the whole
   crew succeeds without her. She's paid until 14:00 unless her stint is corrected. Instead, it could
@@ -33,6 +28,8 @@ SPEC.md is silent on these. Each has the answer that the service gives today.
 7. Only I and the manager see my pay. Only the manager sets rates, and only a crew's own foreman or
    the manager keeps its log, except that a move to another crew ends my open stint.
 8. A sheet or a cost that isn't marked provisional doesn't change when a missing check-out is given.
+9. No check-in by another crew's foreman costs me my share of a bin that's already logged.
+10. A refused entry changes nothing.
 
 ## Other rules
 - A day runs from midnight to midnight in mainland Chile (America/Santiago). A stint stays within
@@ -62,6 +59,7 @@ SPEC.md is silent on these. Each has the answer that the service gives today.
 - Work can't be logged until its day has a minimum, nor a bin until its block has a rate.
 - A bin that nobody was present for is refused, and so is a move, a check-out or a correction that
   would leave a bin with nobody. Remove the bin first.
+- A move that would break rule 9 is refused for that before it's refused for leaving a bin with nobody.
 - A check-in or a check-out of several pickers is done for all of them or none.
 - Times are cut to whole seconds, and can't be in the future. Replies give them in UTC.
 - A block's grape and slope never change, so one that has been worked on keeps them even if they're

@@ -74,6 +74,11 @@ Send `Authorization: Bearer TOKEN`. Money is in whole pesos, and times are RFC 3
 
 `GET /healthz` needs no token.
 
+## Keeping the log
+**A move can't take a picker off another crew's bins.** If it would cost her a share of one that's
+already logged, it gets 409 `takes_bins`, and her crew's foreman must check her out first. The manager,
+or a foreman of both crews, may still make it.
+
 **A night crew must be checked in again at midnight,** because the day ends then. If that's forgotten,
 their time stops at midnight, and later bins are refused, or go wholly to anyone who was checked in
 after it.
@@ -124,6 +129,8 @@ returns, ends at the record that's sent as JSON, and covers the calls that retur
   their kilos.
 - That nothing but what's marked provisional changes when the missing check-outs are given (8), on
   generated days.
+- That no check-in takes a share of another foreman's bin (9), and that a refused entry changes
+  nothing (10), on generated logs.
 - That the routes pass the current time on, for a stint with no end, and that the names on the
   manager's sheets and in the report are the right ones.
 - Which day a time falls on, that a valid entry is accepted and saved as it was sent, the JSON,

@@ -127,7 +127,7 @@ fn crews_kept_by(caller: SignedIn<Text>) -> sql.Rows<Crews> {
 // ## A crew's log
 
 // The foreman of the crew in the path, or a manager. To another foreman, the crew isn't there.
-pub check LogKeeper { pub readonly crew_id: Int }
+pub check LogKeeper { pub readonly crew_id: Int, kept_crews: sql.Rows<Crews> }
 
 data InCrew { crew_id: Int }
 
@@ -136,8 +136,9 @@ pub LogKeeper is verbs.Caller<Text> {
   role = Int(Role.foreman)
 
   fn admit(take by: SignedIn<Text>, given: InCrew, edit tx: Tx) -> LogKeeper {
-    found = tx.one<Int>("select id from {crews_kept_by(by)} where id = {given.crew_id}")
-    LogKeeper { crew_id: error.found(found) }
+    kept_crews = crews_kept_by(by)
+    found = tx.one<Int>("select id from {kept_crews} where id = {given.crew_id}")
+    LogKeeper { crew_id: error.found(found), kept_crews }
   }
 }
 
@@ -158,12 +159,27 @@ pub fn stints(keeper: LogKeeper) -> sql.Writable<Stints, sql.Everyone> {
 }
 
 // Ends the stints that these pickers are in, as they join the keeper's crew. It's the one change
-// that a foreman can make to another crew's log.
-pub fn leave_for_crew(_: LogKeeper, picker_ids: [Int], day: Date, at: Moment) -> sql.Statement {
-  """
-    update {Stints.rows()} set ended_at = {at}
-    where picker_id = any({picker_ids}) and day = {day} and ended_at is null and started_at < {at}
-    """
+// that a foreman can make to another crew's log, so it mustn't take anyone off that crew's bins.
+pub fn leave_for_crew(keeper: LogKeeper, edit tx: Tx, picker_ids: [Int], day: Date, at: Moment) {
+  leaving = Stints.rows().where(
+    "picker_id = any({picker_ids}) and day = {day} and ended_at is null and started_at < {at}"
+  )
+  losing_bins = tx.one<Int>("""
+    select picker_id from {leaving}
+    where crew_id not in (select id from {keeper.kept_crews}) and exists (
+      select 1 from {Bins.rows()}
+      where bin.day = stint.day and bin.crew_id = stint.crew_id and bin.block_id = stint.block_id
+        and bin.filled_at > {at})
+    order by picker_id limit 1
+    """)
+  if losing_bins is some(id) {
+    fail error.conflict(
+      "picker {id} would lose their share of a bin that's already logged. Their crew's foreman must check them out first.",
+      code: "takes_bins",
+    )
+  }
+
+  tx.execute("update {leaving} set ended_at = {at}")
 }
 
 pub type Bins {}

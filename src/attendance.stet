@@ -82,7 +82,7 @@ fn check_in(keeper: LogKeeper, edit tx: Tx, new: CheckIn) -> Created<Stints> {
 
   // A stint that's already over isn't a move, since that would drop the hours after it.
   if span.ended_at is none {
-    tx.execute(access.leave_for_crew(keeper, new.picker_ids, span.day, span.started_at))
+    access.leave_for_crew(keeper, edit tx, new.picker_ids, span.day, span.started_at)
   }
 
   added = tx.execute_all<Stint>("""

@@ -49,6 +49,7 @@ test "no change of attendance takes a bin's last picker away" {
     _ = v.red.fill(v.north, at("10:00"))
     expect v.red.check_out(at("09:00")).status() == 409
     expect v.blue.check_in([v.ana], v.north, at("09:00")).status() == 409
+    expect v.red.check_in([v.ana], v.south, at("09:00")).contains("no picker present")
     expect v.red.correct(id, "started_at", at("10:00")).status() == 409
     expect v.red.foreman.delete("/crews/{v.red.id}/stints/{id}").status() == 409
     expect v.red.check_out(at("10:00")).status() == 200
