@@ -1,7 +1,7 @@
 import keys
 import tasks
 import server/scenarios
-import ./scenes { Person, at, manager, with_morning, with_vineyard }
+import ./scenes { Person, Vineyard, at, manager, with_morning, with_vineyard }
 
 with scenarios
 with Keys, KeyChecks = scenes.server_keys()
@@ -175,5 +175,95 @@ test "a move that takes a bin's last picker is refused for taking her bin" {
     _ = v.red.check_in([v.ana], v.north, at("08:00"))
     _ = v.red.fill(v.north, at("10:00"))
     expect v.blue.check_in([v.ana], v.north, at("09:00")).text_at("code") == "takes_bins"
+  })
+}
+
+// Returns the id of her new stint.
+fn move_ana(v: Vineyard, to: scenes.Crew, clock: Str) -> Int {
+  to.check_in([v.ana], v.north, at(clock)).int_at("items.0.id")
+}
+
+// Returns the hour in Chile at which her first stint ends, or none if it's open.
+fn anas_end(v: Vineyard) -> Int? {
+  end = json.decode<Moment?>(v.red.stints().json_at("items.0.ended_at"))
+  midnight = time.parse(at("00:00")) else panic("that's a time")
+  hours = ((try end) - midnight).seconds() / 3600
+  expect end == midnight + 1h * hours
+  hours
+}
+
+// Returns the seconds worked, the total and the provisional mark.
+fn sheet_of(picker: Person) -> (Int, Int, Bool) {
+  pay = picker.pay()
+  (
+    pay.int_at("days.0.seconds_worked"),
+    pay.int_at("total"),
+    pay.json_at("days.0.is_provisional") == "true",
+  )
+}
+
+test "removing a mistaken move opens the stint that it ended" {
+  with_morning(v => {
+    mistake = move_ana(v, v.blue, "10:00")
+    _ = v.red.fill(v.north, at("11:00"))
+    expect v.blue.remove_stint(mistake).status() == 204
+    expect anas_end(v) is none
+    expect v.red.check_out(at("12:00")).int_at("items.size") == 2
+    for picker in [v.ana, v.beto] { expect sheet_of(picker) == (4 * 3600, 24_000, false) }
+  })
+}
+
+test "a stint that opens again after its crew's check-out makes their pay provisional" {
+  with_morning(v => {
+    mistake = move_ana(v, v.blue, "10:00")
+    _ = (v.red.fill(v.north, at("11:00")), v.red.check_out(at("12:00")))
+    _ = v.blue.remove_stint(mistake)
+    expect anas_end(v) is none and sheet_of(v.ana).2 and sheet_of(v.beto).2
+    _ = v.red.check_out(at("12:00"))
+    for picker in [v.ana, v.beto] { expect sheet_of(picker) == (4 * 3600, 24_000, false) }
+  })
+}
+
+test "an end that was corrected stays when the move is removed" {
+  with_morning(v => {
+    mistake = move_ana(v, v.blue, "10:00")
+    _ = (v.red.fill(v.north, at("11:00")), v.red.check_out(at("12:00")))
+    _ = v.red.correct(1, "ended_at", at("09:30"))
+    expect v.blue.remove_stint(mistake).status() == 204
+    expect sheet_of(v.ana) == (5400, 12_000, false)
+    expect sheet_of(v.beto) == (4 * 3600, 36_000, false)
+  })
+}
+
+test "corrections that leave an end as it was don't stop it from being undone" {
+  with_morning(v => {
+    mistake = move_ana(v, v.blue, "10:00")
+    expect v.red.correct(1, "started_at", at("07:00")).status() == 200
+    expect v.red.correct(1, "ended_at", at("10:00")).status() == 200
+    expect v.blue.correct(mistake, "started_at", at("11:00")).status() == 200
+    expect anas_end(v) == 10
+    _ = v.blue.remove_stint(mistake)
+    expect anas_end(v) is none
+  })
+}
+
+test "removing the first of two moves has the stint run until the second, which then ended it" {
+  with_morning(v => {
+    green = scenes.add_crew("Green")
+    (first, second) = (move_ana(v, v.blue, "10:00"), move_ana(v, green, "11:00"))
+    _ = v.blue.remove_stint(first)
+    expect anas_end(v) == 11
+    _ = green.remove_stint(second)
+    expect anas_end(v) is none
+  })
+}
+
+test "when two foremen remove their moves at once, the first stint is open again" {
+  with_morning(v => {
+    crews = [v.blue, scenes.add_crew("Green")]
+    moves = [move_ana(v, crews[0], "10:00"), move_ana(v, crews[1], "11:00")]
+    statuses =
+      simulate(only: [], () => tasks.map_index(2, i => crews[i].remove_stint(moves[i]).status()))
+    expect statuses == [204, 204] and anas_end(v) is none
   })
 }

@@ -154,6 +154,28 @@ test "a database that was in use before these rules takes them on, and pays as i
   })
 }
 
+test "an end that was saved before moves were recorded stays when the next stint is removed" {
+  old_log: Sql = """
+    insert into account (name, role) values ('Ana', 'picker');
+    insert into crew (name, foreman_id) values ('Red', 1);
+    insert into block (name, grape, slope) values ('North', 'merlot', 'flat');
+    insert into minimum values ('2027-02-22', 3000);
+    insert into stint (picker_id, crew_id, block_id, day, started_at, ended_at) values
+      (2, 1, 1, '2027-02-22', '2027-02-22 08:00-03', '2027-02-22 10:00-03'),
+      (2, 1, 1, '2027-02-22', '2027-02-22 10:00-03', null)
+    """
+  test_db.run(main.main, Migrations.steps[..20], inserts: [old_log], () => {
+    (red, ana) = (scenes.Crew { id: 1, foreman: scenes.manager() }, scenes.sign_in("Ana", 2))
+
+    // An old stint that a new move ends does open again.
+    _ = red.remove_stint(red.check_in([ana], 1, at("11:00")).int_at("items.0.id"))
+    expect red.stints().json_at("items.1.ended_at") == "null"
+
+    expect red.remove_stint(2).status() == 204
+    expect red.stints().text_at("items.0.ended_at") == "2027-02-22T13:00:00.000Z"
+  })
+}
+
 // If the database were the looser, a day's pay couldn't be read. If it were the stricter, it would
 // refuse a bin that someone had picked.
 test "bin_has_pickers and was_present_for mean the same by present" {
