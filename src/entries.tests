@@ -3,6 +3,7 @@
 import json { Json }
 import keys
 import random
+import time
 import server/scenarios { Reply }
 import server/test_db
 import ./scenes { Crew, Person, Vineyard, manager }
@@ -42,6 +43,7 @@ fn Day.stints(self) -> List<Stint> {
 }
 
 fn at(hour: Int) -> Text { scenes.at("{hour.zero_pad(2)}:00") }
+fn moment(hour: Int) -> Moment { time.parse(at(hour)) else panic("that's a time") }
 
 fn Entry.send(self) -> Reply {
   match @kind {
@@ -137,5 +139,95 @@ test "a refused entry changes nothing" (seed: u64) {
     status = entry.send().status()
     expect status < 500
     if status >= 400 { expect saved_log() == before }
+  })
+}
+
+fn sheets_and_costs() -> (Text, Text) {
+  (
+    manager().get("/pay-sheets?day=2027-02-22").body,
+    manager().get("/block-costs?{scenes.february}").body,
+  )
+}
+
+test "a check-in that's removed at once leaves every sheet and cost as it was" (seed: u64) {
+  set_time_limit(120s)
+  for_each_entry(seed, (day, entry) => {
+    if entry.kind is :check_in | :past_stint {
+      before = (day.stints(), sheets_and_costs())
+      reply = entry.send()
+      if reply.status() != 201 { return }
+
+      for added in json.decode<Stints>(reply.body).items {
+        expect entry.crew.remove_stint(added.id).status() == 204
+      }
+
+      expect (day.stints(), sheets_and_costs()) == before
+    }
+
+    _ = entry.send()
+  })
+}
+
+// A plain model of what accepted entries do to the stints. `ended_by` has the id of each stint that
+// a check-in ended, with the id of the one that it began.
+data Model { stints: List<Stint> = [], ended_by: Map<Int, Int> = Map() }
+
+fn Model.apply(edit self, entry: Entry, reply: Reply) {
+  when = moment(entry.hour)
+  match entry.kind {
+    :check_in | :past_stint => for added in json.decode<Stints>(reply.body).items {
+      for edit stint in @stints {
+        if entry.kind is :check_in
+            and stint.picker_id == added.picker_id
+            and stint.ended_at is none {
+          stint.ended_at = when
+          @ended_by[stint.id] = added.id
+        }
+      }
+
+      @stints.push(Stint { ..added, crew_id: entry.crew.id })
+    }
+    :check_out => for edit stint in @stints {
+      if stint.crew_id == entry.crew.id and stint.started_at < when and stint.ended_at is none {
+        stint.ended_at = when
+      }
+    }
+    :bin => {}
+    :correct_start => @stints[@place_of(entry.stint_id)].started_at = when
+    :correct_end => @correct_end(entry.stint_id, when)
+    :reopen => @correct_end(entry.stint_id, none)
+    :remove => @remove(entry.stint_id)
+  }
+}
+
+fn Model.place_of(self, id: Int) -> Int {
+  @stints.find_where(stint => stint.id == id) else panic("the server found that stint")
+}
+
+fn Model.correct_end(edit self, id: Int, end: Moment?) {
+  place = @place_of(id)
+  if @stints[place].ended_at != end { _ = @ended_by.swap_remove(id) }
+  @stints[place].ended_at = end
+}
+
+fn Model.remove(edit self, id: Int) {
+  @stints.retain(stint => stint.id != id)
+  place = @stints.find_where(stint => @ended_by.get(stint.id) == id) else return
+  ended = @stints[place]
+  next = @stints
+    .filter(stint => stint.picker_id == ended.picker_id and stint.started_at > ended.started_at)
+    .sorted_by(stint => stint.started_at)
+  @stints[place].ended_at = next.first()?.started_at
+  _ = @ended_by.swap_remove(ended.id)
+  if next.first() is some(first) { @ended_by[ended.id] = first.id }
+}
+
+test "the stints agree with a plain model after every entry" (seed: u64) {
+  set_time_limit(120s)
+  var model = Model {}
+  for_each_entry(seed, (day, entry) => {
+    reply = entry.send()
+    if reply.status() < 300 { model.apply(entry, reply) }
+    expect day.stints() == model.stints
   })
 }
