@@ -26,10 +26,13 @@ SPEC.md is silent on these. Each has the answer that the service gives today.
 5. The blocks' costs add up to exactly what the pickers are paid, top-ups included.
 6. A block is flagged when too many of its hours needed a top-up, and only then.
 7. Only I and the manager see my pay. Only the manager sets rates, and only a crew's own foreman or
-   the manager keeps its log, except that a move to another crew ends my open stint.
+   the manager keeps its log, except that a move to another crew ends my open stint, and removing the
+   move undoes that.
 8. A sheet or a cost that isn't marked provisional doesn't change when a missing check-out is given.
 9. No check-in by another crew's foreman costs me my share of a bin that's already logged.
 10. A refused entry changes nothing.
+11. If a mistaken move is removed before anything else is logged, every sheet and cost is as if it had
+    never been made.
 
 ## Other rules
 - A day runs from midnight to midnight in mainland Chile (America/Santiago). A stint stays within
@@ -60,6 +63,9 @@ SPEC.md is silent on these. Each has the answer that the service gives today.
 - A bin that nobody was present for is refused, and so is a move, a check-out or a correction that
   would leave a bin with nobody. Remove the bin first.
 - A move that would break rule 9 is refused for that before it's refused for leaving a bin with nobody.
+- An end only counts as corrected once a correction changes it. Sending the same end again, or
+  correcting only the start, leaves it to be undone with the move.
+- An end that was saved before the service recorded moves is never undone by a removal.
 - A check-in or a check-out of several pickers is done for all of them or none.
 - Times are cut to whole seconds, and can't be in the future. Replies give them in UTC.
 - A block's grape and slope never change, so one that has been worked on keeps them even if they're

@@ -79,6 +79,10 @@ Send `Authorization: Bearer TOKEN`. Money is in whole pesos, and times are RFC 3
 already logged, it gets 409 `takes_bins`, and her crew's foreman must check her out first. The manager,
 or a foreman of both crews, may still make it.
 
+**To undo a mistaken move, remove its stint.** The stint that it ended opens again, in whichever crew.
+If the picker has a later stint that day, it runs until the first of those starts, and counts as ended
+by that one. An end that has been corrected stays. Correcting a stint never changes another.
+
 **A night crew must be checked in again at midnight,** because the day ends then. If that's forgotten,
 their time stops at midnight, and later bins are refused, or go wholly to anyone who was checked in
 after it.
@@ -129,8 +133,8 @@ returns, ends at the record that's sent as JSON, and covers the calls that retur
   their kilos.
 - That nothing but what's marked provisional changes when the missing check-outs are given (8), on
   generated days.
-- That no check-in takes a share of another foreman's bin (9), and that a refused entry changes
-  nothing (10), on generated logs.
+- That no check-in takes a share of another foreman's bin (9), that a refused entry changes nothing
+  (10), and that removing a move undoes it (11), on generated logs.
 - That the routes pass the current time on, for a stint with no end, and that the names on the
   manager's sheets and in the report are the right ones.
 - Which day a time falls on, that a valid entry is accepted and saved as it was sent, the JSON,

@@ -158,9 +158,32 @@ pub fn stints(keeper: LogKeeper) -> sql.Writable<Stints, sql.Everyone> {
   Stints.rows().restrict_to("crew_id = {keeper.crew_id}")
 }
 
-// Ends the stints that these pickers are in, as they join the keeper's crew. It's the one change
-// that a foreman can make to another crew's log, so it mustn't take anyone off that crew's bins.
-pub fn leave_for_crew(keeper: LogKeeper, edit tx: Tx, picker_ids: [Int], day: Date, at: Moment) {
+pub type Bins {}
+
+Bins is tables.Shared {
+  name = "bin"
+  fixed = ["crew_id", "block_id", "day", "filled_at"]
+}
+
+pub fn bins(keeper: LogKeeper) -> sql.Writable<Bins, sql.Everyone> {
+  Bins.rows().restrict_to("crew_id = {keeper.crew_id}")
+}
+
+// ## Moves
+// Making a move and undoing it are the only changes that a foreman can make to another crew's log.
+
+// The stints that a check-in has ended.
+pub check Departures { stint_ids: List<Int> }
+
+// Ends the stints that these pickers are in, as they join the keeper's crew. It refuses to take
+// anyone off a bin in a log that the keeper doesn't keep.
+pub fn leave_for_crew(
+  keeper: LogKeeper,
+  edit tx: Tx,
+  picker_ids: [Int],
+  day: Date,
+  at: Moment,
+) -> Departures {
   leaving = Stints.rows().where(
     "picker_id = any({picker_ids}) and day = {day} and ended_at is null and started_at < {at}"
   )
@@ -179,18 +202,30 @@ pub fn leave_for_crew(keeper: LogKeeper, edit tx: Tx, picker_ids: [Int], day: Da
     )
   }
 
-  tx.execute("update {leaving} set ended_at = {at}")
+  Departures { stint_ids: tx.execute_all<Int>("update {leaving} set ended_at = {at} returning id") }
 }
 
-pub type Bins {}
-
-Bins is tables.Shared {
-  name = "bin"
-  fixed = ["crew_id", "block_id", "day", "filled_at"]
+// Records which stint ended each of these. Call it once the new ones have been added.
+pub fn Departures.link(self, edit tx: Tx) {
+  if @stint_ids.is_empty() { return }
+  tx.execute(run_until_next(Stints.rows().where("id = any({@stint_ids})")))
 }
 
-pub fn bins(keeper: LogKeeper) -> sql.Writable<Bins, sql.Everyone> {
-  Bins.rows().restrict_to("crew_id = {keeper.crew_id}")
+// Removes one of the keeper's stints, and undoes the end that it gave to another, in any crew.
+pub fn remove_stint(keeper: LogKeeper, edit tx: Tx, id: Int) {
+  tx.must_change("delete from {stints(keeper)} where id = {id}")
+  tx.execute(run_until_next(Stints.rows().where("ended_by = {id}")))
+}
+
+// Has each of these ended by its picker's next stint that day, or open if there's none.
+fn run_until_next(ended: sql.Writable<Stints, sql.Everyone>) -> sql.Statement {
+  """
+    update {ended} set (ended_at, ended_by) = (
+      select later.started_at, later.id from {Stints.rows()} later
+      where later.picker_id = stint.picker_id and later.day = stint.day
+        and later.started_at > stint.started_at
+      order by later.started_at limit 1)
+    """
 }
 
 // ## Pay

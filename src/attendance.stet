@@ -81,8 +81,10 @@ fn check_in(keeper: LogKeeper, edit tx: Tx, new: CheckIn) -> Created<Stints> {
   }
 
   // A stint that's already over isn't a move, since that would drop the hours after it.
-  if span.ended_at is none {
-    access.leave_for_crew(keeper, edit tx, new.picker_ids, span.day, span.started_at)
+  departures = if span.ended_at is none {
+    some(access.leave_for_crew(keeper, edit tx, new.picker_ids, span.day, span.started_at))
+  } else {
+    none
   }
 
   added = tx.execute_all<Stint>("""
@@ -93,6 +95,7 @@ fn check_in(keeper: LogKeeper, edit tx: Tx, new: CheckIn) -> Created<Stints> {
     """)
   if left_out(new.picker_ids, added) is some(id) { fail overlap(id) }
 
+  if departures is some(ended) { ended.link(edit tx) }
   Created(Stints { items: added })
 }
 
@@ -139,7 +142,7 @@ fn not_checked_in(why: error.Sentence) -> error.Error {
 
 data Times is Json { started_at: Moment, ended_at: Moment? }
 
-// A null `ended_at` opens the stint again.
+// A null `ended_at` opens the stint again. An end that's changed is no longer a move's to undo.
 fn correct_stint(keeper: LogKeeper, edit tx: Tx, id: Int, patch: http.Patch<Times>) -> Stint {
   stint = error.found(tx.find<Stint>(access.stints(keeper), id))
   times = patch.applied_to(Times { started_at: stint.started_at, ended_at: stint.ended_at })
@@ -149,7 +152,8 @@ fn correct_stint(keeper: LogKeeper, edit tx: Tx, id: Int, patch: http.Patch<Time
   }
 
   corrected = tx.execute_one<Stint>("""
-    update {access.stints(keeper)} set started_at = {span.started_at}, ended_at = {span.ended_at}
+    update {access.stints(keeper)} set started_at = {span.started_at}, ended_at = {span.ended_at},
+      ended_by = case when ended_at = {span.ended_at} then ended_by end
     where id = {id} returning *
     """) catch error.Error { cause: :duplicate(_), .. } {
     fail overlap(stint.picker_id)
@@ -159,5 +163,5 @@ fn correct_stint(keeper: LogKeeper, edit tx: Tx, id: Int, patch: http.Patch<Time
 }
 
 fn remove_stint(keeper: LogKeeper, edit tx: Tx, id: Int) {
-  tx.must_change("delete from {access.stints(keeper)} where id = {id}")
+  access.remove_stint(keeper, edit tx, id)
 }

@@ -181,5 +181,15 @@ pub Migrations is db.Schema {
     ),
     db_rules.on_delete("minimum_is_never_removed", "minimum", "false"),
     db_rules.on_delete("rate_is_never_removed", "rate", "false"),
+    // `ended_by` is the stint whose check-in ended this one. Its key is checked at the commit, so
+    // that stint can only be removed along with a change to this one.
+    db.step(
+      "add_stint_ended_by",
+      """
+        alter table stint add column ended_by bigint
+          references stint deferrable initially deferred;
+        create index stint_by_ended_by on stint (ended_by) where ended_by is not null
+        """,
+    ),
   ]
 }

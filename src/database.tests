@@ -154,6 +154,14 @@ test "a database that was in use before these rules takes them on, and pays as i
   })
 }
 
+test "the database refuses to remove a stint and leave another ended by it" {
+  with_vineyard(v => {
+    _ = v.red.check_in([v.ana], v.north, at("08:00"))
+    _ = v.blue.check_in([v.ana], v.north, at("10:00"))
+    expect outcome("delete from stint where id = 2").contains("a link to another record")
+  })
+}
+
 test "an end that was saved before moves were recorded stays when the next stint is removed" {
   old_log: Sql = """
     insert into account (name, role) values ('Ana', 'picker');
