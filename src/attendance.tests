@@ -267,3 +267,24 @@ test "when two foremen remove their moves at once, the first stint is open again
     expect statuses == [204, 204] and anas_end(v) is none
   })
 }
+
+test "a whole crew's check-out lists whoever is logged as staying later" {
+  with_morning(v => {
+    _ = (move_ana(v, v.blue, "14:00"), v.blue.check_out(at("15:00")))
+    reply = v.red.check_out(at("12:00"))
+    expect reply.json_at("items") == "[{v.red.stints().json_at("items.1")}]"
+    expect reply.json_at("stayed_later") == "[{v.red.stints().json_at("items.0")}]"
+    expect anas_end(v) == 14 and v.ana.pay().int_at("total") == 21_000
+
+    _ = v.red.correct(1, "ended_at", at("12:00"))
+    expect (v.ana.pay().int_at("total"), v.ana.pay().int_at("days.0.top_up")) == (15_000, 3000)
+  })
+}
+
+test "a check-out of some pickers lists nobody as staying later" {
+  with_morning(v => {
+    _ = move_ana(v, v.blue, "14:00")
+    body = json.object().put("picker_ids", [v.beto.id]).put("ended_at", at("12:00")).finish()
+    expect v.red.foreman.post("/crews/{v.red.id}/check-outs", body).json_at("stayed_later") == "[]"
+  })
+}
