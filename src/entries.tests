@@ -23,7 +23,14 @@ data Entry {
   stint_id: Int,
 }
 
-data Stint { id: Int, picker_id: Int, started_at: Moment, ended_at: Moment?, crew_id: Int = 0 }
+data Stint is Json {
+  id: Int,
+  picker_id: Int,
+  started_at: Moment,
+  ended_at: Moment?,
+  crew_id: Int = 0,
+}
+
 data Stints is Json { items: List<Stint> }
 
 data Day { v: Vineyard, crews: List<Crew> }
@@ -229,5 +236,22 @@ test "the stints agree with a plain model after every entry" (seed: u64) {
     reply = entry.send()
     if reply.status() < 300 { model.apply(entry, reply) }
     expect day.stints() == model.stints
+  })
+}
+
+test "a whole crew's check-out lists everyone who's still paid in that crew after it" (seed: u64) {
+  set_time_limit(120s)
+  for_each_entry(seed, (day, entry) => {
+    reply = entry.send()
+    if entry.kind is not :check_out or reply.status() != 200 { return }
+
+    when = moment(entry.hour)
+    still_there = day.stints().filter(stint => {
+      has_left = stint.ended_at is some(end) and end <= when
+      stint.crew_id == entry.crew.id and stint.started_at < when and not has_left
+    })
+
+    listed = json.decode<List<Stint>>(reply.json_at("stayed_later"))
+    expect listed.map(stint => Stint { ..stint, crew_id: entry.crew.id }) == still_there
   })
 }
