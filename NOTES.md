@@ -3,10 +3,6 @@
 ## Open questions
 SPEC.md is silent on these. Each has the answer that the service gives today.
 
-- **Should a late check-out shorten a stint that has already ended?** No, it only ends open ones. If
-  Red stops at 12:00, but Ana's move to Blue at 14:00 is logged first, Red's check-out of the whole
-  crew succeeds without her. She's paid until 14:00 unless her stint is corrected. Instead, it could
-  end hers too, which would also cut short someone who really stayed on.
 - **Is a day ever final?** No. Pay is worked out from the log each time that it's read, so a
   correction, or a rate that's set from a past day, changes that day's sheets. The service doesn't
   know when wages were handed over. Instead, the manager could close a day once it's paid.

@@ -83,6 +83,10 @@ or a foreman of both crews, may still make it.
 If the picker has a later stint that day, it runs until the first of those starts, and counts as ended
 by that one. An end that has been corrected stays. Correcting a stint never changes another.
 
+**Look at `stayed_later` after a whole crew's check-out.** The reply's `items` are the stints that it
+ended. `stayed_later` lists, in the same form, the crew's stints that began before its time and already
+had an end after it. Those are paid as logged, so correct any that's wrong. With `picker_ids` it's empty.
+
 **A night crew must be checked in again at midnight,** because the day ends then. If that's forgotten,
 their time stops at midnight, and later bins are refused, or go wholly to anyone who was checked in
 after it.
@@ -134,7 +138,8 @@ returns, ends at the record that's sent as JSON, and covers the calls that retur
 - That nothing but what's marked provisional changes when the missing check-outs are given (8), on
   generated days.
 - That no check-in takes a share of another foreman's bin (9), that a refused entry changes nothing
-  (10), and that removing a move undoes it (11), on generated logs.
+  (10), and that removing a move undoes it (11), on generated logs. So is whom a check-out lists as
+  staying later.
 - That the routes pass the current time on, for a stint with no end, and that the names on the
   manager's sheets and in the report are the right ones.
 - Which day a time falls on, that a valid entry is accepted and saved as it was sent, the JSON,

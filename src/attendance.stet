@@ -112,13 +112,18 @@ fn left_out(picker_ids: [Int], stints: [Stint]) -> Int? {
 data CheckOut { picker_ids: PickerIds? = none, ended_at: Moment? = none }
 CheckOut is Json { null_is_none = false }
 
-fn check_out(keeper: LogKeeper, edit tx: Tx, leaving: CheckOut) -> Stints {
+// `stayed_later` has the stints that a whole crew's check-out left alone, because they already had
+// a later end. Only the foreman knows whether that's right.
+data CheckedOut is Json { items: List<Stint>, stayed_later: List<Stint> }
+
+fn check_out(keeper: LogKeeper, edit tx: Tx, leaving: CheckOut) -> CheckedOut {
   at = calendar.time_to_log("ended_at", leaving.ended_at, Clock.now())
+  day = calendar.day_ending(at)
   var stints = access.stints(keeper)
   if leaving.picker_ids is some(ids) { stints = stints.where("picker_id = any({ids})") }
   ended = tx.execute_all<Stint>("""
     update {stints} set ended_at = {at}
-    where day = {calendar.day_ending(at)} and ended_at is null and started_at < {at}
+    where day = {day} and ended_at is null and started_at < {at}
     returning *
     """)
   if leaving.picker_ids is some(ids) and left_out(ids, ended) is some(id) {
@@ -129,7 +134,13 @@ fn check_out(keeper: LogKeeper, edit tx: Tx, leaving: CheckOut) -> Stints {
     fail not_checked_in("nobody has an open stint here at that time")
   }
 
-  Stints { items: ended.sorted_by(stint => stint.id) }
+  items = ended.sorted_by(stint => stint.id)
+  if leaving.picker_ids is not none { return CheckedOut { items, stayed_later: [] } }
+
+  stayed_later = tx.all<Stint>(
+    "select * from {stints} where day = {day} and started_at < {at} and ended_at > {at} order by id"
+  )
+  CheckedOut { items, stayed_later }
 }
 
 // They may well have been there, in a stint that a later move or check-out has ended.
