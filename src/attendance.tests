@@ -258,6 +258,20 @@ test "removing the first of two moves has the stint run until the second, which 
   })
 }
 
+test "a stint runs on until the picker's next that day, whichever was logged first" {
+  with_morning(v => {
+    _ = v.blue.check_in([v.ana], v.north, at("08:00", 23))
+    mistake = move_ana(v, v.blue, "10:00")
+    _ = v.blue.check_out(at("11:00"))
+    latest = move_ana(v, v.blue, "15:00")
+    next = v.blue.check_in([v.ana], v.north, at("13:00"), at("14:00")).int_at("items.0.id")
+    ends: List<(Int, Int?)> = [(mistake, 13), (next, 15), (latest, none)]
+    for (removed, end) in ends {
+      expect v.blue.remove_stint(removed).status() == 204 and anas_end(v) == end
+    }
+  })
+}
+
 test "when two foremen remove their moves at once, the first stint is open again" {
   with_morning(v => {
     crews = [v.blue, scenes.add_crew("Green")]
@@ -286,5 +300,17 @@ test "a check-out of some pickers lists nobody as staying later" {
     _ = move_ana(v, v.blue, "14:00")
     body = json.object().put("picker_ids", [v.beto.id]).put("ended_at", at("12:00")).finish()
     expect v.red.foreman.post("/crews/{v.red.id}/check-outs", body).json_at("stayed_later") == "[]"
+  })
+}
+
+test "those who stayed later are in the order of their stints, and only from across that moment" {
+  with_morning(v => {
+    (dani, eli) = (scenes.hire("Dani"), scenes.hire("Eli"))
+    _ = v.red.check_in([dani], v.south, at("11:00"), at("13:00"))
+    _ = v.red.check_in([v.caro], v.north, at("10:00"), at("12:01"))
+    _ = v.blue.check_in([eli], v.north, at("10:00"), at("13:00"))
+    _ = (move_ana(v, v.red, "12:00"), move_ana(v, v.blue, "14:00"))
+    stayed = json.decode<List<Stint>>(v.red.check_out(at("12:00")).json_at("stayed_later"))
+    expect stayed.map(stint => stint.picker_id) == [dani.id, v.caro.id]
   })
 }

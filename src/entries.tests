@@ -6,7 +6,7 @@ import random
 import time
 import server/scenarios { Reply }
 import server/test_db
-import ./scenes { Crew, Person, Vineyard, manager }
+import ./scenes { Crew, Person, manager }
 
 with scenarios
 with Keys, KeyChecks = scenes.server_keys()
@@ -33,9 +33,7 @@ data Stint is Json {
 
 data Stints is Json { items: List<Stint> }
 
-data Day { v: Vineyard, crews: List<Crew> }
-
-fn Day.pickers(self) -> List<Person> { [@v.ana, @v.beto, @v.caro] }
+data Day { crews: List<Crew>, pickers: List<Person>, blocks: List<Int> }
 
 // Every crew's stints, in the order that they were logged.
 fn Day.stints(self) -> List<Stint> {
@@ -65,34 +63,50 @@ fn Entry.send(self) -> Reply {
   }
 }
 
-const commoner_kinds: List<Kind> = [:check_in, :check_in, :check_in, :bin, :remove]
+const common_kinds: List<Kind> = [:check_in, :check_in, :check_in, :check_in, :correct_end, :remove]
 
-// Calls `step` with each entry, for it to send. Times are on the hour, so they often coincide, and
-// they drift forwards, so many entries are a little late.
-fn for_each_entry(seed: u64, step: fn(Day, Entry)) {
+// Times are on the hour, so they often coincide. Most kinds are aimed at a recent stint, since few
+// would be accepted otherwise.
+fn Day.draw_entry(self, edit rng: random.Rng, earliest_hour: Int) -> Entry {
+  kinds = common_kinds + Kind.all
+  var pickers = copy @pickers
+  rng.shuffle(edit pickers)
+  var entry = Entry {
+    kind: kinds[rng.below(kinds.size)],
+    crew: @crews[rng.below(@crews.size)],
+    pickers: pickers[..1 + rng.below(3)],
+    block_id: @blocks[rng.below(@blocks.size)],
+    hour: earliest_hour + rng.below(5),
+    stint_id: 0,
+  }
+
+  if entry.kind is :check_in | :past_stint { return entry }
+
+  stints = @stints()
+  stint = rng.choice(stints.last_items(6)) else return entry
+  entry.stint_id = stint.id
+  entry.crew = @crews.first_where(crew => crew.id == stint.crew_id) else panic("it's one of these")
+  if entry.kind is :check_out | :correct_end {
+    entry.hour = (stint.started_at - moment(0)).seconds() / 3600 + 1
+  }
+
+  entry
+}
+
+// A log takes about two seconds, so there are only this many. Raise it for a longer search.
+type Seed = u64 where it < 24
+
+// Calls `step` with each entry, for it to send. Times drift forwards, so many entries are late.
+fn for_each_entry(seed: Seed, step: fn(Day, Entry)) {
   scenes.with_vineyard(v => {
-    day = Day { v, crews: [v.red, v.blue, scenes.add_crew("Green")] }
-    var rng = random.new(seed)
-    for count in 0..100 {
-      var pickers = day.pickers()
-      rng.shuffle(edit pickers)
-      var entry = Entry {
-        kind: if rng.below(2) == 0 {
-          Kind.all[rng.below(Kind.all.size)]
-        } else {
-          commoner_kinds[rng.below(commoner_kinds.size)]
-        },
-        crew: day.crews[rng.below(3)],
-        pickers: pickers[..1 + rng.below(2)],
-        block_id: if rng.below(4) == 0 { v.south } else { v.north },
-        hour: count / 6 + rng.below(5),
-        stint_id: 0,
-      }
-
-      own = json.decode<Stints>(entry.crew.stints().body).items
-      if rng.choice(own.last_items(4)) is some(stint) { entry.stint_id = stint.id }
-      step(day, entry)
+    day = Day {
+      crews: [v.red, v.blue, scenes.add_crew("Green")],
+      pickers: [v.ana, v.beto, v.caro, scenes.hire("Dani")],
+      blocks: [v.north, v.south],
     }
+
+    var rng = random.new(seed)
+    for count in 0..100 { step(day, day.draw_entry(edit rng, count / 6)) }
   })
 }
 
@@ -102,7 +116,7 @@ fn Day.shares_outside(self, crew: Crew) -> Set<(Int, Int)> {
   bins = crew.bins()
   own = List.filled_by(bins.int_at("items.size"), i => bins.int_at("items.{i}.id"))
   var shares = Set<(Int, Int)>()
-  for picker in @pickers() {
+  for picker in @pickers {
     pay = picker.pay()
     if pay.int_at("days.size") == 0 { continue }
     for i in 0..pay.int_at("days.0.shares.size") {
@@ -114,7 +128,7 @@ fn Day.shares_outside(self, crew: Crew) -> Set<(Int, Int)> {
   shares
 }
 
-test "no foreman's check-in costs anyone a share of another crew's bin" (seed: u64) {
+test "no foreman's check-in costs anyone a share of another crew's bin" (seed: Seed) {
   set_time_limit(120s)
   for_each_entry(seed, (day, entry) => {
     if entry.kind is not :check_in | :past_stint {
@@ -139,7 +153,7 @@ fn saved_log() -> List<List<Text?>> {
   test_db.rows("select stint::text from stint union all select bin::text from bin order by 1")
 }
 
-test "a refused entry changes nothing" (seed: u64) {
+test "a refused entry changes nothing" (seed: Seed) {
   set_time_limit(120s)
   for_each_entry(seed, (_, entry) => {
     before = saved_log()
@@ -156,7 +170,7 @@ fn sheets_and_costs() -> (Text, Text) {
   )
 }
 
-test "a check-in that's removed at once leaves every sheet and cost as it was" (seed: u64) {
+test "a check-in that's removed at once leaves every sheet and cost as it was" (seed: Seed) {
   set_time_limit(120s)
   for_each_entry(seed, (day, entry) => {
     if entry.kind is :check_in | :past_stint {
@@ -229,7 +243,7 @@ fn Model.remove(edit self, id: Int) {
   if next.first() is some(first) { @ended_by[ended.id] = first.id }
 }
 
-test "the stints agree with a plain model after every entry" (seed: u64) {
+test "the stints agree with a plain model after every entry" (seed: Seed) {
   set_time_limit(120s)
   var model = Model {}
   for_each_entry(seed, (day, entry) => {
@@ -239,7 +253,7 @@ test "the stints agree with a plain model after every entry" (seed: u64) {
   })
 }
 
-test "a whole crew's check-out lists everyone who's still paid in that crew after it" (seed: u64) {
+test "a whole crew's check-out lists everyone who's still paid in that crew after it" (seed: Seed) {
   set_time_limit(120s)
   for_each_entry(seed, (day, entry) => {
     reply = entry.send()
