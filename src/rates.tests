@@ -53,3 +53,21 @@ test "rates are listed a page at a time" {
     expect (first.int_at("items.0.per_bin"), second.int_at("items.0.per_bin")) == (9000, 12_000)
   })
 }
+
+test "a rate is refused for a grape that no block has, on any slope" {
+  with_server(() => {
+    _ = scenes.add_block("North", grape: "Carménère", slope: "steep")
+    scenes.set_rate("2027-02-01", 24_000, grape: "Carménère", slope: "steep")
+    before = manager().get("/rates").body
+    mistyped =
+      `{"grape":"Carmenere","slope":"steep","from_day":"2027-02-22","per_bin":30000,"bonus":0}`
+    reply = manager().put("/rates", mistyped)
+    expect reply.status() == 400 and reply.text_at("field") == "grape"
+    expect manager().get("/rates").body == before
+    scenes.set_rate("2027-02-22", 30_000, grape: "CARMÉNÈRE", slope: "flat")
+
+    // Rates that are already saved outlast their grape's last block.
+    expect manager().delete("/blocks/1").status() == 204
+    expect manager().get("/rates").int_at("items.size") == 2
+  })
+}
