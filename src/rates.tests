@@ -71,3 +71,31 @@ test "a rate is refused for a grape that no block has, on any slope" {
     expect manager().get("/rates").int_at("items.size") == 2
   })
 }
+
+const spellings: List<Text> = [
+  "Carménère", " CARMÉNÈRE", "Carmenere", "Carménere", "País", "pais", "Merlot",
+]
+
+// The bin's pay says whether the two spellings match, so this needs no rule of its own for that.
+test "a rate is accepted just when its spelling would change a block's pay" {
+  (of_block, of_rate) = (each(spellings), each(spellings))
+  scenes.with_vineyard(v => {
+    for id in [v.north, v.south] { _ = manager().delete("/blocks/{id}") }
+    block = scenes.add_block("Hill", grape: of_block, slope: "steep")
+    scenes.set_rate("2027-02-01", 24_000, grape: of_block, slope: "steep")
+    _ = v.red.check_in([v.ana], block, scenes.at("08:00"))
+    _ = v.red.fill(block, scenes.at("09:00"))
+
+    raise =
+      `{"grape":"?","slope":"steep","from_day":"2027-02-22","per_bin":30000,"bonus":0}`.replace(
+        "?",
+        of_rate,
+      )
+    status = manager().put("/rates", raise).status()
+
+    // Another block of that spelling gets a refused rate saved, to show what it would have done.
+    _ = scenes.add_block("Other", grape: of_rate)
+    expect manager().put("/rates", raise).status() == 204
+    expect status == if v.ana.pay().int_at("days.0.bin_pay") == 30_000 { 204 } else { 400 }
+  })
+}
