@@ -6,8 +6,6 @@ SPEC.md is silent on these. Each has the answer that the service gives today.
 - **Is a day ever final?** No. Pay is worked out from the log each time that it's read, so a
   correction, or a rate that's set from a past day, changes that day's sheets. The service doesn't
   know when wages were handed over. Instead, the manager could close a day once it's paid.
-- **What if a rate's grape is mistyped?** A rate for a grape that no block has, such as "Carmenere"
-  for "Carménère", is accepted, and the blocks stay on their old rate. Instead, it could be refused.
 - **How much may a foreman log?** There's no limit. A day's work grows with its stints times its bins,
   so 400 check-ins of 600 pickers, on a day of 3,600 bins, make that day's `/pay-sheets`, and each
   report that covers it, fail with 500 until the stints are removed. Instead, there could be a limit
@@ -55,6 +53,7 @@ SPEC.md is silent on these. Each has the answer that the service gives today.
 - The minimum is worked out to the second, and rounded up to a peso once for the day. All time
   between check-in and check-out counts, so an unpaid break is a check-out and a check-in.
 - A rate or a minimum holds from its day until the next one's. It can be replaced, but not removed.
+  A saved rate whose grape no block has stays, and can't be replaced until one does.
 - Work can't be logged until its day has a minimum, nor a bin until its block has a rate.
 - A bin that nobody was present for is refused, and so is a move, a check-out or a correction that
   would leave a bin with nobody. Remove the bin first.

@@ -56,7 +56,7 @@ Send `Authorization: Bearer TOKEN`. Money is in whole pesos, and times are RFC 3
 | | `PUT /crews/:id/foreman` | `foreman_id` |
 | | `POST /blocks` | `name`, `grape`, and `slope`: flat, gentle or steep |
 | | `DELETE /blocks/:id` | Only if nobody has worked on it |
-| | `PUT /rates` | `grape`, `slope`, `from_day`, `per_bin`, `bonus` |
+| | `PUT /rates` | `grape`, `slope`, `from_day`, `per_bin`, `bonus`. Some block has to have that grape, on any slope |
 | | `PUT /minimums` | `from_day`, `per_hour` |
 | | `GET /pay-sheets?day=` | Every picker's sheet |
 | | `GET /pickers/:id/pay?from=&to=` | What that picker sees |

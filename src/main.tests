@@ -15,12 +15,12 @@ fn read_two_pages(client: TestClient, path: Str) {
 
 // A crew, with a foreman and two pickers, that has worked on a block of its own.
 fn set_up_crew(name: Str) -> Customer {
+  (crew, block) = (scenes.add_crew(name), scenes.add_block(name))
   for from_day in ["2027-01-01", "2027-02-01"] {
     scenes.set_rate(from_day, 10_000, bonus: 1000)
     scenes.set_minimum(from_day, 3000)
   }
 
-  (crew, block) = (scenes.add_crew(name), scenes.add_block(name))
   (picker, partner) = (scenes.hire("{name} picker"), scenes.hire("{name} partner"))
 
   early = crew.check_in([picker], block, at("06:00"), at("07:00")).int_at("items.0.id")

@@ -81,6 +81,7 @@ test "a new rate or minimum leaves earlier days as they were" {
 
     scenes.set_rate("2027-02-23", 11_000)
     scenes.set_rate("2027-02-23", 50_000, slope: "steep")
+    _ = scenes.add_block("East", grape: "syrah")
     scenes.set_rate("2027-02-23", 50_000, grape: "syrah")
     scenes.set_minimum("2027-02-23", 4000)
     pay = v.ana.pay()

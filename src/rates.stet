@@ -1,5 +1,6 @@
 // What the vineyard pays: a rate for each grape and slope, and the hourly minimum. Each holds from
 // its day until the next one's, so setting a new one leaves earlier days as they were.
+import error
 import json { Json }
 import sql { Row }
 import time { Date }
@@ -29,9 +30,14 @@ fn list_rates(_: SignedIn<Text>, paging: owned.Wanted<500>) -> Page<Rate> {
 }
 
 fn set_rate(manager: Manager, edit tx: Tx, new: NewRate) {
+  grape = blocks.grape_key(new.grape)
+  if tx.one<Int>("select id from {access.blocks()} where grape = {grape} limit 1") is none {
+    fail error.with_field(error.bad_request("isn't any block's grape"), "grape")
+  }
+
   tx.execute("""
     insert into {access.editable_rates(manager)} (grape, slope, from_day, per_bin, bonus)
-    values ({blocks.grape_key(new.grape)}, {new.slope}, {new.from_day}, {new.per_bin}, {new.bonus})
+    values ({grape}, {new.slope}, {new.from_day}, {new.per_bin}, {new.bonus})
     on conflict (grape, slope, from_day)
     do update set per_bin = excluded.per_bin, bonus = excluded.bonus
     """)

@@ -7,6 +7,7 @@ with Keys, KeyChecks = scenes.server_keys()
 
 test "a rate replaces only the one for the same grape, slope and day" {
   with_server(() => {
+    _ = scenes.add_block("North", grape: "Carménère")
     scenes.set_rate("2027-02-01", 9000, grape: "Carménère")
     scenes.set_rate("2027-02-01", 9500, grape: " CARMÉNÈRE")
     scenes.set_rate("2027-02-15", 9900, grape: "Carménère")
@@ -29,6 +30,7 @@ test "a minimum replaces only the one for the same day" {
 
 test "only a manager sets pay, and only in whole pesos" {
   with_server(() => {
+    _ = scenes.add_block("North")
     rosa = hire("Rosa", "foreman").client
     rate = `{"grape":"merlot","slope":"flat","from_day":"2027-02-01","per_bin":9000,"bonus":0}`
     minimum = `{"from_day":"2027-02-01","per_hour":9000}`
@@ -44,6 +46,7 @@ test "only a manager sets pay, and only in whole pesos" {
 
 test "rates are listed a page at a time" {
   with_server(() => {
+    _ = scenes.add_block("North")
     for (slope, per_bin) in [("steep", 12_000), ("flat", 9000)] {
       scenes.set_rate("2027-02-01", per_bin, slope: slope)
     }

@@ -126,6 +126,7 @@ pub data Vineyard {
 // From 1 February, a bin pays 10,000 pesos with a bonus of 1,000, and the minimum is 3,000 an hour.
 pub fn with_vineyard(scene: fn(Vineyard)) {
   with_server(() => {
+    (north, south) = (add_block("North"), add_block("South"))
     set_rate("2027-02-01", 10_000, bonus: 1000)
     set_minimum("2027-02-01", 3000)
     scene(Vineyard {
@@ -134,8 +135,8 @@ pub fn with_vineyard(scene: fn(Vineyard)) {
       ana: hire("Ana"),
       beto: hire("Beto"),
       caro: hire("Caro"),
-      north: add_block("North"),
-      south: add_block("South"),
+      north,
+      south,
     })
   })
 }

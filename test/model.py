@@ -29,9 +29,9 @@ def set_up():
         must(MANAGER, "PUT", "/minimums", {"from_day": day, "per_hour": minimum})
     blocks = {}
     for slope, (per_bin, bonus) in RATES.items():
+        blocks[add("/blocks", name=slope, grape="País", slope=slope)] = RATES[slope]
         rate = {"from_day": "2026-04-01", "per_bin": per_bin, "bonus": bonus}
         must(MANAGER, "PUT", "/rates", {"grape": "país", "slope": slope, **rate})
-        blocks[add("/blocks", name=slope, grape="País", slope=slope)] = RATES[slope]
     crews = {}
     for name in "ABC":
         foreman = add("/accounts", name=name, role="foreman")
