@@ -314,3 +314,53 @@ test "those who stayed later are in the order of their stints, and only from acr
     expect stayed.map(stint => stint.picker_id) == [dani.id, v.caro.id]
   })
 }
+
+// Brings her to this many stints, by checking her in with Red again each minute from 10:01.
+fn give_ana_stints(v: Vineyard, count: Int) {
+  for minute in 1..count { _ = move_ana(v, v.red, "10:{minute.zero_pad(2)}") }
+}
+
+test "a picker has at most 50 stints in a day, over all crews" {
+  with_morning(v => {
+    give_ana_stints(v, 50)
+    before = v.red.stints().body
+    reply = v.blue.check_in([v.ana, v.beto], v.north, at("11:00"))
+    expect reply.status() == 409 and reply.text_at("code") == "too_many"
+    expect v.blue.check_in([v.ana], v.north, at("06:00"), at("07:00")).text_at("code") == "too_many"
+    expect v.red.stints().body == before and v.blue.stints().int_at("items.size") == 0
+
+    expect v.blue.check_in([v.beto], v.north, at("11:00")).status() == 201
+    expect v.blue.check_in([v.ana], v.north, at("11:00", 23)).status() == 201
+    _ = v.red.remove_stint(10)
+    expect v.blue.check_in([v.ana, v.ana], v.north, at("11:00")).status() == 201
+  })
+}
+
+test "when two foremen log a picker's 50th stint at once, one is refused" {
+  with_morning(v => {
+    give_ana_stints(v, 49)
+    crews = [v.red, v.blue]
+    statuses = tasks.map_index(
+      2,
+      i => crews[i].check_in([v.ana], v.north, at("0{i}:00"), at("0{i}:30")).status(),
+    )
+    expect statuses.sorted() == [201, 409]
+  })
+}
+
+test "a picker's day that's already over the limit can be read, corrected and cut down" {
+  with_morning(v => {
+    expect scenes.outcome("""
+      insert into stint (picker_id, crew_id, block_id, day, started_at, ended_at)
+      select picker_id, crew_id, block_id, day,
+        started_at - n * interval '1m', started_at - (n - 1) * interval '1m'
+      from stint, generate_series(1, 60) n where id = 1
+      """)
+      == "saved"
+    expect v.red.check_in([v.ana], v.north, at("11:00")).text_at("code") == "too_many"
+    expect v.red.check_out(at("12:00")).int_at("items.size") == 2
+    expect v.red.correct(1, "ended_at", at("11:00")).status() == 200
+    expect v.red.remove_stint(10).status() == 204
+    expect sheet_of(v.ana) == (4 * 3600 - 60, 12_000, false)
+  })
+}

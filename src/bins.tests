@@ -1,7 +1,7 @@
 import keys
 import tasks
 import server/scenarios
-import ./scenes { at, with_vineyard }
+import ./scenes { at, manager, with_morning, with_vineyard }
 
 with scenarios
 with Keys, KeyChecks = scenes.server_keys()
@@ -75,5 +75,58 @@ test "a retry doesn't log a bin twice, even if a reply is lost" {
     _ = simulate(only: [:lost_reply], () => red.fill(v.north, at("09:00")))
     expect red.fill(v.north, at("09:00")).status() == 201
     expect v.red.bins().int_at("items.size") == 1
+  })
+}
+
+// Brings Red to this many bins, by copying its first.
+fn give_red_bins(count: Int) {
+  expect scenes.outcome("""
+    insert into bin (crew_id, block_id, day, filled_at, kilos)
+    select crew_id, block_id, day, filled_at, kilos from bin, generate_series(2, {count})
+    """)
+    == "saved"
+}
+
+test "a crew has at most 2,000 bins in a day, over all blocks" {
+  with_morning(v => {
+    give_red_bins(1999)
+    expect v.red.fill(v.north, at("11:00")).status() == 201
+    reply = v.red.fill(v.north, at("11:00"))
+    expect reply.status() == 409 and reply.text_at("code") == "too_many"
+    expect v.red.foreman.delete("/crews/{v.red.id}/bins/1").status() == 204
+    expect v.red.fill(v.north, at("11:00")).status() == 201
+
+    day = manager().get("/pay-sheets?day=2027-02-22")
+    expect day.int_at("sheets.0.bin_pay") + day.int_at("sheets.1.bin_pay") == 48_000_000
+    expect manager().get("/block-costs?{scenes.february}").int_at("blocks.0.bin_pay") == 48_000_000
+
+    for (crew, date, from, status) in [
+      (v.red, 22, "08:00", 409),
+      (v.blue, 22, "09:00", 201),
+      (v.red, 23, "08:00", 201),
+    ] {
+      expect crew.check_in([v.caro], v.south, at(from, date)).status() == 201
+      expect crew.fill(v.south, at("11:00", date)).status() == status
+    }
+  })
+}
+
+test "when a crew's 2,000th bin is logged on two blocks at once, one is refused" {
+  with_morning(v => {
+    give_red_bins(1999)
+    _ = v.red.check_in([v.caro], v.south, at("08:00"))
+    block_ids = [v.north, v.south]
+    statuses = tasks.map_index(2, i => v.red.fill(block_ids[i], at("11:00")).status())
+    expect statuses.sorted() == [201, 409]
+  })
+}
+
+test "a crew's day that's already over the limit can be read, corrected and cut down" {
+  with_morning(v => {
+    give_red_bins(2002)
+    expect v.red.grade(1, "passed").status() == 200
+    expect v.red.foreman.delete("/crews/{v.red.id}/bins/2").status() == 204
+    expect v.red.fill(v.north, at("11:00")).text_at("code") == "too_many"
+    expect v.ana.pay().int_at("days.0.bin_pay") == 2001 * 12_000
   })
 }

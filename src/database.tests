@@ -5,20 +5,11 @@ import time
 import server/scenarios
 import server/test_db
 import ./main
-import ./scenes { at, with_vineyard }
+import ./scenes { at, outcome, with_vineyard }
 import ./shares { Bin, Stint }
 
 with scenarios
 with Keys, KeyChecks = scenes.server_keys()
-
-// Returns "saved", or else the database's reason for refusing.
-fn outcome(statement: sql.Statement) -> Text {
-  with db.Pool = db.new_pool(), db.Db = test_db.of_scene() {
-    db.transaction(tx => tx.execute(statement)) catch e { return "{e}" }
-  }
-
-  "saved"
-}
 
 test "the database keeps a stint within its day, and apart from the picker's others" {
   with_vineyard(v => {

@@ -2,6 +2,7 @@
 // clock.
 import json
 import keys { FakeKeys }
+import sql
 import server/db { Schema }
 import server/scenarios { Reply, TestClient, as_user }
 import server/test_db
@@ -16,6 +17,15 @@ pub fn server_keys() -> FakeKeys {
 }
 
 pub fn with_server(scene: fn()) { test_db.run(main.main, database.Migrations.steps, scene) }
+
+// Writes straight to the database. Returns "saved", or else its reason for refusing.
+pub fn outcome(statement: sql.Statement) -> Text {
+  with db.Pool = db.new_pool(), db.Db = test_db.of_scene() {
+    db.transaction(tx => tx.execute(statement)) catch e { return "{e}" }
+  }
+
+  "saved"
+}
 
 fn with_token(name: Str, token: Str) -> TestClient {
   as_user(name).with_header("authorization", "Bearer {token}")
@@ -94,7 +104,7 @@ pub fn Crew.correct(self, stint_id: Int, field: Str, when: Str) -> Reply {
 pub fn Crew.remove_stint(self, id: Int) -> Reply { @foreman.delete("/crews/{@id}/stints/{id}") }
 
 pub fn Crew.stints(self, day: Int = 22) -> Reply {
-  @foreman.get("/crews/{@id}/stints?day=2027-02-{day.zero_pad(2)}")
+  @foreman.get("/crews/{@id}/stints?day=2027-02-{day.zero_pad(2)}&limit=500")
 }
 
 pub fn Crew.fill(self, block_id: Int, when: Str, kilos: Int = 400) -> Reply {
