@@ -1,15 +1,9 @@
 # Notes
 
 ## Open questions
-SPEC.md is silent on these. Each has the answer that the service gives today.
-
 - **Is a day ever final?** No. Pay is worked out from the log each time that it's read, so a
   correction, or a rate that's set from a past day, changes that day's sheets. The service doesn't
   know when wages were handed over. Instead, the manager could close a day once it's paid.
-- **How much may a foreman log?** There's no limit. A day's work grows with its stints times its bins,
-  so 400 check-ins of 600 pickers, on a day of 3,600 bins, make that day's `/pay-sheets`, and each
-  report that covers it, fail with 500 until the stints are removed. Instead, there could be a limit
-  on a picker's stints and a crew's bins in a day.
 
 ## Rules that must always hold
 1. Every peso of a bin's pay and bonus goes to a picker. None is lost, and none is made up.

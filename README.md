@@ -87,6 +87,10 @@ by that one. An end that has been corrected stays. Correcting a stint never chan
 ended. `stayed_later` lists, in the same form, the crew's stints that began before its time and already
 had an end after it. Those are paid as logged, so correct any that's wrong. With `picker_ids` it's empty.
 
+**A day has room for 50 stints of a picker's, over all crews, and 2,000 bins of a crew's.** One more
+gets 409 `too_many`. Removed entries don't count, and a log that's already over a limit can still be
+listed, corrected and cut down.
+
 **A night crew must be checked in again at midnight,** because the day ends then. If that's forgotten,
 their time stops at midnight, and later bins are refused, or go wholly to anyone who was checked in
 after it.
@@ -148,5 +152,6 @@ returns, ends at the record that's sent as JSON, and covers the calls that retur
   or total, in a test that compares two worlds where those differ.
 - test/model.py compares the running service with a plain model, and test/season.py runs a season of
   600 pickers and 144,000 bins, whose cost report takes a few seconds.
+- The limits on a day's log. test/flood.py pays a day on which one crew of 600 reaches both.
 
 **Checked at run time:** the ranges of inputs, and that no sum overflows.

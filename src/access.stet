@@ -158,6 +158,20 @@ pub fn stints(keeper: LogKeeper) -> sql.Writable<Stints, sql.Everyone> {
   Stints.rows().restrict_to("crew_id = {keeper.crew_id}")
 }
 
+// Returns one of these pickers who has more than `most` stints that day, over all crews.
+pub fn picker_with_more_stints(
+  _: LogKeeper,
+  edit tx: Tx,
+  picker_ids: [Int],
+  day: Date,
+  most: Int,
+) -> Int? {
+  tx.one<Int>("""
+    select picker_id from {Stints.rows()} where picker_id = any({picker_ids}) and day = {day}
+    group by picker_id having count(*) > {most} order by picker_id limit 1
+    """)
+}
+
 pub type Bins {}
 
 Bins is tables.Shared {

@@ -67,6 +67,9 @@ fn span_to_log(given_start: Moment?, given_end: Moment?, now: Moment) -> Span {
   Span { day, started_at, ended_at }
 }
 
+// The work of paying a day grows with its stints times its bins, so both have a limit.
+const max_stints_per_day = 50
+
 fn check_in(keeper: LogKeeper, edit tx: Tx, new: CheckIn) -> Created<Stints> {
   span = span_to_log(new.started_at, new.ended_at, Clock.now())
   block = blocks.named_in_request(edit tx, new.block_id)
@@ -94,6 +97,14 @@ fn check_in(keeper: LogKeeper, edit tx: Tx, new: CheckIn) -> Created<Stints> {
     on conflict do nothing returning *
     """)
   if left_out(new.picker_ids, added) is some(id) { fail overlap(id) }
+
+  if access.picker_with_more_stints(keeper, edit tx, new.picker_ids, span.day, max_stints_per_day)
+      is some(id) {
+    fail error.conflict(
+      "picker {id} can't have more than {max_stints_per_day} stints in a day",
+      code: "too_many",
+    )
+  }
 
   if departures is some(ended) { ended.link(edit tx) }
   Created(Stints { items: added })

@@ -42,6 +42,8 @@ fn list_bins(keeper: LogKeeper, on: OnDay, paging: owned.Wanted<500>) -> Page<Bi
 
 data NewBin is Json { block_id: Int, kilos: BinKilos, filled_at: Moment? = none }
 
+const max_bins_per_day = 2000
+
 // The rule bin_has_pickers refuses a bin that nobody was present for.
 fn add_bin(keeper: LogKeeper, edit tx: Tx, new: NewBin) -> Created<Bin> {
   filled_at = calendar.time_to_log("filled_at", new.filled_at, Clock.now())
@@ -49,6 +51,14 @@ fn add_bin(keeper: LogKeeper, edit tx: Tx, new: NewBin) -> Created<Bin> {
   block = blocks.named_in_request(edit tx, new.block_id)
   if not rates.in_force(edit tx, day).has(block.id.value) {
     fail error.conflict("the manager hasn't set that day's rate for this block", code: "no_rate")
+  }
+
+  logged = row.required(tx.one<Int>("select count(*) from {access.bins(keeper)} where day = {day}"))
+  if logged >= max_bins_per_day {
+    fail error.conflict(
+      "a crew can't have more than {max_bins_per_day} bins in a day",
+      code: "too_many",
+    )
   }
 
   Created(row.required(tx.execute_one<Bin>("""
