@@ -114,12 +114,13 @@ test "a stint's times can be corrected, within its day and clear of the picker's
   })
 }
 
-test "a move by mistake is undone by removing the new stint and opening the old one again" {
+test "a foreman removes only their own stints, and undoes a check-out with a null end" {
   with_vineyard(v => {
     first = v.red.check_in([v.ana], v.north, at("08:00")).int_at("items.0.id")
     mistake = v.blue.check_in([v.ana], v.north, at("12:00")).int_at("items.0.id")
     expect v.red.foreman.delete("/crews/{v.red.id}/stints/{mistake}").status() == 404
     expect v.blue.foreman.delete("/crews/{v.blue.id}/stints/{mistake}").status() == 204
+    expect v.red.check_out(at("13:00")).status() == 200
     expect v.red.foreman.patch("/crews/{v.red.id}/stints/{first}", `{"ended_at":null}`).status()
       == 200
     expect v.red.stints().json_at("items.0.ended_at") == "null"
