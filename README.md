@@ -16,6 +16,9 @@ It needs Postgres 14 or later. `ADMIN_TOKEN` signs in the first manager.
 That serves http://127.0.0.1:8080 on a development database. To use your own, set `DATABASE_URL` and
 run the program by itself. `HOST`, `PORT` and `HOSTS` (the names that it answers to) are optional.
 
+When you upgrade, stop the older copies first. One from before moves could be undone doesn't record
+them, or that an end was corrected.
+
 The program and Postgres each have a copy of Chile's clock changes. If the law changes those, rebuild
 the one and update the other. While they disagree about a midnight, an entry within an hour of it
 may get a 500.
@@ -89,7 +92,9 @@ had an end after it. Those are paid as logged, so correct any that's wrong. With
 
 **A day has room for 50 stints of a picker's, over all crews, and 2,000 bins of a crew's.** One more
 gets 409 `too_many`. Removed entries don't count, and a log that's already over a limit can still be
-listed, corrected and cut down.
+listed, corrected and cut down. The limits bound what one crew can do, but not many together. With 600
+pickers at 50 stints each, a day's pay was read with four crews at 2,000 bins. It failed with five whose
+bins everyone shared, and with ten crews of 15.
 
 **A night crew must be checked in again at midnight,** because the day ends then. If that's forgotten,
 their time stops at midnight, and later bins are refused, or go wholly to anyone who was checked in
@@ -134,6 +139,7 @@ returns, ends at the record that's sent as JSON, and covers the calls that retur
 - A stint's and a bin's times lie in its day, and a picker's stints on a day never overlap.
 - Every bin has a picker present. That the database means the same by "present" as the sheets do is
   tested, on each side of a stint's start and end.
+- No stint is left recorded as ended by one that has been removed.
 - A stint is only added with a minimum, and a bin with a rate. No update or delete can take it away.
 
 **Only tested**
