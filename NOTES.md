@@ -1,9 +1,8 @@
 # Notes
 
 ## Open questions
-- **Is a day ever final?** No. Pay is worked out from the log each time that it's read, so a
-  correction, or a rate that's set from a past day, changes that day's sheets. The service doesn't
-  know when wages were handed over. Instead, the manager could close a day once it's paid.
+- **Can a debt be forgiven, or repaid in cash?** Not today. A picker who leaves while she owes has a
+  slip of 0 on every later payroll, and the debt comes out of her pay if she returns next season.
 
 ## Rules that must always hold
 1. Every peso of a bin's pay and bonus goes to a picker. None is lost, and none is made up.
@@ -21,6 +20,10 @@
 10. A refused entry changes nothing.
 11. If a mistaken move is removed before anything else is logged, every sheet and cost is as if it had
     never been made.
+12. Each peso is paid once. At every closing, all I've been paid, less what I still owe, is exactly the
+    total of my daily sheets through that day.
+13. A closed payroll never changes.
+14. No slip pays me less than the minimum for its days' hours.
 
 ## Other rules
 - A day runs from midnight to midnight in mainland Chile (America/Santiago). A stint stays within
@@ -55,6 +58,15 @@
 - An end only counts as corrected once a correction changes it. Sending the same end again, or
   correcting only the start, leaves it to be undone with the move.
 - An end that was saved before the service recorded moves is never undone by a removal.
+- A payroll is final, and the log isn't. Sheets and costs follow the log, and a change to a closed
+  day's pay is an adjustment on the next payroll.
+- Every day up to the last payroll's `through` is closed, worked or not. Only a manager can change its
+  log. An entry that races a closing is counted in it, or treated as coming after it.
+- A foreman's entry on a closed day gets any 400 or 404 first, and then `day_closed`. A retry of one
+  that was accepted, under the same `Idempotency-Key`, still gets its first reply.
+- An overpayment is taken back only from what a slip would pay above its minimum. The rest stays owed.
+- A slip's minimum is the one in force when it's closed. One that's backdated later is an adjustment.
+- An `expected_total` of null counts as left out.
 - A check-in or a check-out of several pickers is done for all of them or none.
 - Times are cut to whole seconds, and can't be in the future. Replies give them in UTC.
 - A block's grape and slope never change, so one that has been worked on keeps them even if they're
