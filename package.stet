@@ -10,4 +10,4 @@ limits src/main.stet
   nobody may use db.unchecked
 
   // A day's sheets have everyone's pay, so they only go to the routes whose claims say who sees it.
-  only src/pay, src/report may use src/payroll.work_out
+  only src/closing, src/pay, src/report may use src/payroll.work_out

@@ -14,11 +14,18 @@ pub data OnDay is http.Query { day: Date }
 // Reads `?from=2027-03-01&to=2027-03-07`, which includes both days.
 pub data Period is http.Query { from: Date, to: Date }
 
+// A Date can be in the year 0, which Postgres doesn't have.
+pub const first_day = Date { year: 1, month: 1, day: 1 }
+
+pub fn up_to(day: Date) -> Period { Period { from: first_day, to: day } }
+
 // Returns the day on which work that starts at this time is done.
 pub fn day_starting(at: Moment) -> Date { chile.to_local(at).date }
 
 // Returns the day on which work that ends at this time was done. Midnight ends the day before it.
 pub fn day_ending(at: Moment) -> Date { day_starting(at - 1s) }
+
+pub fn is_over(day: Date, now: Moment) -> Bool { day < day_starting(now) }
 
 pub fn end_of(day: Date) -> Moment {
   chile.start_of_day(day.plus_days(1) else panic("no work is logged on the calendar's last day"))

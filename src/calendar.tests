@@ -16,6 +16,11 @@ test "a day has 25 hours when the clocks go back, and 23 when they go forward" {
   expect end_of(date("2027-09-05")) - end_of(date("2027-09-04")) == 23h
 }
 
+test "a day is over at its own midnight, even if the clocks go back then" {
+  expect not is_over(date("2027-04-03"), moment("2027-04-03T23:59:59-04:00"))
+  expect is_over(date("2027-04-03"), moment("2027-04-04T00:00:00-04:00"))
+}
+
 test "a logged time is in whole seconds, and never in the future" {
   now = moment("2027-03-01T10:00:00.700Z")
   expect time_to_log("at", none, now) == moment("2027-03-01T10:00:00Z")

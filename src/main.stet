@@ -14,6 +14,7 @@ import ./accounts
 import ./attendance
 import ./bins
 import ./blocks
+import ./closing
 import ./crews
 import ./database
 import ./pay
@@ -29,6 +30,7 @@ fn add_routes(edit router: http.Router<Text>) {
   bins.add_routes(edit router)
   pay.add_routes(edit router)
   report.add_routes(edit router)
+  closing.add_routes(edit router)
   router.health("/healthz", () => true)
 }
 

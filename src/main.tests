@@ -42,13 +42,14 @@ fn set_up_crew(name: Str) -> Customer {
   _ = manager().get("/pickers/{picker.id}/pay?{february}")
   _ = manager().get("/pay-sheets?day=2027-02-22")
   _ = manager().get("/block-costs?{february}")
+  _ = manager().get("/payroll-preview?through=2027-02-22")
 
   Customer {
     people: [crew.foreman, picker.client],
     staff: [manager()],
     staff_only: [
       "POST /crews", "/pickers/*", "/pay-sheets", "/block-costs", "/accounts/:id/token",
-      "/crews/:id/foreman",
+      "/crews/:id/foreman", "/payroll-preview",
     ],
     never_changes: [
       ([crew.foreman, picker.client], "select id, name, role, token_hash::text from account"),
