@@ -296,3 +296,20 @@ pub fn PayReader.crews_log(self, day: Date) -> DayLog {
     bins: log.bins.where("crew_id in (select crew_id from {own})"),
   }
 }
+
+// ## Payrolls
+
+pub type Payrolls {}
+Payrolls is tables.Shared { name = "payroll" }
+
+pub fn payrolls(_: Manager) -> sql.Writable<Payrolls, sql.Everyone> { Payrolls.rows() }
+
+// Every day up to and including this one is closed.
+pub fn closed_through(edit tx: Tx) -> Date? {
+  tx.one<Date>("select through from {Payrolls.rows()} order by through desc limit 1")
+}
+
+pub type Payslips {}
+Payslips is tables.Shared { name = "payslip" }
+
+pub fn payslips(_: Manager) -> sql.Writable<Payslips, sql.Everyone> { Payslips.rows() }

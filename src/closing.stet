@@ -1,10 +1,13 @@
 // Payrolls: the manager looks at what a period would pay, and closes it.
 import error
+import format
 import json { Json }
 import sql { Row }
 import time { Date }
-import server/db { Tx }
-import server/http
+import server/db { Page, Tx }
+import server/http { Created }
+import server/owned
+import server/row
 import server/verbs { Verbs }
 import ./access { Manager }
 import ./calendar
@@ -13,7 +16,14 @@ import ./sheets { Sheet }
 import ./slips { DayPay, History, Slip, WorkedDay }
 
 pub fn add_routes(edit router: http.Router<Text>) {
-  router.with(payroll.route_limits, group => { group.query("GET /payroll-preview", preview) })
+  router.read("GET /payrolls", list_payrolls)
+  router.with(payroll.route_limits, group => {
+    group.query("GET /payroll-preview", preview)
+    group.query("GET /payrolls/:id", show_payroll)
+
+    // A season's reply is too large to be kept for a retry, so it's read from what was saved.
+    group.change_then("POST /payrolls", close, reply_to_closing)
+  })
 }
 
 fn day_pay(day: Date, sheet: Sheet) -> DayPay {
@@ -49,12 +59,17 @@ data PayPeriod { after: Date?, through: Date }
 
 fn PayPeriod.starts_after(self, day: Date) -> Bool { @after is some(closed) and day <= closed }
 
-fn next_period(through: Date) -> PayPeriod {
+fn next_period(edit tx: Tx, through: Date) -> PayPeriod {
   if through < calendar.first_day or not calendar.is_over(through, Clock.now()) {
     fail error.with_field(error.bad_request("must be a day that's over"), "through")
   }
 
-  PayPeriod { after: none, through }
+  after = access.closed_through(edit tx)
+  if after is some(closed) and through <= closed {
+    fail error.conflict("an earlier payroll has closed that day", code: "already_closed")
+  }
+
+  PayPeriod { after, through }
 }
 
 data Picker is Row { id: Int, name: Text }
@@ -72,7 +87,9 @@ fn slips_for(manager: Manager, edit tx: Tx, period: PayPeriod) -> List<Slip> {
       name: picker.name,
       before_period: own.filter(each => period.starts_after(each.pay.day)),
       in_period: own.filter(each => not period.starts_after(each.pay.day)),
-      slips: [],
+      slips: tx.all<Slip>(
+        "select * from {access.payslips(manager)} where picker_id = {picker.id} order by payroll_id"
+      ),
     }
 
     if history.next_slip() is some(slip) { found.push(slip) }
@@ -105,11 +122,56 @@ data Through is http.Query { through: Date }
 data Preview is Json { through: Date, total: Int, slips: List<Slip>, open_stints: List<OpenStint> }
 
 fn preview(manager: Manager, edit tx: Tx, asked: Through) -> Preview {
-  due = slips_for(manager, edit tx, next_period(asked.through))
+  due = slips_for(manager, edit tx, next_period(edit tx, asked.through))
   Preview {
     through: asked.through,
     total: due.sum(slip => slip.paid),
     slips: due,
     open_stints: open_stints(manager, edit tx, asked.through),
   }
+}
+
+data Closing is Json { through: Date, expected_total: Int? = none }
+data SavedSlip is Row { payroll_id: Int, slip: Slip }
+
+// Returns the new payroll's id.
+fn close(manager: Manager, edit tx: Tx, new: Closing) -> http.Noted<db.NoNote, Int> {
+  period = next_period(edit tx, new.through)
+  if not open_stints(manager, edit tx, new.through).is_empty() {
+    fail error.conflict("some stints have no end. The preview lists them.", code: "open_stints")
+  }
+
+  due = slips_for(manager, edit tx, period)
+  total = due.sum(slip => slip.paid)
+  if new.expected_total is some(expected) and expected != total {
+    fail error.conflict("the total isn't the one that was expected", code: "total_changed")
+  }
+
+  closed_at = Moment.from_seconds(Clock.now().seconds())
+  payroll_id = row.required(tx.execute_one<Int>("""
+    insert into {access.payrolls(manager)} (through, closed_at, total, slip_count)
+    values ({new.through}, {closed_at}, {total}, {due.size}) returning id
+    """))
+  _ = tx.insert_all(access.payslips(manager), due.map(slip => SavedSlip { payroll_id, slip }))
+  http.Noted { note: (), reply: payroll_id }
+}
+
+data Summary is Json, Row { id: Int, through: Date, closed_at: Moment, total: Int }
+data Payroll is Json { summary: format.Flat<Summary>, slips: List<Slip> }
+
+fn show_payroll(manager: Manager, edit tx: Tx, id: Int) -> Payroll {
+  Payroll {
+    summary: format.Flat(error.found(tx.find<Summary>(access.payrolls(manager), id))),
+    slips: tx.all<Slip>(
+      "select * from {access.payslips(manager)} where payroll_id = {id} order by picker_id"
+    ),
+  }
+}
+
+fn reply_to_closing(manager: Manager, edit tx: Tx, id: Int) -> Created<Payroll>? {
+  Created(show_payroll(manager, edit tx, id))
+}
+
+fn list_payrolls(manager: Manager, paging: owned.Wanted<500>) -> Page<Summary> {
+  db.page<Summary>(access.payrolls(manager), "id", paging.page())
 }

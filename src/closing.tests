@@ -31,6 +31,19 @@ fn with_march(ordinary_days: [Int], scene: fn(Vineyard)) {
 
 fn look(through: Int) -> Reply { manager().get("/payroll-preview?through={march(through)}") }
 
+fn pay(through: Int, expected_total: Int? = none) -> Reply {
+  var body = json.object().put("through", march(through))
+  if expected_total is some(total) { body = body.put("expected_total", total) }
+  manager().post("/payrolls", body.finish())
+}
+
+fn conflict(reply: Reply) -> Text {
+  expect reply.status() == 409
+  reply.text_at("code")
+}
+
+fn by_manager(crew: Crew) -> Crew { Crew { id: crew.id, foreman: manager() } }
+
 // Returns this field of each slip.
 fn each_slips(reply: Reply, field: Str) -> List<Int> {
   List.filled_by(reply.int_at("slips.size"), i => reply.int_at("slips.{i}.{field}"))
@@ -57,7 +70,7 @@ test "a preview has a slip for each picker who worked, with her sheets through t
   })
 }
 
-test "a preview lists the open stints through its day, and counts them until midnight" {
+test "an open stint is previewed until midnight, and prevents closing even from an earlier period" {
   with_march([], v => {
     begin_day(v, 16)
     _ = v.red.correct(1, "ended_at", at("12:00", 16))
@@ -66,6 +79,14 @@ test "a preview lists the open stints through its day, and counts them until mid
       == `[{"id":2,"picker_id":5,"crew_id":1,"block_id":1,"day":"2026-03-16",`
         + `"started_at":"2026-03-16T11:00:00.000Z","ended_at":null}]`
     expect each_slips(look(22), "paid") == [24_000, 48_000]
+    expect [pay(16), pay(22), pay(22, 1)].all(reply => conflict(reply) == "open_stints")
+
+    _ = v.red.check_out(at("12:00", 16))
+    expect pay(22).int_at("total") == 48_000
+
+    _ = by_manager(v.red).check_out(at("12:00", 23))
+    expect manager().patch("/crews/1/stints/2", `{"ended_at":null}`).status() == 200
+    expect [22, 29].map(day => conflict(pay(day))) == ["already_closed", "open_stints"]
   })
 }
 
@@ -73,11 +94,121 @@ test "a period has to end on a day that's over" {
   scenes.with_server(() => {
     for day in ["2027-03-01", "9999-12-31", "0000-01-01", "2026-02-30"] {
       seen = manager().get("/payroll-preview?through={day}")
-      expect (seen.status(), seen.text_at("field")) == (400, "through")
+      closed = manager().post("/payrolls", json.object().put("through", day).finish())
+      for reply in [seen, closed] {
+        expect (reply.status(), reply.text_at("field")) == (400, "through")
+      }
     }
 
     for day in ["0001-01-01", "2027-02-28"] {
       expect manager().get("/payroll-preview?through={day}").json_at("slips") == "[]"
     }
+  })
+}
+
+test "closing pays what the preview showed, and the next period starts after it" {
+  with_march([16, 17, 23], _ => {
+    seen = look(22)
+    expect seen.int_at("total") == 96_000 and each_slips(seen, "days.size") == [2, 2]
+    for (field, pesos) in [("earned", 48_000), ("guaranteed", 24_000), ("paid", 48_000)] {
+      expect each_slips(seen, field) == [pesos, pesos]
+    }
+
+    expect conflict(pay(22, 95_999)) == "total_changed"
+    expect manager().get("/payrolls").json_at("items") == "[]"
+    expect manager().get("/payrolls/1").status() == 404
+
+    first = pay(22, 96_000)
+    expect first.status() == 201
+    expect (first.text_at("through"), first.int_at("total")) == (march(22), 96_000)
+    expect first.text_at("closed_at").starts_with("2027-03-01T09:")
+    expect first.json_at("slips") == seen.json_at("slips")
+    expect [pay(22), pay(20), look(22)].all(reply => conflict(reply) == "already_closed")
+    expect manager().post("/payrolls", `{"through":"2027-03-01"}`).status() == 400
+    expect each_slips(pay(29), "paid") == [24_000, 24_000]
+    expect manager().get("/payrolls/{first.int_at("id")}").body == first.body
+  })
+}
+
+test "payrolls are listed in pages, oldest first and without slips" {
+  with_march([16], _ => {
+    closed = [pay(15), pay(16)]
+    first = manager().get("/payrolls?limit=1")
+    for i, page in [first, manager().get("/payrolls?limit=1&after={first.text_at("next")}")] {
+      expect not page.contains("slip")
+      for field in ["id", "through", "closed_at", "total"] {
+        expect page.json_at("items.0.{field}") == closed[i].json_at(field)
+      }
+    }
+  })
+}
+
+test "an overpayment is taken back over several slips, and never from their minimums" {
+  with_march([16, 17, 23, 31], v => {
+    first = pay(22)
+    expect by_manager(v.red).remove_stint(1).status() == 204
+
+    second = pay(29)
+    expect each_slips(second, "adjustments.0.amount") == [-24_000, 24_000]
+    expect each_slips(second, "paid") == [12_000, 48_000]
+    expect each_slips(second, "owed_after") == [12_000, 0]
+
+    third = pay(30)
+    expect each_slips(third, "picker_id") == [v.ana.id]
+    expect each_slips(third, "paid") == [0] and each_slips(third, "owed_after") == [12_000]
+
+    fourth = pay(31)
+    expect each_slips(fourth, "owed_before") == [12_000, 0]
+    expect each_slips(fourth, "paid") == [12_000, 24_000]
+    expect each_slips(fourth, "owed_after") == [0, 0]
+
+    expect [first, second, third, fourth].sum(reply => reply.int_at("total")) == 192_000
+    expect manager().get("/block-costs?from={march(1)}&to={march(31)}").int_at("total") == 192_000
+  })
+}
+
+test "a backdated rate adjusts only the days whose totals it changes, and so does putting it back" {
+  with_march([17], v => {
+    _ = v.red.check_in([v.ana, v.beto], v.north, at("08:00", 16), at("16:00", 16))
+    _ = v.red.fill(v.north, at("09:00", 16))
+    expect each_slips(pay(22), "days.0.top_up") == [12_000, 12_000]
+
+    scenes.set_rate(march(1), 30_000)
+    raised = pay(23)
+    expect each_slips(raised, "paid") == [6000, 6000]
+
+    scenes.set_rate(march(1), 24_000)
+    lowered = pay(24)
+    expect each_slips(lowered, "paid") == [0, 0]
+    expect each_slips(lowered, "owed_after") == [6000, 6000]
+    for i in 0..2 {
+      expect raised.json_at("slips.{i}.adjustments") == `[{"day":"2026-03-17","amount":6000}]`
+      expect lowered.json_at("slips.{i}.adjustments") == `[{"day":"2026-03-17","amount":-6000}]`
+    }
+  })
+}
+
+test "adjustments that cancel out still make a slip" {
+  with_march([16], v => {
+    stint = v.red.check_in([v.caro], v.north, at("08:00", 17), at("12:00", 17)).int_at("items.0.id")
+    _ = pay(22)
+    _ = by_manager(v.red).remove_stint(stint)
+    _ = by_manager(v.red).check_in([v.caro], v.north, at("08:00", 18), at("12:00", 18))
+
+    next = pay(29)
+    expect each_slips(next, "picker_id") == [v.caro.id]
+    expect next.json_at("slips.0.adjustments")
+      == `[{"day":"2026-03-17","amount":-12000},{"day":"2026-03-18","amount":12000}]`
+    for field in ["days.size", "paid", "owed_after"] { expect each_slips(next, field) == [0] }
+  })
+}
+
+test "a closing that's retried under its key gets the same payroll, even if a reply is lost" {
+  with_march([16], _ => {
+    client = manager().with_header("idempotency-key", "k")
+    _ = simulate(only: [:lost_reply], () => client.post("/payrolls", `{"through":"2026-03-22"}`))
+    again = client.post("/payrolls", `{"through":"2026-03-22"}`)
+    expect (again.status(), again.int_at("total")) == (201, 48_000)
+    expect manager().get("/payrolls").int_at("items.size") == 1
   })
 }

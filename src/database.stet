@@ -191,5 +191,29 @@ pub Migrations is db.Schema {
         create index stint_by_ended_by on stint (ended_by) where ended_by is not null
         """,
     ),
+    db.step(
+      "create_payroll",
+      """
+        create table payroll (
+          id bigserial primary key,
+          through date not null unique,
+          closed_at timestamptz not null,
+          total bigint not null,
+          slip_count bigint not null);
+        create table payslip (
+          payroll_id bigint not null references payroll,
+          picker_id bigint not null references account,
+          name text not null,
+          days jsonb not null,
+          earned bigint not null,
+          guaranteed bigint not null,
+          adjustments jsonb not null,
+          owed_before bigint not null,
+          paid bigint not null,
+          owed_after bigint not null,
+          primary key (payroll_id, picker_id));
+        create index payslip_by_picker on payslip (picker_id, payroll_id)
+        """,
+    ),
   ]
 }

@@ -13,6 +13,14 @@ fn read_two_pages(client: TestClient, path: Str) {
   _ = client.get("{path}&after={client.get(path).text_at("next")}")
 }
 
+// The picker works on the first day of February that's still open, and is paid for it.
+fn close_a_day(crew: scenes.Crew, picker: scenes.Person, block: Int) {
+  day = manager().get("/payrolls").int_at("items.size") + 1
+  _ = crew.check_in([picker], block, at("08:00", day), at("09:00", day))
+  closing = json.object().put("through", "2027-02-{day.zero_pad(2)}").finish()
+  _ = manager().get("/payrolls/{manager().post("/payrolls", closing).int_at("id")}")
+}
+
 // A crew, with a foreman and two pickers, that has worked on a block of its own.
 fn set_up_crew(name: Str) -> Customer {
   (crew, block) = (scenes.add_crew(name), scenes.add_block(name))
@@ -43,13 +51,15 @@ fn set_up_crew(name: Str) -> Customer {
   _ = manager().get("/pay-sheets?day=2027-02-22")
   _ = manager().get("/block-costs?{february}")
   _ = manager().get("/payroll-preview?through=2027-02-22")
+  for _ in 0..2 { close_a_day(crew, picker, block) }
+  read_two_pages(manager(), "/payrolls?limit=1")
 
   Customer {
     people: [crew.foreman, picker.client],
     staff: [manager()],
     staff_only: [
       "POST /crews", "/pickers/*", "/pay-sheets", "/block-costs", "/accounts/:id/token",
-      "/crews/:id/foreman", "/payroll-preview",
+      "/crews/:id/foreman", "/payroll-preview", "/payrolls/*",
     ],
     never_changes: [
       ([crew.foreman, picker.client], "select id, name, role, token_hash::text from account"),

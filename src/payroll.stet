@@ -1,4 +1,4 @@
-// Reads a day's log and prices it. Pay isn't stored, so it always agrees with the log.
+// Reads a day's log and prices it. Sheets aren't stored, so they always agree with the log.
 import error
 import sql { Row }
 import time { Date }
