@@ -215,5 +215,18 @@ pub Migrations is db.Schema {
         create index payslip_by_picker on payslip (picker_id, payroll_id)
         """,
     ),
+    db_rules.on_update("payroll_is_final", "payroll", "false"),
+    db_rules.on_update("payslip_is_final", "payslip", "false"),
+    db_rules.on_delete("payroll_is_never_removed", "payroll", "false"),
+    // The count keeps a slip from being added later, even one that pays nothing.
+    db_rules.always(
+      "payroll_has_its_slips",
+      "payroll",
+      """
+        slip_count = (select count(*) from payslip where payroll_id = payroll.id)
+          and total = (select coalesce(sum(paid), 0) from payslip where payroll_id = payroll.id)
+        """,
+    ),
+    db_rules.on_delete("payslip_is_never_removed", "payslip", "false"),
   ]
 }

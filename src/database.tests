@@ -175,6 +175,28 @@ test "an end that was saved before moves were recorded stays when the next stint
   })
 }
 
+test "the database refuses each change to a closed payroll" {
+  with_vineyard(v => {
+    _ = v.red.check_in([v.ana], v.north, at("08:00"), at("09:00"))
+    closed = scenes.manager().post("/payrolls", `{"through":"2027-02-22"}`)
+    _ = scenes.manager().post("/payrolls", `{"through":"2027-02-23"}`)
+
+    expect outcome("update payroll set through = through + 2").contains("payroll_is_final")
+    expect outcome("update payslip set days = '[]'").contains("payslip_is_final")
+    expect outcome("delete from payroll where id = 2").contains("payroll_is_never_removed")
+    expect outcome("""
+      insert into payslip values (1, {v.beto.id}, 'Beto', '[]', 0, 0, '[]', 0, 0, 0)
+      """)
+      .contains("payroll_has_its_slips")
+    expect outcome("""
+      with removed as (delete from payslip)
+      insert into payslip values (1, {v.beto.id}, 'Beto', '[]', 3000, 0, '[]', 0, 3000, 0)
+      """)
+      .contains("payslip_is_never_removed")
+    expect scenes.manager().get("/payrolls/1").body == closed.body
+  })
+}
+
 // If the database were the looser, a day's pay couldn't be read. If it were the stricter, it would
 // refuse a bin that someone had picked.
 test "bin_has_pickers and was_present_for mean the same by present" {
