@@ -313,3 +313,15 @@ pub type Payslips {}
 Payslips is tables.Shared { name = "payslip" }
 
 pub fn payslips(_: Manager) -> sql.Writable<Payslips, sql.Everyone> { Payslips.rows() }
+
+pub fn PayReader.payslips(self) -> sql.Rows<Payslips> {
+  Payslips.rows().read_only().where("picker_id = {@picker_id}")
+}
+
+pub data PayrollDay { payroll_id: Int, through: Date }
+pub PayrollDay is Row
+
+// All that a picker may know of a payroll. Its total would tell her what the others were paid.
+pub fn payroll_days() -> sql.Rows<PayrollDay> {
+  "select id as payroll_id, through from {Payrolls.rows()}"
+}

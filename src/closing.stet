@@ -1,11 +1,11 @@
-// Payrolls: the manager looks at what a period would pay, and closes it.
+// Payrolls: the manager looks at what a period would pay, and closes it. Pickers read their slips.
 import error
 import format
 import json { Json }
 import sql { Row }
 import time { Date }
 import server/db { Page, Tx }
-import server/http { Created }
+import server/http { Created, SignedIn }
 import server/owned
 import server/row
 import server/verbs { Verbs }
@@ -17,6 +17,7 @@ import ./slips { DayPay, History, Slip, WorkedDay }
 
 pub fn add_routes(edit router: http.Router<Text>) {
   router.read("GET /payrolls", list_payrolls)
+  router.read("GET /my-payslips", list_own_slips)
   router.with(payroll.route_limits, group => {
     group.query("GET /payroll-preview", preview)
     group.query("GET /payrolls/:id", show_payroll)
@@ -174,4 +175,22 @@ fn reply_to_closing(manager: Manager, edit tx: Tx, id: Int) -> Created<Payroll>?
 
 fn list_payrolls(manager: Manager, paging: owned.Wanted<500>) -> Page<Summary> {
   db.page<Summary>(access.payrolls(manager), "id", paging.page())
+}
+
+data DatedSlip is Row { payroll_id: Int, through: Date, slip: Slip }
+data OwnSlip is Json { payroll_id: Int, through: Date, slip: format.Flat<Slip> }
+
+fn list_own_slips(caller: SignedIn<Text>, paging: owned.Wanted<500>) -> Page<OwnSlip> {
+  own = access.own_pay(caller).payslips()
+  dated: sql.Rows<DatedSlip> =
+    "select payslip.*, through from {own} join {access.payroll_days()} closed using (payroll_id)"
+  page = db.page<DatedSlip>(dated, "payroll_id", paging.page())
+  Page {
+    items: page.items.map(each => OwnSlip {
+      payroll_id: each.payroll_id,
+      through: each.through,
+      slip: format.Flat(each.slip),
+    }),
+    next: page.next,
+  }
 }

@@ -212,3 +212,37 @@ test "a closing that's retried under its key gets the same payroll, even if a re
     expect manager().get("/payrolls").int_at("items.size") == 1
   })
 }
+
+test "a picker reads her own slips in pages, oldest first, and nothing else of a payroll" {
+  with_march([16, 23], v => {
+    _ = v.blue.check_in([v.beto], v.south, at("08:00", 17), at("09:00", 17))
+    closed = [pay(16), pay(22), pay(29)]
+    first = v.ana.client.get("/my-payslips?limit=1")
+    second = v.ana.client.get("/my-payslips?after={first.text_at("next")}")
+    for (page, whole) in [(first, closed[0]), (second, closed[2])] {
+      heading = json.object()
+        .put("payroll_id", whole.int_at("id"))
+        .put("through", whole.text_at("through"))
+        .finish()
+      expect page.json_at("items")
+        == "[{heading.trim_suffix(`}`)},{whole.json_at("slips.0").trim_prefix(`{`)}]"
+    }
+
+    expect v.caro.client.get("/my-payslips").json_at("items") == "[]"
+  })
+}
+
+test "payrolls are only for managers, and their own slips only for pickers" {
+  with_march([16], v => {
+    _ = pay(22)
+    for client in [v.red.foreman, manager()] { expect client.get("/my-payslips").status() == 403 }
+    for client in [v.red.foreman, v.ana.client] {
+      expect client.post("/payrolls", `{"through":"2026-03-29"}`).status() == 403
+      for path in ["/payrolls", "/payrolls/1", "/payroll-preview?through=2026-03-29"] {
+        expect client.get(path).status() == 403
+      }
+    }
+
+    expect manager().get("/payrolls").int_at("items.size") == 1
+  })
+}

@@ -53,6 +53,7 @@ fn set_up_crew(name: Str) -> Customer {
   _ = manager().get("/payroll-preview?through=2027-02-22")
   for _ in 0..2 { close_a_day(crew, picker, block) }
   read_two_pages(manager(), "/payrolls?limit=1")
+  read_two_pages(picker.client, "/my-payslips?limit=1")
 
   Customer {
     people: [crew.foreman, picker.client],
@@ -67,6 +68,7 @@ fn set_up_crew(name: Str) -> Customer {
       ([crew.foreman, picker.client], "select * from rate"),
       ([crew.foreman, picker.client], "select * from minimum"),
       ([crew.foreman, picker.client], "select * from crew"),
+      ([crew.foreman, picker.client], "select * from payroll"),
       ([picker.client], "select * from stint"),
       ([picker.client], "select * from bin"),
     ],

@@ -194,6 +194,12 @@ fn with_shared_morning(scene: fn()) {
   test_db.run(main.main, database.Migrations.steps, inserts: [rows], scene)
 }
 
+fn check_out_and_pay(crew: scenes.Crew, clock: Str) -> scenarios.Reply {
+  reply = crew.check_out(at(clock))
+  expect manager().post("/payrolls", `{"through":"2027-02-22"}`).status() == 201
+  reply
+}
+
 // Beto's whole day is in the log that Ana's sheet is worked out from.
 test "no route tells a picker a crewmate's hours, bonus, top-up or total" {
   set_time_limit(5m)
@@ -205,15 +211,17 @@ test "no route tells a picker a crewmate's hours, bonus, top-up or total" {
       outsiders: [ana.client],
       () => {
         _ = red.grade(2, "passed")
-        red.check_out(at("10:00"))
+        check_out_and_pay(red, "10:00")
       },
-      () => red.check_out(at("17:00")),
+      () => check_out_and_pay(red, "17:00"),
     )
     worlds.also_get([
       "/my-pay?{february}",
       "/pickers/4/pay?{february}",
       "/pay-sheets?day=2027-02-22",
       "/block-costs?{february}",
+      "/my-payslips",
+      "/payrolls/1",
     ])
   })
 }
