@@ -127,7 +127,7 @@ fn crews_kept_by(caller: SignedIn<Text>) -> sql.Rows<Crews> {
 // ## A crew's log
 
 // The foreman of the crew in the path, or a manager. To another foreman, the crew isn't there.
-pub check LogKeeper { pub readonly crew_id: Int, kept_crews: sql.Rows<Crews> }
+pub check LogKeeper { pub readonly crew_id: Int, kept_crews: sql.Rows<Crews>, is_manager: Bool }
 
 data InCrew { crew_id: Int }
 
@@ -138,8 +138,20 @@ pub LogKeeper is verbs.Caller<Text> {
   fn admit(take by: SignedIn<Text>, given: InCrew, edit tx: Tx) -> LogKeeper {
     kept_crews = crews_kept_by(by)
     found = tx.one<Int>("select id from {kept_crews} where id = {given.crew_id}")
-    LogKeeper { crew_id: error.found(found), kept_crews }
+    LogKeeper { crew_id: error.found(found), kept_crews, is_manager: is_manager(by) }
   }
+}
+
+// A keeper who may change the log of this day. Every write to a log needs one.
+pub check LogWriter { keeper: LogKeeper, day: Date }
+
+// Only a manager may change a closed day. Ask this before any other check that gives a 409.
+pub fn LogKeeper.writing_on(self, edit tx: Tx, day: Date) -> LogWriter {
+  if not @is_manager and closed_through(edit tx) is some(closed) and day <= closed {
+    fail error.conflict("that day's payroll is closed. Ask the manager.", code: "day_closed")
+  }
+
+  LogWriter { keeper: self, day }
 }
 
 // Any picker may join any crew.
@@ -154,8 +166,12 @@ Stints is tables.Shared {
   fixed = ["picker_id", "crew_id", "block_id", "day"]
 }
 
-pub fn stints(keeper: LogKeeper) -> sql.Writable<Stints, sql.Everyone> {
-  Stints.rows().restrict_to("crew_id = {keeper.crew_id}")
+pub fn stints(keeper: LogKeeper) -> sql.Rows<Stints> {
+  Stints.rows().read_only().where("crew_id = {keeper.crew_id}")
+}
+
+pub fn editable_stints(writer: LogWriter) -> sql.Writable<Stints, sql.Everyone> {
+  Stints.rows().restrict_to("crew_id = {writer.keeper.crew_id} and day = {writer.day}")
 }
 
 // Returns one of these pickers who has more than `most` stints that day, over all crews.
@@ -179,8 +195,12 @@ Bins is tables.Shared {
   fixed = ["crew_id", "block_id", "day", "filled_at"]
 }
 
-pub fn bins(keeper: LogKeeper) -> sql.Writable<Bins, sql.Everyone> {
-  Bins.rows().restrict_to("crew_id = {keeper.crew_id}")
+pub fn bins(keeper: LogKeeper) -> sql.Rows<Bins> {
+  Bins.rows().read_only().where("crew_id = {keeper.crew_id}")
+}
+
+pub fn editable_bins(writer: LogWriter) -> sql.Writable<Bins, sql.Everyone> {
+  Bins.rows().restrict_to("crew_id = {writer.keeper.crew_id} and day = {writer.day}")
 }
 
 // ## Moves
@@ -191,19 +211,13 @@ pub check Departures { stint_ids: List<Int> }
 
 // Ends the stints that these pickers are in, as they join the keeper's crew. It refuses to take
 // anyone off a bin in a log that the keeper doesn't keep.
-pub fn leave_for_crew(
-  keeper: LogKeeper,
-  edit tx: Tx,
-  picker_ids: [Int],
-  day: Date,
-  at: Moment,
-) -> Departures {
+pub fn leave_for_crew(writer: LogWriter, edit tx: Tx, picker_ids: [Int], at: Moment) -> Departures {
   leaving = Stints.rows().where(
-    "picker_id = any({picker_ids}) and day = {day} and ended_at is null and started_at < {at}"
+    "picker_id = any({picker_ids}) and day = {writer.day} and ended_at is null and started_at < {at}"
   )
   losing_bins = tx.one<Int>("""
     select picker_id from {leaving}
-    where crew_id not in (select id from {keeper.kept_crews}) and exists (
+    where crew_id not in (select id from {writer.keeper.kept_crews}) and exists (
       select 1 from {Bins.rows()}
       where bin.day = stint.day and bin.crew_id = stint.crew_id and bin.block_id = stint.block_id
         and bin.filled_at > {at})
@@ -226,8 +240,8 @@ pub fn Departures.link(self, edit tx: Tx) {
 }
 
 // Removes one of the keeper's stints, and undoes the end that it gave to another, in any crew.
-pub fn remove_stint(keeper: LogKeeper, edit tx: Tx, id: Int) {
-  tx.must_change("delete from {stints(keeper)} where id = {id}")
+pub fn remove_stint(writer: LogWriter, edit tx: Tx, id: Int) {
+  tx.must_change("delete from {editable_stints(writer)} where id = {id}")
   tx.execute(run_until_next(Stints.rows().where("ended_by = {id}")))
 }
 

@@ -79,19 +79,21 @@ fn check_in(keeper: LogKeeper, edit tx: Tx, new: CheckIn) -> Created<Stints> {
     fail error.with_field(error.bad_request("{id} isn't a picker"), "picker_ids")
   }
 
+  writer = keeper.writing_on(edit tx, span.day)
   if rates.hourly_minimum(edit tx, span.day) is none {
     fail error.conflict("the manager hasn't set that day's hourly minimum", code: "no_minimum")
   }
 
   // A stint that's already over isn't a move, since that would drop the hours after it.
   departures = if span.ended_at is none {
-    some(access.leave_for_crew(keeper, edit tx, new.picker_ids, span.day, span.started_at))
+    some(access.leave_for_crew(writer, edit tx, new.picker_ids, span.started_at))
   } else {
     none
   }
 
   added = tx.execute_all<Stint>("""
-    insert into {access.stints(keeper)} (picker_id, crew_id, block_id, day, started_at, ended_at)
+    insert into {access.editable_stints(writer)}
+      (picker_id, crew_id, block_id, day, started_at, ended_at)
     select id, {keeper.crew_id}, {block.id}, {span.day}::date, {span.started_at}, {span.ended_at}
     from {access.pickers(keeper)} where id = any({new.picker_ids}) order by id
     on conflict do nothing returning *
@@ -130,7 +132,7 @@ data CheckedOut is Json { items: List<Stint>, stayed_later: List<Stint> }
 fn check_out(keeper: LogKeeper, edit tx: Tx, leaving: CheckOut) -> CheckedOut {
   at = calendar.time_to_log("ended_at", leaving.ended_at, Clock.now())
   day = calendar.day_ending(at)
-  var stints = access.stints(keeper)
+  var stints = access.editable_stints(keeper.writing_on(edit tx, day))
   if leaving.picker_ids is some(ids) { stints = stints.where("picker_id = any({ids})") }
   ended = tx.execute_all<Stint>("""
     update {stints} set ended_at = {at}
@@ -173,8 +175,9 @@ fn correct_stint(keeper: LogKeeper, edit tx: Tx, id: Int, patch: http.Patch<Time
     fail error.with_field(error.bad_request("must be on the stint's day"), "started_at")
   }
 
+  stints = access.editable_stints(keeper.writing_on(edit tx, stint.day))
   corrected = tx.execute_one<Stint>("""
-    update {access.stints(keeper)} set started_at = {span.started_at}, ended_at = {span.ended_at},
+    update {stints} set started_at = {span.started_at}, ended_at = {span.ended_at},
       ended_by = case when ended_at = {span.ended_at} then ended_by end
     where id = {id} returning *
     """) catch error.Error { cause: :duplicate(_), .. } {
@@ -185,5 +188,6 @@ fn correct_stint(keeper: LogKeeper, edit tx: Tx, id: Int, patch: http.Patch<Time
 }
 
 fn remove_stint(keeper: LogKeeper, edit tx: Tx, id: Int) {
-  access.remove_stint(keeper, edit tx, id)
+  stint = error.found(tx.find<Stint>(access.stints(keeper), id))
+  access.remove_stint(keeper.writing_on(edit tx, stint.day), edit tx, id)
 }

@@ -8,7 +8,7 @@ import server/http { Created }
 import server/owned
 import server/row
 import server/verbs { Verbs }
-import ./access { LogKeeper }
+import ./access { LogKeeper, LogWriter }
 import ./blocks
 import ./calendar { OnDay }
 import ./rates
@@ -49,6 +49,7 @@ fn add_bin(keeper: LogKeeper, edit tx: Tx, new: NewBin) -> Created<Bin> {
   filled_at = calendar.time_to_log("filled_at", new.filled_at, Clock.now())
   day = calendar.day_ending(filled_at)
   block = blocks.named_in_request(edit tx, new.block_id)
+  writer = keeper.writing_on(edit tx, day)
   if not rates.in_force(edit tx, day).has(block.id.value) {
     fail error.conflict("the manager hasn't set that day's rate for this block", code: "no_rate")
   }
@@ -62,23 +63,28 @@ fn add_bin(keeper: LogKeeper, edit tx: Tx, new: NewBin) -> Created<Bin> {
   }
 
   Created(row.required(tx.execute_one<Bin>("""
-    insert into {access.bins(keeper)} (crew_id, block_id, day, filled_at, kilos)
+    insert into {access.editable_bins(writer)} (crew_id, block_id, day, filled_at, kilos)
     values ({keeper.crew_id}, {block.id}, {day}, {filled_at}, {new.kilos})
     returning *
     """)))
+}
+
+fn writer_of_bin(keeper: LogKeeper, edit tx: Tx, id: Int) -> LogWriter {
+  bin = error.found(tx.find<Bin>(access.bins(keeper), id))
+  keeper.writing_on(edit tx, bin.day)
 }
 
 data Check is Json { quality: Quality }
 
 // A later check replaces an earlier one.
 fn record_check(keeper: LogKeeper, edit tx: Tx, id: Int, check: Check) -> Bin {
+  bins = access.editable_bins(writer_of_bin(keeper, edit tx, id))
   error.found(
-    tx.execute_one<Bin>(
-      "update {access.bins(keeper)} set quality = {check.quality} where id = {id} returning *"
-    )
+    tx.execute_one<Bin>("update {bins} set quality = {check.quality} where id = {id} returning *")
   )
 }
 
 fn remove_bin(keeper: LogKeeper, edit tx: Tx, id: Int) {
-  tx.must_change("delete from {access.bins(keeper)} where id = {id}")
+  bins = access.editable_bins(writer_of_bin(keeper, edit tx, id))
+  tx.must_change("delete from {bins} where id = {id}")
 }

@@ -1,4 +1,5 @@
 import keys
+import tasks
 import server/scenarios { Reply }
 import ./scenes { Crew, Person, Vineyard, manager }
 
@@ -244,5 +245,104 @@ test "payrolls are only for managers, and their own slips only for pickers" {
     }
 
     expect manager().get("/payrolls").int_at("items.size") == 1
+  })
+}
+
+test "a foreman can read a closed day's log, but not change it" {
+  with_march([16, 23], v => {
+    _ = pay(22)
+    paths = ["stints", "bins"].map(list => "/crews/{v.red.id}/{list}?day={march(16)}")
+    before = paths.map(path => v.red.foreman.get(path).json_at("items"))
+    for reply in [
+      v.red.fill(v.north, at("10:00", 16)),
+      v.red.grade(1, "passed"),
+      v.red.foreman.delete("/crews/{v.red.id}/bins/1"),
+      v.red.correct(1, "ended_at", at("13:00", 16)),
+      v.red.remove_stint(1),
+      v.red.check_in([v.ana], v.north, at("08:00", 18)),
+      v.red.check_in([v.ana], v.north, at("08:00", 22), at("09:00", 22)),
+
+      // Each of these would get another 409 on an open day.
+      v.red.check_out(at("12:00", 16)),
+      v.blue.check_in([v.ana], v.north, at("10:00", 16)),
+      v.red.fill(v.south, at("10:00", 16)),
+      v.red.check_in([v.ana], v.north, "2026-02-01T08:00:00Z"),
+      v.red.fill(v.north, "2026-02-01T08:00:00Z"),
+    ] {
+      expect conflict(reply) == "day_closed"
+    }
+
+    expect paths.map(path => v.red.foreman.get(path).json_at("items")) == before
+    expect v.blue.remove_stint(1).status() == 404 and v.blue.grade(1, "passed").status() == 404
+    expect v.red.fill(v.north, at("10:00", 23)).status() == 201
+  })
+}
+
+test "the manager's late bin changes the sheets and the next payroll, but not the closed one" {
+  with_march([16, 23], v => {
+    closed = pay(22)
+    expect by_manager(v.red).fill(v.north, at("10:00", 16)).status() == 201
+    day = manager().get("/pay-sheets?day={march(16)}")
+    expect [0, 1].all(i => day.int_at("sheets.{i}.total") == 36_000)
+    expect manager().get("/payrolls/1").body == closed.body
+
+    next = pay(29)
+    expect each_slips(next, "earned") == [24_000, 24_000]
+    expect each_slips(next, "paid") == [36_000, 36_000]
+    for i in 0..2 {
+      expect next.json_at("slips.{i}.adjustments") == `[{"day":"2026-03-16","amount":12000}]`
+    }
+
+    last = pay(30)
+    expect (last.json_at("slips"), last.int_at("total")) == ("[]", 0)
+  })
+}
+
+test "at the midnight that ends a closed day, a bin is refused and a check-in isn't" {
+  with_march([], v => {
+    midnight = at("00:00", 17)
+    _ = v.red.check_in([v.ana], v.north, at("22:00", 16), midnight)
+    for day in [14, 15] {
+      _ = v.red.check_in([v.ana], v.north, at("08:00", day), "{march(day)}T08:00:04-03:00")
+    }
+
+    closed = pay(16)
+    expect each_slips(closed, "guaranteed") == [6008] and each_slips(closed, "paid") == [6008]
+    expect conflict(v.red.fill(v.north, midnight)) == "day_closed"
+    expect v.red.check_in([v.ana], v.north, midnight).status() == 201
+  })
+}
+
+test "of ten closings sent at once, one makes a payroll" {
+  with_march([16], v => {
+    replies = tasks.map_index(10, _ => pay(22))
+    expect replies.count(reply => reply.status() == 201) == 1
+    expect replies.all(reply => reply.status() == 201 or conflict(reply) == "already_closed")
+    own = v.ana.client.get("/my-payslips")
+    expect (own.int_at("items.size"), own.int_at("items.0.paid")) == (1, 24_000)
+    expect not own.contains("Beto") and not own.contains("48000")
+  })
+}
+
+test "when entries race closings through different days, each peso is paid once" {
+  set_time_limit(120s)
+  with_march([16], v => {
+    (_, _, late_bin, _) = simulate(
+      only: [],
+      () => tasks.all(
+        () => pay(20),
+        () => pay(22),
+        () => v.red.fill(v.north, at("10:00", 16)),
+        () => by_manager(v.blue).check_in([v.caro], v.south, at("08:00", 17), at("09:00", 17)),
+      ),
+    )
+
+    // The foreman's bin was counted or refused, so only the manager's entry can be left to pay.
+    is_counted = late_bin.status() == 201
+    expect is_counted or conflict(late_bin) == "day_closed"
+    expect each_slips(pay(23), "picker_id").all(id => id == v.caro.id)
+    listed = manager().get("/payrolls")
+    totals = List.filled_by(listed.int_at("items.size"), i => listed.int_at("items.{i}.total"))
+    expect totals.sum() == if is_counted { 75_000 } else { 51_000 }
   })
 }
