@@ -56,3 +56,7 @@ with running(), ThreadPoolExecutor(8) as pool:
     assert [sheet["bin_pay"] for sheet in sheets] == [share] * 600
     assert read(MANAGER, f"/block-costs?{period}")["blocks"][0]["bin_pay"] == bins * PER_BIN
     assert read(new_token(pickers[0]), f"/my-pay?{period}")["days"][0]["bin_pay"] == share
+
+    must(token, "POST", f"/crews/{crew}/check-outs", {"ended_at": at(480)})
+    slips = must(MANAGER, "POST", "/payrolls", {"through": DAY})["slips"]
+    assert [slip["paid"] for slip in slips] == [share] * 600

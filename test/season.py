@@ -1,9 +1,11 @@
 #!/usr/bin/env python3
 """A large vineyard's whole season: 600 pickers in 40 crews fill 144,000 bins in 40 days. Each read
-has to answer with the right total, and the foremen have to be able to log all at once."""
+has to answer with the right total, and the foremen have to be able to log all at once, even while
+a payroll is being closed."""
 import os
 import subprocess
 import sys
+import threading
 import time
 from concurrent.futures import ThreadPoolExecutor
 
@@ -53,6 +55,16 @@ def log_a_morning(crew, token):
     must(token, "POST", f"/crews/{crew}/check-outs", {"ended_at": "2026-05-01T10:00:00-04:00"})
 
 
+def close(through):
+    return must(MANAGER, "POST", "/payrolls", {"through": through})
+
+
+def log_bins_until(closed, crew, token):
+    bin = {"block_id": crew, "kilos": 400, "filled_at": "2026-05-01T09:00:00-04:00"}
+    while not closed.wait(crew / 40):
+        must(token, "POST", f"/crews/{crew}/bins", bin)
+
+
 with running(), ThreadPoolExecutor(40) as pool:
     psql = ["psql", "-qX", "-v", "ON_ERROR_STOP=1", os.environ["DATABASE_URL"]]
     timed("loading", lambda: subprocess.run(psql, input=SEASON, text=True, check=True))
@@ -80,3 +92,21 @@ with running(), ThreadPoolExecutor(40) as pool:
     everyone = {"picker_ids": list(PICKERS), "block_id": 1, "started_at": "2026-05-02T12:00:00Z"}
     added = timed("one crew of 600", lambda: must(MANAGER, "POST", "/crews/1/check-ins", everyone))
     assert len(added["items"]) == 600
+
+    seen = timed("preview", lambda: must(MANAGER, "GET", "/payroll-preview?through=2026-03-31"))
+    first = timed("closing", lambda: close("2026-03-31"))
+    assert first["total"] == report["total"] and first["slips"] == seen["slips"]
+
+    # At 5,000 a bin, each day pays 30,000. The foremen go on logging a later day meanwhile.
+    rate = {"from_day": "2026-01-01", "per_bin": 5000, "bonus": 0}
+    must(MANAGER, "PUT", "/rates", {"grape": "merlot", "slope": "flat", **rate})
+    closed = threading.Event()
+    foremen = pool.map(log_bins_until, [closed] * 40, crews, tokens)
+    try:
+        second = timed("closing with every day changed", lambda: close("2026-04-01"))
+    finally:
+        closed.set()
+    list(foremen)
+    amounts = [[each["amount"] for each in slip["adjustments"]] for slip in second["slips"]]
+    assert amounts == [[3000] * 40] * 600 and second["total"] == 600 * 40 * 3000
+    assert timed("a payroll", lambda: must(MANAGER, "GET", f"/payrolls/{first['id']}")) == first
