@@ -147,6 +147,7 @@ pub check LogWriter { keeper: LogKeeper, day: Date }
 
 // Only a manager may change a closed day. Ask this before any other check that gives a 409.
 pub fn LogKeeper.writing_on(self, edit tx: Tx, day: Date) -> LogWriter {
+  tx.execute("select pg_advisory_xact_lock_shared({log_lock})")
   if not @is_manager and closed_through(edit tx) is some(closed) and day <= closed {
     fail error.conflict("that day's payroll is closed. Ask the manager.", code: "day_closed")
   }
@@ -321,6 +322,20 @@ pub fn payrolls(_: Manager) -> sql.Writable<Payrolls, sql.Everyone> { Payrolls.r
 // Every day up to and including this one is closed.
 pub fn closed_through(edit tx: Tx) -> Date? {
   tx.one<Date>("select through from {Payrolls.rows()} order by through desc limit 1")
+}
+
+type ClosingTurn {}
+ClosingTurn is tables.Shared { name = "closing_turn" }
+
+// The key of a lock that entries share, and that a closing holds alone.
+const log_lock = 1
+
+// Has other closings and all entries wait until this transaction ends. They'd be serializable
+// without that, but a long closing would lose to every entry, even a later day's, and never finish.
+pub fn pause_log(_: Manager, edit tx: Tx) {
+  // A closing that waited here starts again at once, rather than after working on a stale snapshot.
+  tx.execute("update {ClosingTurn.rows()} set turn = turn + 1")
+  tx.execute("select pg_advisory_xact_lock({log_lock})")
 }
 
 pub type Payslips {}

@@ -138,6 +138,7 @@ data SavedSlip is Row { payroll_id: Int, slip: Slip }
 // Returns the new payroll's id.
 fn close(manager: Manager, edit tx: Tx, new: Closing) -> http.Noted<db.NoNote, Int> {
   period = next_period(edit tx, new.through)
+  access.pause_log(manager, edit tx)
   if not open_stints(manager, edit tx, new.through).is_empty() {
     fail error.conflict("some stints have no end. The preview lists them.", code: "open_stints")
   }

@@ -228,5 +228,9 @@ pub Migrations is db.Schema {
         """,
     ),
     db_rules.on_delete("payslip_is_never_removed", "payslip", "false"),
+    db.step(
+      "create_closing_turn",
+      "create table closing_turn (turn bigint not null); insert into closing_turn values (0)",
+    ),
   ]
 }

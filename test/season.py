@@ -34,6 +34,13 @@ SEASON = """
       select crew, block, day, start + n * interval '6m', 400 from shift, generate_series(1, 30) n;
     analyze bin;
 """
+# A closing of over two seconds, as a longer history would have, gets no help from the server library
+# when it conflicts with other writes.
+SLOW_CLOSING = """
+    create function dawdle() returns trigger language plpgsql as $$
+      begin perform pg_sleep(2); return new; end $$;
+    create trigger dawdle before insert on payroll for each row execute function dawdle();
+"""
 WHOLE_SEASON = "from=0001-01-01&to=9999-12-31"
 PICKERS = range(42, 642)
 
@@ -56,7 +63,10 @@ def log_a_morning(crew, token):
 
 
 def close(through):
-    return must(MANAGER, "POST", "/payrolls", {"through": through})
+    began = time.monotonic()
+    payroll = must(MANAGER, "POST", "/payrolls", {"through": through})
+    assert time.monotonic() - began < 10
+    return payroll
 
 
 def log_bins_until(closed, crew, token):
@@ -100,6 +110,7 @@ with running(), ThreadPoolExecutor(40) as pool:
     # At 5,000 a bin, each day pays 30,000. The foremen go on logging a later day meanwhile.
     rate = {"from_day": "2026-01-01", "per_bin": 5000, "bonus": 0}
     must(MANAGER, "PUT", "/rates", {"grape": "merlot", "slope": "flat", **rate})
+    subprocess.run(psql, input=SLOW_CLOSING, text=True, check=True)
     closed = threading.Event()
     foremen = pool.map(log_bins_until, [closed] * 40, crews, tokens)
     try:
