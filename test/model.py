@@ -1,6 +1,7 @@
 #!/usr/bin/env python3
 """Three foremen log a disorderly harvest at the same time, corrections and all. Whatever log comes
-of that, the pay sheets and the costs have to agree with a plain model of the rules in NOTES.md."""
+of that, the pay sheets and the costs have to agree with a plain model of the rules in NOTES.md. So
+do the payrolls, while the manager goes on changing the log and the rates between closings."""
 import collections
 import math
 import random
@@ -142,6 +143,84 @@ def check_day(day, blocks, crews, pickers, costs):
     return whole_day["total"]
 
 
+def amend(rng, blocks, crews, pickers):
+    day, crew = rng.choice(list(DAYS)), rng.choice(list(crews))
+    start = datetime.fromisoformat(DAYS[day][0]) + timedelta(seconds=rng.randrange(70_000))
+    end = start + timedelta(seconds=rng.randrange(1, 9000))
+    times = {"started_at": start.isoformat(), "ended_at": end.isoformat()}
+    joining = {"picker_ids": [rng.choice(pickers)], "block_id": rng.choice(list(blocks)), **times}
+    rate = {"grape": "país", "slope": rng.choice(list(RATES)), "from_day": day, "bonus": 500}
+    stint, bin = (rng.choice(read_log(kind, day, crews)) for kind in ("stints", "bins"))
+    status, reply = call(MANAGER, *rng.choice([
+        ("POST", f"/crews/{crew}/check-ins", joining),
+        ("DELETE", f"/crews/{stint['crew']}/stints/{stint['id']}"),
+        ("PUT", f"/crews/{bin['crew']}/bins/{bin['id']}/quality", {"quality": "passed"}),
+        ("PUT", "/rates", {**rate, "per_bin": rng.randrange(60_000)}),
+        ("PUT", "/minimums", {"from_day": day, "per_hour": rng.randrange(2000, 3500)}),
+    ]))
+    assert status in (200, 201, 204, 409), reply
+
+
+def model_slips(after, through, pickers, earlier):
+    sheets = {
+        (sheet["picker_id"], day): {"day": day, **sheet}
+        for day in DAYS for sheet in must(MANAGER, "GET", f"/pay-sheets?day={day}")["sheets"]
+    }
+    for n, id in enumerate(pickers):
+        own = [slip for slip in earlier if slip["picker_id"] == id]
+        days = [sheets[id, day] for day in DAYS if after < day <= through and (id, day) in sheets]
+        adjustments = []
+        for day in DAYS:
+            amount = sheets[id, day]["total"] if (id, day) in sheets else 0
+            amount -= sum(d["total"] for slip in own for d in slip["days"] if d["day"] == day)
+            amount -= sum(a["amount"] for slip in own for a in slip["adjustments"] if a["day"] == day)
+            if day <= after and amount:
+                adjustments.append({"day": day, "amount": amount})
+        earned = sum(d["total"] for d in days)
+        minimums = [math.ceil(Fraction(d["hourly_minimum"] * d["seconds_worked"], 3600)) for d in days]
+        owed = own[-1]["owed_after"] if own else 0
+        due = earned + sum(a["amount"] for a in adjustments) - owed
+        paid = max(due, sum(minimums))
+
+        # Each peso is paid once.
+        on_sheets = sum(s["total"] for (who, day), s in sheets.items() if who == id and day <= through)
+        assert sum(slip["paid"] for slip in own) + due == on_sheets
+
+        if days or adjustments or owed:
+            fields = ["day", "seconds_worked", "bin_pay", "bonus", "top_up", "total"]
+            yield {
+                "picker_id": id, "name": f"picker {n}",
+                "days": [{field: d[field] for field in fields} for d in days],
+                "earned": earned, "guaranteed": sum(minimums), "adjustments": adjustments,
+                "owed_before": owed, "paid": paid, "owed_after": paid - due,
+            }
+
+
+def check_payrolls(blocks, crews, pickers):
+    rng, after, closed = random.Random(0), "", []
+    for through in [f"2026-04-{day:02}" for day in range(2, 10)]:
+        earlier = [slip for payroll in closed for slip in payroll["slips"]]
+        slips = list(model_slips(after, through, pickers, earlier))
+        seen = must(MANAGER, "GET", f"/payroll-preview?through={through}")
+        assert seen["slips"] == slips, (seen, slips)
+
+        # An open stint already counts until midnight, so ending it then changes no pay.
+        for stint in seen["open_stints"]:
+            start, hours, _ = DAYS[stint["day"]]
+            end = (datetime.fromisoformat(start) + timedelta(hours=hours)).isoformat()
+            must(MANAGER, "PATCH", f"/crews/{stint['crew_id']}/stints/{stint['id']}", {"ended_at": end})
+        payroll = must(MANAGER, "POST", "/payrolls", {"through": through, "expected_total": seen["total"]})
+        assert payroll["slips"] == slips and payroll["total"] == sum(slip["paid"] for slip in slips)
+
+        closed.append(payroll)
+        after = through
+        for _ in range(10):
+            amend(rng, blocks, crews, pickers)
+
+    assert [must(MANAGER, "GET", f"/payrolls/{payroll['id']}") for payroll in closed] == closed
+    assert any(slip["owed_after"] for payroll in closed for slip in payroll["slips"])
+
+
 with running():
     blocks, crews, pickers = set_up()
     with ThreadPoolExecutor() as pool:
@@ -161,3 +240,5 @@ with running():
     topped_up, hours = (sum(c[name] for c in costs.values()) for name in ("topped_up_hours", "hours"))
     assert 0 < topped_up < hours
     print(*report["blocks"], sep="\n")
+
+    check_payrolls(blocks, crews, pickers)
