@@ -11,7 +11,7 @@ import server/row
 import server/verbs { Verbs }
 import ./access { Manager }
 import ./calendar
-import ./payroll
+import ./payroll { Payday }
 import ./sheets { Sheet }
 import ./slips { DayPay, History, Slip, WorkedDay }
 
@@ -27,29 +27,46 @@ pub fn add_routes(edit router: http.Router<Text>) {
   })
 }
 
-fn day_pay(day: Date, sheet: Sheet) -> DayPay {
-  DayPay {
-    day,
-    seconds_worked: sheet.seconds,
-    bin_pay: sheet.bin_pay,
-    bonus: sheet.bonus,
-    top_up: sheet.top_up,
-    total: sheet.total,
-  }
+spec fn shows(worked: WorkedDay, sheet: Sheet, payday: Payday) -> Bool {
+  DayPay { day, seconds_worked, bin_pay, bonus, top_up, total } = worked.pay
+  (day, worked.hourly_minimum) == (payday.day, payday.hourly_minimum)
+    and (worked.picker_id, seconds_worked) == (sheet.picker_id, sheet.seconds)
+    and (bin_pay, bonus, top_up, total) == (sheet.bin_pay, sheet.bonus, sheet.top_up, sheet.total)
+}
+
+fn worked_on(payday: Payday) -> List<WorkedDay> {
+  claim result.size == payday.sheets.size
+  claim every at, sheet in payday.sheets { shows(result[at], sheet, payday) }
+
+  payday.sheets.map(sheet => WorkedDay {
+    picker_id: sheet.picker_id,
+    pay: DayPay {
+      day: payday.day,
+      seconds_worked: sheet.seconds,
+      bin_pay: sheet.bin_pay,
+      bonus: sheet.bonus,
+      top_up: sheet.top_up,
+      total: sheet.total,
+    },
+    hourly_minimum: payday.hourly_minimum,
+  })
 }
 
 // Returns every sheet from the beginning, oldest first, since any day's pay may have changed.
 fn worked_through(manager: Manager, edit tx: Tx, through: Date) -> List<WorkedDay> {
+  claim if succeeds { payroll.has_worked_out(calendar.up_to(through)) }
+  claim if succeeds { result == payroll.paydays().flat_map(worked_on) }
+
   now = Clock.now()
   var worked = List<WorkedDay>()
-  for day in payroll.days_worked(edit tx, access.all_stints(manager), calendar.up_to(through)) {
+  days = payroll.days_worked(edit tx, access.all_stints(manager), calendar.up_to(through))
+  for done, day in days {
+    invariant payroll.paydays().map(each => each.day) == days[..done]
+    invariant worked == payroll.paydays().flat_map(worked_on)
+
     payday = payroll.work_out(edit tx, access.whole_log(manager, day), now)
       else panic("someone worked that day")
-    worked += payday.sheets.map(sheet => WorkedDay {
-      picker_id: sheet.picker_id,
-      pay: day_pay(day, sheet),
-      hourly_minimum: payday.hourly_minimum,
-    })
+    worked += worked_on(payday)
   }
 
   worked
@@ -57,8 +74,6 @@ fn worked_through(manager: Manager, edit tx: Tx, through: Date) -> List<WorkedDa
 
 // The days after `after`, or from the beginning, up to and including `through`.
 data PayPeriod { after: Date?, through: Date }
-
-fn PayPeriod.starts_after(self, day: Date) -> Bool { @after is some(closed) and day <= closed }
 
 fn next_period(edit tx: Tx, through: Date) -> PayPeriod {
   if through < calendar.first_day or not calendar.is_over(through, Clock.now()) {
@@ -75,25 +90,64 @@ fn next_period(edit tx: Tx, through: Date) -> PayPeriod {
 
 data Picker is Row { id: Int, name: Text }
 
+spec fn divides(history: History, own: [WorkedDay], period: PayPeriod) -> Bool {
+  closed = period.after else return history.before_period.is_empty() and history.in_period == own
+  history.before_period == own.filter(each => each.pay.day <= closed)
+    and history.in_period == own.filter(each => each.pay.day > closed)
+}
+
+fn history_of(picker: Picker, own: [WorkedDay], earlier: [Slip], period: PayPeriod) -> History {
+  claim result.picker_id == picker.id and result.slips == earlier and divides(result, own, period)
+
+  var history = History {
+    picker_id: picker.id,
+    name: picker.name,
+    before_period: [],
+    in_period: own,
+    slips: earlier,
+  }
+
+  if period.after is some(closed) {
+    history.before_period = own.filter(each => each.pay.day <= closed)
+    history.in_period = own.filter(each => each.pay.day > closed)
+  }
+
+  history
+}
+
+spec fn slips_made() -> [Slip] {
+  History.next_slip.calls.flat_map(call => if call.result is some(some(slip)) {
+    [slip]
+  } else {
+    []
+  })
+}
+
 fn slips_for(manager: Manager, edit tx: Tx, period: PayPeriod) -> List<Slip> {
+  // A slip comes from all of that picker's sheets, each on its own side of the period's start.
+  claim before History.next_slip(given) {
+    last worked_through(_, _, asked) returned worked
+      and asked == period.through
+      and divides(given, worked.filter(each => each.picker_id == given.picker_id), period)
+      and last Tx.all<Slip> returned earlier
+      and given.slips == earlier
+  }
+
+  claim if succeeds { result == slips_made() }
+
   by_picker = worked_through(manager, edit tx, period.through).group_by(each => each.picker_id)
   pickers = tx.all<Picker>(
     "select id, name from {access.accounts(manager)} where role = 'picker' order by id"
   )
   var found = List<Slip>()
   for picker in pickers {
-    own = by_picker.get(picker.id) else []
-    history = History {
-      picker_id: picker.id,
-      name: picker.name,
-      before_period: own.filter(each => period.starts_after(each.pay.day)),
-      in_period: own.filter(each => not period.starts_after(each.pay.day)),
-      slips: tx.all<Slip>(
-        "select * from {access.payslips(manager)} where picker_id = {picker.id} order by payroll_id"
-      ),
-    }
+    invariant found == slips_made()
 
-    if history.next_slip() is some(slip) { found.push(slip) }
+    own = by_picker.get(picker.id) else []
+    earlier = tx.all<Slip>(
+      "select * from {access.payslips(manager)} where picker_id = {picker.id} order by payroll_id"
+    )
+    if history_of(picker, own, earlier, period).next_slip() is some(slip) { found.push(slip) }
   }
 
   found
