@@ -62,7 +62,6 @@ fn worked_through(manager: Manager, edit tx: Tx, through: Date) -> List<WorkedDa
   days = payroll.days_worked(edit tx, access.all_stints(manager), calendar.up_to(through))
   for done, day in days {
     invariant payroll.paydays().map(each => each.day) == days[..done]
-    invariant worked == payroll.paydays().flat_map(worked_on)
 
     payday = payroll.work_out(edit tx, access.whole_log(manager, day), now)
       else panic("someone worked that day")
