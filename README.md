@@ -3,8 +3,9 @@
 An HTTP service on Postgres for a Chilean vineyard that pays by the bin. Foremen log attendance,
 bins and quality checks. The service shares each bin among the pickers who were there, adds bonuses,
 and tops each day up to an hourly minimum. Pickers see their daily pay, and the manager sees each
-block's cost per kilo, and which blocks' rates are too low. NOTES.md has the rules, and the choices
-made where SPEC.md is silent.
+block's cost per kilo, and which blocks' rates are too low. Closing a payroll records what was paid,
+and later corrections go on the next one. NOTES.md has the rules, and the choices made where SPEC.md is
+silent.
 
 ## Running it
 It needs Postgres 14 or later. `ADMIN_TOKEN` signs in the first manager.
@@ -17,7 +18,7 @@ That serves http://127.0.0.1:8080 on a development database. To use your own, se
 run the program by itself. `HOST`, `PORT` and `HOSTS` (the names that it answers to) are optional.
 
 When you upgrade, stop the older copies first. One from before moves could be undone doesn't record
-them, or that an end was corrected.
+them, or that an end was corrected. One from before payrolls lets foremen change closed days.
 
 The program and Postgres each have a copy of Chile's clock changes. If the law changes those, rebuild
 the one and update the other. While they disagree about a midnight, an entry within an hour of it
@@ -64,6 +65,9 @@ Send `Authorization: Bearer TOKEN`. Money is in whole pesos, and times are RFC 3
 | | `GET /pay-sheets?day=` | Every picker's sheet |
 | | `GET /pickers/:id/pay?from=&to=` | What that picker sees |
 | | `GET /block-costs?from=&to=` | Costs and flags. `flag_above_percent` is 25 unless you pass it |
+| | `GET /payroll-preview?through=` | The `total` and `slips` that closing would give, and the `open_stints` that prevent it |
+| | `POST /payrolls` | `through`, `expected_total?`. It closes a payroll, which can't be undone |
+| | `GET /payrolls`, `/payrolls/:id` | The payrolls without their slips, or one with them |
 | Foreman or manager | `GET /accounts`, `/crews` | For a foreman, the pickers and their own crews |
 | The crew's foreman, or a manager | `POST /crews/:id/check-ins` | `picker_ids`, `block_id`, `started_at?`. It moves them from wherever they were. With `ended_at`, it logs a stint that's over |
 | | `POST /crews/:id/check-outs` | `ended_at?`, and `picker_ids?` if it isn't the whole crew. It only ends stints that are still open |
@@ -73,6 +77,7 @@ Send `Authorization: Bearer TOKEN`. Money is in whole pesos, and times are RFC 3
 | | `DELETE /crews/:id/bins/:id` | Removes a bin that was logged wrongly |
 | | `GET /crews/:id/stints?day=`, `/crews/:id/bins?day=` | The day's log |
 | Picker | `GET /my-pay?from=&to=` | Each day's sheet, by block, with their share of each bin |
+| | `GET /my-payslips` | Their own slips, each with its `payroll_id` and `through` |
 | Anyone signed in | `GET /blocks`, `/rates`, `/minimums` | |
 
 `GET /healthz` needs no token.
@@ -100,9 +105,34 @@ bins everyone shared, and with ten crews of 15.
 their time stops at midnight, and later bins are refused, or go wholly to anyone who was checked in
 after it.
 
+## Closing a payroll
+A payroll runs from the day after the last one's `through`, or from the beginning. Look at the preview,
+give each of its `open_stints` an end, and look again. Then close it with that total as `expected_total`.
+The refusals, in order, are 400 if the day isn't over, and 409 `already_closed`, `open_stints` and
+`total_changed`.
+
+A picker has a slip if she worked in the period, has an adjustment, or still owes. Besides her
+`picker_id` and `name`, it has:
+
+| Field | What it is |
+|-|-|
+| `days`, `earned` | Her sheets in the period, and their total |
+| `guaranteed` | The minimum for those days' hours, with each day's rounded up |
+| `adjustments` | For each earlier day whose pay has changed, its total now less what payrolls have counted for it |
+| `owed_before` | Her last slip's `owed_after`, or 0 |
+| `paid` | What's due, or `guaranteed` if that's more. What's due is `earned` plus the adjustments, less `owed_before` |
+| `owed_after` | `paid` less what's due |
+
+**Only the manager can change a closed day.** A foreman gets 409 `day_closed`. Sheets and costs go on
+following the log, and the difference is an adjustment on the next payroll.
+
+**Each preview and closing works out every day from the beginning.** That takes one to two seconds for
+each season of 600 pickers and 144,000 bins, and entries for any day wait while a closing does it. A day
+whose log is too large to read (see above) stops every later payroll until it's cut down.
+
 ## What's proved, and what's tested
 The numbers are those of the rules in NOTES.md. Each proof starts from the rows that the database
-returns, ends at the record that's sent as JSON, and covers the calls that return an answer.
+returns, ends at the record that's sent as JSON or saved, and covers the calls that return an answer.
 
 **Proved**
 - **Bins (1, 2).** A bin is worth its block's rate, and its bonus too just if it passed. The sheets'
@@ -134,6 +164,13 @@ returns, ends at the record that's sent as JSON, and covers the calls that retur
   it finds, with that day's minimum, their total, and nothing else. It never refuses because of what's
   on a sheet. The manager's two routes show the sheets' figures unchanged too. This says nothing of
   timing or panics, or of what someone can work out from their own shares (see NOTES.md).
+- **Each peso is paid once (12).** After a picker's next slip, or none, all she's been paid less what
+  she owes is the total of her sheets on the days that were found through the period's end. That supposes
+  her earlier slips balance, as each closing is proved to leave them. Each adjustment is that day's pay
+  now less what her slips counted for it, and a day has one just if those differ. That every picker is
+  gone through, and her slips are saved and read back whole and in order, is only tested.
+- **A slip's minimum (14).** A slip pays at least the minimum for its days' hours, and she's left owing
+  only if it pays exactly that.
 
 **Kept by the database,** whichever route writes. src/database.tests tries these with plain SQL.
 - A stint's and a bin's times lie in its day, and a picker's stints on a day never overlap.
@@ -141,6 +178,7 @@ returns, ends at the record that's sent as JSON, and covers the calls that retur
   tested, on each side of a stint's start and end.
 - No stint is left recorded as ended by one that has been removed.
 - A stint is only added with a minimum, and a bin with a rate. No update or delete can take it away.
+- A payroll and its slips can't be updated or deleted, and no slip can be added to it later (13).
 
 **Only tested**
 - Which rows each query finds: the days of a period, a day's log, rates and minimum, the blocks and
@@ -150,14 +188,17 @@ returns, ends at the record that's sent as JSON, and covers the calls that retur
 - That no check-in takes a share of another foreman's bin (9), that a refused entry changes nothing
   (10), and that removing a move undoes it (11), on generated logs. So is whom a check-out lists as
   staying later.
+- A payroll's total, its refusals, the order of its slips and adjustments, and that a picker is shown
+  only her own slips. So are closed days, and entries and closings that race each other.
 - That the routes pass the current time on, for a stint with no end, and that the names on the
   manager's sheets and in the report are the right ones.
 - Which day a time falls on, that a valid entry is accepted and saved as it was sent, the JSON,
   retries, and foremen writing at once.
 - Signing in, and who may call each route. No route tells a picker a crewmate's hours, bonus, top-up
   or total, in a test that compares two worlds where those differ.
-- test/model.py compares the running service with a plain model, and test/season.py runs a season of
-  600 pickers and 144,000 bins, whose cost report takes a few seconds.
+- test/model.py compares the running service with a plain model, payrolls included. test/season.py runs
+  a season of 600 pickers and 144,000 bins, and closes it in under ten seconds, even with every day
+  changed and the foremen still logging.
 - The limits on a day's log. test/flood.py pays a day on which one crew of 600 reaches both.
 
 **Checked at run time:** the ranges of inputs, and that no sum overflows.
