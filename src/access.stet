@@ -147,7 +147,8 @@ pub check LogWriter { keeper: LogKeeper, day: Date }
 
 // Only a manager may change a closed day. Ask this before any other check that gives a 409.
 pub fn LogKeeper.writing_on(self, edit tx: Tx, day: Date) -> LogWriter {
-  tx.execute("select pg_advisory_xact_lock_shared({log_lock})")
+  // This waits for any closing. pause_log says why it also reads the turn.
+  tx.execute("select pg_advisory_xact_lock_shared({log_lock}) from {ClosingTurn.rows()}")
   if not @is_manager and closed_through(edit tx) is some(closed) and day <= closed {
     fail error.conflict("that day's payroll is closed. Ask the manager.", code: "day_closed")
   }
@@ -336,6 +337,10 @@ pub fn pause_log(_: Manager, edit tx: Tx) {
   // A closing that waited here starts again at once, rather than after working on a stale snapshot.
   tx.execute("update {ClosingTurn.rows()} set turn = turn + 1")
   tx.execute("select pg_advisory_xact_lock({log_lock})")
+
+  // So does one that waited for an entry, which its snapshot lacks. Each entry reads the turn, so
+  // Postgres finds that conflict on this scan, and not after all of the work.
+  tx.execute("select (select count(*) from {Stints.rows()}), (select count(*) from {Bins.rows()})")
 }
 
 pub type Payslips {}

@@ -10,7 +10,7 @@ import time
 from concurrent.futures import ThreadPoolExecutor
 
 sys.dont_write_bytecode = True
-from service import MANAGER, must, new_token, running
+from service import MANAGER, call, must, new_token, running
 
 # Each day has three stints of three hours, and everyone changes crew between them. In each, a crew
 # of 15 fills 30 bins, which pays each picker 2 * 4,000 pesos against a minimum of 9,000. The season
@@ -69,10 +69,23 @@ def close(through):
     return payroll
 
 
-def log_bins_until(closed, crew, token):
-    bin = {"block_id": crew, "kilos": 400, "filled_at": "2026-05-01T09:00:00-04:00"}
-    while not closed.wait(crew / 40):
-        must(token, "POST", f"/crews/{crew}/bins", bin)
+def close_while_logging(through, pool, crews, tokens):
+    closed = threading.Event()
+
+    def log_bins(crew, token):
+        bin = {"block_id": crew, "kilos": 400, "filled_at": "2026-05-01T09:00:00-04:00"}
+        while not closed.wait(crew / 100):
+            status, reply = call(token, "POST", f"/crews/{crew}/bins", bin)
+            is_too_late = through >= "2026-05-01" and reply.get("code") == "day_closed"
+            assert status == 201 or is_too_late, (status, reply)
+
+    foremen = pool.map(log_bins, crews, tokens)
+    try:
+        time.sleep(0.5)
+        return close(through)
+    finally:
+        closed.set()
+        list(foremen)
 
 
 with running(), ThreadPoolExecutor(40) as pool:
@@ -111,13 +124,12 @@ with running(), ThreadPoolExecutor(40) as pool:
     rate = {"from_day": "2026-01-01", "per_bin": 5000, "bonus": 0}
     must(MANAGER, "PUT", "/rates", {"grape": "merlot", "slope": "flat", **rate})
     subprocess.run(psql, input=SLOW_CLOSING, text=True, check=True)
-    closed = threading.Event()
-    foremen = pool.map(log_bins_until, [closed] * 40, crews, tokens)
-    try:
-        second = timed("closing with every day changed", lambda: close("2026-04-01"))
-    finally:
-        closed.set()
-    list(foremen)
+    second = timed("every day changed", lambda: close_while_logging("2026-04-01", pool, crews, tokens))
     amounts = [[each["amount"] for each in slip["adjustments"]] for slip in second["slips"]]
     assert amounts == [[3000] * 40] * 600 and second["total"] == 600 * 40 * 3000
     assert timed("a payroll", lambda: must(MANAGER, "GET", f"/payrolls/{first['id']}")) == first
+
+    # Each bin that races its own day's closing is counted or refused, so none is left to adjust for.
+    timed("closing a busy day", lambda: close_while_logging("2026-05-01", pool, crews, tokens))
+    later = must(MANAGER, "GET", "/payroll-preview?through=2026-05-02")
+    assert [slip["adjustments"] for slip in later["slips"]] == [[]] * 600
