@@ -1,8 +1,9 @@
 # Notes
 
 ## Open questions
-- **Can a debt be forgiven, or repaid in cash?** Not today. A picker who leaves while she owes has a
-  slip of 0 on every later payroll, and the debt comes out of her pay if she returns next season.
+- **Should cash round up to keep the minimum?** It does today, since rule 14 outranks holding odd pesos
+  over: a minimum of 12,004 pays 12,010, and she owes 6. For a picker who stays on the minimum, those
+  advances add up, by at most 9 pesos a payroll, until she earns more.
 
 ## Rules that must always hold
 1. Every peso of a bin's pay and bonus goes to a picker. None is lost, and none is made up.
@@ -21,9 +22,11 @@
 11. If a mistaken move is removed before anything else is logged, every sheet and cost is as if it had
     never been made.
 12. Each peso is paid once. At every closing, all I've been paid, less what I still owe, is exactly the
-    total of my daily sheets through that day.
+    total of my daily sheets through that day. Pesos that are held over for me count as a negative debt.
 13. A closed payroll never changes.
-14. No slip pays me less than the minimum for its days' hours.
+14. No slip pays me less than the minimum for its days' hours, even in cash.
+15. Every slip of a cash payroll can be paid in 10-peso coins.
+16. Paying in cash never holds back 10 pesos or more of what I'm due.
 
 ## Other rules
 - A day runs from midnight to midnight in mainland Chile (America/Santiago). A stint stays within
@@ -66,6 +69,9 @@
 - A foreman's entry on a closed day gets any 400 or 404 first, and then `day_closed`. A retry of one
   that was accepted, under the same `Idempotency-Key`, still gets its first reply.
 - An overpayment is taken back only from what a slip would pay above its minimum. The rest stays owed.
+- A debt is never forgiven, or repaid outside a payroll. A picker who leaves while she owes has a slip
+  of 0 on every later payroll, except on a cash one if she owes less than 10 pesos.
+- A cash slip is rounded down to a multiple of 10, or up if down would be less than its minimum.
 - A slip's minimum is the one in force when it's closed. One that's backdated later is an adjustment.
 - An `expected_total` of null counts as left out.
 - A check-in or a check-out of several pickers is done for all of them or none.
