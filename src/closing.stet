@@ -124,7 +124,7 @@ spec fn slips_made() -> [Slip] {
 
 fn slips_for(manager: Manager, edit tx: Tx, period: PayPeriod) -> List<Slip> {
   // A slip comes from all of that picker's sheets, each on its own side of the period's start.
-  claim before History.next_slip(given) {
+  claim before History.next_slip(given, _) {
     last worked_through(_, _, asked) returned worked
       and asked == period.through
       and divides(given, worked.filter(each => each.picker_id == given.picker_id), period)
@@ -146,7 +146,9 @@ fn slips_for(manager: Manager, edit tx: Tx, period: PayPeriod) -> List<Slip> {
     earlier = tx.all<Slip>(
       "select * from {access.payslips(manager)} where picker_id = {picker.id} order by payroll_id"
     )
-    if history_of(picker, own, earlier, period).next_slip() is some(slip) { found.push(slip) }
+    if history_of(picker, own, earlier, period).next_slip(is_cash: false) is some(slip) {
+      found.push(slip)
+    }
   }
 
   found

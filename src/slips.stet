@@ -3,6 +3,8 @@ import json { Json }
 import sql { Row }
 import time { Date }
 
+const smallest_coin = 10
+
 pub data DayPay {
   day: Date,
   seconds_worked: Size,
@@ -26,7 +28,7 @@ pub data Slip {
   adjustments: json.AsText<List<Adjustment>>,
   owed_before: Int,
   paid: Int,
-  owed_after: Int,
+  owed_after: Int,  // This is negative if odd pesos are held over for her.
 }
 
 pub Slip is Json
@@ -166,8 +168,9 @@ spec fn still_owed(slips: [Slip]) -> Int {
 // All that she's been paid, less what she still owes.
 spec fn kept(slips: [Slip]) -> Int { slips.sum(slip => slip.paid) - still_owed(slips) }
 
-// Returns none if she didn't work in the period, has no adjustment and owes nothing.
-pub fn History.next_slip(self) -> Slip? {
+// Returns none if she didn't work in the period, has no adjustment, and too little is outstanding
+// to be paid, whoever owes it.
+pub fn History.next_slip(self, is_cash: Bool) -> Slip? {
   // Each peso is paid once. The condition is true before her first slip, and each closing keeps it.
   spec slips_after = if result is some(slip) { @slips + [slip] } else { @slips }
   claim if kept(@slips) == @slips.sum(counted) {
@@ -175,12 +178,20 @@ pub fn History.next_slip(self) -> Slip? {
       and kept(slips_after) == total_of(@before_period) + total_of(@in_period)
   }
 
-  // She gets her minimum, and nothing above it is held back unless she owed it.
+  // She gets her minimum, however she's paid.
   claim if result is some(slip) {
-    slip.guaranteed == @in_period.sum(least_for)
-      and slip.paid >= slip.guaranteed >= 0
-      and slip.owed_after >= 0
-      and (slip.owed_after == 0 or slip.paid == slip.guaranteed)
+    slip.guaranteed == @in_period.sum(least_for) and slip.paid >= slip.guaranteed >= 0
+  }
+
+  // Without cash, nothing above it is held back unless she owed it.
+  claim if not is_cash and result is some(slip) {
+    slip.owed_after >= 0 and (slip.owed_after == 0 or slip.paid == slip.guaranteed)
+  }
+
+  spec is_worth_a_slip = if is_cash {
+    still_owed(@slips) <= -10 or still_owed(@slips) >= 10
+  } else {
+    still_owed(@slips) != 0
   }
 
   claim if result is some(slip) {
@@ -189,19 +200,22 @@ pub fn History.next_slip(self) -> Slip? {
       and slip.earned == total_of(@in_period)
       and slip.owed_before == still_owed(@slips)
       and lists_changes(slip.adjustments.value, @before_period, @slips)
-      and (slip.days.value.size > 0 or slip.adjustments.value.size > 0 or slip.owed_before != 0)
+      and (slip.days.value.size > 0 or slip.adjustments.value.size > 0 or is_worth_a_slip)
   } else {
-    @in_period.is_empty() and lists_changes([], @before_period, @slips) and still_owed(@slips) == 0
+    @in_period.is_empty() and lists_changes([], @before_period, @slips) and not is_worth_a_slip
   }
 
+  unit = if is_cash { smallest_coin } else { 1 }
   adjustments = adjustments_for(@before_period, @slips)
   owed_before = @slips.last()?.owed_after else 0
-  if @in_period.is_empty() and adjustments.is_empty() and owed_before == 0 { return none }
+  if @in_period.is_empty() and adjustments.is_empty() and owed_before.abs() < unit { return none }
 
   earned = @in_period.sum(worked => worked.pay.total)
   guaranteed = @in_period.sum(worked => worked.guaranteed())
   due = earned + adjustments.sum(adjustment => adjustment.amount) - owed_before
-  paid = max(due, guaranteed)
+
+  // Odd pesos are held over, unless that would leave her short of her minimum.
+  paid = max(due.round_down(unit), guaranteed.round_up(unit))
   Slip {
     picker_id: @picker_id,
     name: @name,
