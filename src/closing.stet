@@ -122,7 +122,7 @@ spec fn slips_made() -> [Slip] {
   })
 }
 
-fn slips_for(manager: Manager, edit tx: Tx, period: PayPeriod) -> List<Slip> {
+fn slips_for(manager: Manager, edit tx: Tx, period: PayPeriod, is_cash: Bool) -> List<Slip> {
   // A slip comes from all of that picker's sheets, each on its own side of the period's start.
   claim before History.next_slip(given, _) {
     last worked_through(_, _, asked) returned worked
@@ -146,7 +146,7 @@ fn slips_for(manager: Manager, edit tx: Tx, period: PayPeriod) -> List<Slip> {
     earlier = tx.all<Slip>(
       "select * from {access.payslips(manager)} where picker_id = {picker.id} order by payroll_id"
     )
-    if history_of(picker, own, earlier, period).next_slip(is_cash: false) is some(slip) {
+    if history_of(picker, own, earlier, period).next_slip(is_cash) is some(slip) {
       found.push(slip)
     }
   }
@@ -174,11 +174,19 @@ fn open_stints(manager: Manager, edit tx: Tx, through: Date) -> List<OpenStint> 
     """)
 }
 
-data Through is http.Query { through: Date }
+// A Bool in a query would also accept "yes", "on" and "1".
+type TrueOrFalse = Text where it == "true" or it == "false", "must be true or false"
+
+data PreviewQuery is http.Query { through: Date, cash: TrueOrFalse = "false" }
 data Preview is Json { through: Date, total: Int, slips: List<Slip>, open_stints: List<OpenStint> }
 
-fn preview(manager: Manager, edit tx: Tx, asked: Through) -> Preview {
-  due = slips_for(manager, edit tx, next_period(edit tx, asked.through))
+fn preview(manager: Manager, edit tx: Tx, asked: PreviewQuery) -> Preview {
+  due = slips_for(
+    manager,
+    edit tx,
+    next_period(edit tx, asked.through),
+    is_cash: asked.cash == "true",
+  )
   Preview {
     through: asked.through,
     total: due.sum(slip => slip.paid),
@@ -187,7 +195,7 @@ fn preview(manager: Manager, edit tx: Tx, asked: Through) -> Preview {
   }
 }
 
-data Closing is Json { through: Date, expected_total: Int? = none }
+data Closing is Json { through: Date, expected_total: Int? = none, cash: Bool? = none }
 data SavedSlip is Row { payroll_id: Int, slip: Slip }
 
 // Returns the new payroll's id.
@@ -198,7 +206,7 @@ fn close(manager: Manager, edit tx: Tx, new: Closing) -> http.Noted<db.NoNote, I
     fail error.conflict("some stints have no end. The preview lists them.", code: "open_stints")
   }
 
-  due = slips_for(manager, edit tx, period)
+  due = slips_for(manager, edit tx, period, is_cash: new.cash else false)
   total = due.sum(slip => slip.paid)
   if new.expected_total is some(expected) and expected != total {
     fail error.conflict("the total isn't the one that was expected", code: "total_changed")

@@ -38,6 +38,15 @@ fn pay(through: Int, expected_total: Int? = none) -> Reply {
   manager().post("/payrolls", body.finish())
 }
 
+// `cash` is sent as it's written.
+fn look_with_cash(through: Int, cash: Str = "true") -> Reply {
+  manager().get("/payroll-preview?through={march(through)}&cash={cash}")
+}
+
+fn pay_with_cash(through: Int, cash: Str = "true") -> Reply {
+  manager().post("/payrolls", `{"through":"` + march(through) + `","cash":` + cash + `}`)
+}
+
 fn conflict(reply: Reply) -> Text {
   expect reply.status() == 409
   reply.text_at("code")
@@ -344,5 +353,116 @@ test "when entries race closings through different days, each peso is paid once"
     listed = manager().get("/payrolls")
     totals = List.filled_by(listed.int_at("items.size"), i => listed.int_at("items.{i}.total"))
     expect totals.sum() == if is_counted { 75_000 } else { 51_000 }
+  })
+}
+
+// Ana and Beto each earn 24,007 on an ordinary day.
+fn with_odd_pesos(ordinary_days: [Int], scene: fn(Vineyard)) {
+  with_march(ordinary_days, v => {
+    scenes.set_rate(march(1), 24_007)
+    scene(v)
+  })
+}
+
+fn expect_both_slips(reply: Reply, owed_before: Int, paid: Int, owed_after: Int) {
+  expect each_slips(reply, "owed_before") == [owed_before, owed_before]
+  expect each_slips(reply, "paid") == [paid, paid] and reply.int_at("total") == 2 * paid
+  expect each_slips(reply, "owed_after") == [owed_after, owed_after]
+}
+
+test "a cash payroll pays what its preview showed, and rounds nothing but what's paid" {
+  with_odd_pesos([16], v => {
+    seen = look_with_cash(22)
+    expect [look(22), look_with_cash(22, "false"), seen].map(reply => reply.int_at("total"))
+      == [48_014, 48_014, 48_000]
+
+    closing = `{"through":"2026-03-22","cash":true,"expected_total":48014}`
+    expect conflict(manager().post("/payrolls", closing)) == "total_changed"
+
+    closed = manager().post("/payrolls", closing.replace("48014", "48000"))
+    expect closed.status() == 201 and closed.json_at("slips") == seen.json_at("slips")
+    expect each_slips(closed, "earned") == [24_007, 24_007]
+    expect_both_slips(closed, owed_before: 0, paid: 24_000, owed_after: -7)
+
+    own = v.ana.client.get("/my-payslips")
+    expect ["earned", "paid", "owed_after"].map(field => own.int_at("items.0.{field}"))
+      == [24_007, 24_000, -7]
+    expect [seen, closed, own].all(reply => not reply.contains("cash"))
+
+    period = "from={march(16)}&to={march(16)}"
+    expect v.ana.client.get("/my-pay?{period}").int_at("days.0.total") == 24_007
+    expect manager().get("/block-costs?{period}").int_at("total") == 48_014
+  })
+}
+
+test "odd pesos are carried from slip to slip, until a payroll without cash pays them" {
+  with_odd_pesos([16, 23, 30], _ => {
+    expect_both_slips(pay_with_cash(22), owed_before: 0, paid: 24_000, owed_after: -7)
+    expect_both_slips(pay_with_cash(29), owed_before: -7, paid: 24_010, owed_after: -4)
+    expect_both_slips(pay(30), owed_before: -4, paid: 24_011, owed_after: 0)
+  })
+}
+
+test "small change gets no envelope, and stays outstanding" {
+  with_odd_pesos([16], _ => {
+    _ = pay_with_cash(22)
+    empty = pay_with_cash(23)
+    expect (empty.json_at("slips"), empty.int_at("total")) == ("[]", 0)
+
+    exact = pay_with_cash(24, "false")
+    expect each_slips(exact, "days.size") == [0, 0]
+    expect_both_slips(exact, owed_before: -7, paid: 7, owed_after: 0)
+    expect pay(25).json_at("slips") == "[]"
+  })
+}
+
+test "an adjustment and odd pesos add up to a coin" {
+  with_odd_pesos([16], _ => {
+    _ = pay_with_cash(22)
+    scenes.set_rate(march(1), 24_012)
+    next = pay_with_cash(23)
+    expect_both_slips(next, owed_before: -7, paid: 10, owed_after: -2)
+    for i in 0..2 {
+      expect next.json_at("slips.{i}.adjustments") == `[{"day":"2026-03-16","amount":5}]`
+    }
+  })
+}
+
+test "a debt of a whole coin stays on cash payrolls" {
+  with_odd_pesos([16], _ => {
+    _ = pay_with_cash(22)
+    scenes.set_rate(march(1), 23_990)
+    next = pay_with_cash(23)
+    expect each_slips(next, "adjustments.0.amount") == [-17, -17]
+    expect_both_slips(next, owed_before: -7, paid: 0, owed_after: 10)
+    expect_both_slips(pay_with_cash(24), owed_before: 10, paid: 0, owed_after: 10)
+  })
+}
+
+test "cash is rounded up to keep the minimum, and a later slip takes the advance back" {
+  with_odd_pesos([30], v => {
+    _ = v.red.check_in([v.ana, v.beto], v.north, at("08:00", 16), "{march(16)}T12:00:04-03:00")
+    first = pay_with_cash(22)
+    expect each_slips(first, "guaranteed") == [12_004, 12_004]
+    expect_both_slips(first, owed_before: 0, paid: 12_010, owed_after: 6)
+    expect pay_with_cash(29).json_at("slips") == "[]"
+    expect_both_slips(pay(30), owed_before: 6, paid: 24_001, owed_after: 0)
+  })
+}
+
+test "cash has to be true or false, or null in a body" {
+  with_odd_pesos([16], _ => {
+    for cash in [`"yes"`, `"true"`, `""`, "1", "0", "[]"] {
+      reply = pay_with_cash(22, cash)
+      expect reply.status() == 400 and reply.text_at("field") == "cash"
+    }
+
+    for cash in ["maybe", "null", "", "1", "0", "on", "yes", "TRUE", "true&cash=false"] {
+      reply = look_with_cash(22, cash)
+      expect reply.status() == 400 and reply.text_at("field") == "cash"
+    }
+
+    expect manager().get("/payrolls").json_at("items") == "[]"
+    expect_both_slips(pay_with_cash(22, "null"), owed_before: 0, paid: 24_007, owed_after: 0)
   })
 }
