@@ -1,7 +1,8 @@
 #!/usr/bin/env python3
 """Three foremen log a disorderly harvest at the same time, corrections and all. Whatever log comes
 of that, the pay sheets and the costs have to agree with a plain model of the rules in NOTES.md. So
-do the payrolls, while the manager goes on changing the log and the rates between closings."""
+do the payrolls, in cash or not, while the manager goes on changing the log and the rates between
+closings."""
 import collections
 import math
 import random
@@ -161,7 +162,7 @@ def amend(rng, blocks, crews, pickers):
     assert status in (200, 201, 204, 409), reply
 
 
-def model_slips(after, through, pickers, earlier):
+def model_slips(after, through, pickers, earlier, cash):
     sheets = {
         (sheet["picker_id"], day): {"day": day, **sheet}
         for day in DAYS for sheet in must(MANAGER, "GET", f"/pay-sheets?day={day}")["sheets"]
@@ -181,12 +182,16 @@ def model_slips(after, through, pickers, earlier):
         owed = own[-1]["owed_after"] if own else 0
         due = earned + sum(a["amount"] for a in adjustments) - owed
         paid = max(due, sum(minimums))
+        if cash:
+            nearby = range(paid - 9, paid + 10)
+            paid = min(pesos for pesos in nearby if pesos % 10 == 0 and pesos >= sum(minimums))
 
         # Each peso is paid once.
         on_sheets = sum(s["total"] for (who, day), s in sheets.items() if who == id and day <= through)
         assert sum(slip["paid"] for slip in own) + due == on_sheets
 
-        if days or adjustments or owed:
+        is_small_change = cash and -10 < owed < 10
+        if days or adjustments or (owed and not is_small_change):
             fields = ["day", "seconds_worked", "bin_pay", "bonus", "top_up", "total"]
             yield {
                 "picker_id": id, "name": f"picker {n}",
@@ -198,18 +203,23 @@ def model_slips(after, through, pickers, earlier):
 
 def check_payrolls(blocks, crews, pickers):
     rng, after, closed = random.Random(0), "", []
-    for through in [f"2026-04-{day:02}" for day in range(2, 10)]:
+    for day in range(2, 14):
+        through, cash = f"2026-04-{day:02}", day in (3, 4, 7, 10, 11, 12)
         earlier = [slip for payroll in closed for slip in payroll["slips"]]
-        slips = list(model_slips(after, through, pickers, earlier))
-        seen = must(MANAGER, "GET", f"/payroll-preview?through={through}")
-        assert seen["slips"] == slips, (seen, slips)
+
+        # Both previews are compared, ending with the one that's closed.
+        for in_cash in (not cash, cash):
+            slips = list(model_slips(after, through, pickers, earlier, in_cash))
+            seen = must(MANAGER, "GET", f"/payroll-preview?through={through}&cash={str(in_cash).lower()}")
+            assert seen["slips"] == slips, (seen, slips)
 
         # An open stint already counts until midnight, so ending it then changes no pay.
         for stint in seen["open_stints"]:
             start, hours, _ = DAYS[stint["day"]]
             end = (datetime.fromisoformat(start) + timedelta(hours=hours)).isoformat()
             must(MANAGER, "PATCH", f"/crews/{stint['crew_id']}/stints/{stint['id']}", {"ended_at": end})
-        payroll = must(MANAGER, "POST", "/payrolls", {"through": through, "expected_total": seen["total"]})
+        closing = {"through": through, "expected_total": seen["total"], "cash": cash}
+        payroll = must(MANAGER, "POST", "/payrolls", closing)
         assert payroll["slips"] == slips and payroll["total"] == sum(slip["paid"] for slip in slips)
 
         closed.append(payroll)
@@ -218,7 +228,8 @@ def check_payrolls(blocks, crews, pickers):
             amend(rng, blocks, crews, pickers)
 
     assert [must(MANAGER, "GET", f"/payrolls/{payroll['id']}") for payroll in closed] == closed
-    assert any(slip["owed_after"] for payroll in closed for slip in payroll["slips"])
+    owed = [slip["owed_after"] for payroll in closed for slip in payroll["slips"]]
+    assert min(owed) < 0 and max(owed) >= 10
 
 
 with running():

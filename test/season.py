@@ -62,9 +62,9 @@ def log_a_morning(crew, token):
     must(token, "POST", f"/crews/{crew}/check-outs", {"ended_at": "2026-05-01T10:00:00-04:00"})
 
 
-def close(through):
+def close(through, **options):
     began = time.monotonic()
-    payroll = must(MANAGER, "POST", "/payrolls", {"through": through})
+    payroll = must(MANAGER, "POST", "/payrolls", {"through": through, **options})
     assert time.monotonic() - began < 10
     return payroll
 
@@ -128,6 +128,15 @@ with running(), ThreadPoolExecutor(40) as pool:
     amounts = [[each["amount"] for each in slip["adjustments"]] for slip in second["slips"]]
     assert amounts == [[3000] * 40] * 600 and second["total"] == 600 * 40 * 3000
     assert timed("a payroll", lambda: must(MANAGER, "GET", f"/payrolls/{first['id']}")) == first
+
+    # A peso more a bin, on all but the first day, is 39 * 6 = 234 pesos for each picker.
+    raised = {**rate, "from_day": "2026-02-02", "per_bin": 5001}
+    must(MANAGER, "PUT", "/rates", {"grape": "merlot", "slope": "flat", **raised})
+    path = "/payroll-preview?through=2026-04-02&cash=true"
+    seen = timed("preview in cash", lambda: must(MANAGER, "GET", path))
+    third = timed("closing in cash", lambda: close("2026-04-02", cash=True))
+    assert [(slip["paid"], slip["owed_after"]) for slip in third["slips"]] == [(230, -4)] * 600
+    assert third["total"] == 600 * 230 and third["slips"] == seen["slips"]
 
     # Each bin that races its own day's closing is counted or refused, so none is left to adjust for.
     timed("closing a busy day", lambda: close_while_logging("2026-05-01", pool, crews, tokens))
