@@ -132,6 +132,7 @@ fn slips_for(manager: Manager, edit tx: Tx, period: PayPeriod, is_cash: Bool) ->
       and given.slips == earlier
   }
 
+  claim before History.next_slip(_, in_cash) { in_cash == is_cash }
   claim if succeeds { result == slips_made() }
 
   by_picker = worked_through(manager, edit tx, period.through).group_by(each => each.picker_id)
@@ -200,6 +201,8 @@ data SavedSlip is Row { payroll_id: Int, slip: Slip }
 
 // Returns the new payroll's id.
 fn close(manager: Manager, edit tx: Tx, new: Closing) -> http.Noted<db.NoNote, Int> {
+  claim before slips_for(_, _, _, is_cash) { is_cash == (new.cash is some(true)) }
+
   period = next_period(edit tx, new.through)
   access.pause_log(manager, edit tx)
   if not open_stints(manager, edit tx, new.through).is_empty() {

@@ -168,6 +168,9 @@ spec fn still_owed(slips: [Slip]) -> Int {
 // All that she's been paid, less what she still owes.
 spec fn kept(slips: [Slip]) -> Int { slips.sum(slip => slip.paid) - still_owed(slips) }
 
+spec fn due_on(slip: Slip) -> Int { counted(slip) - slip.owed_before }
+spec fn paid_without_cash(slip: Slip) -> Int { max(due_on(slip), slip.guaranteed) }
+
 // Returns none if she didn't work in the period, has no adjustment, and too little is outstanding
 // to be paid, whoever owes it.
 pub fn History.next_slip(self, is_cash: Bool) -> Slip? {
@@ -188,6 +191,18 @@ pub fn History.next_slip(self, is_cash: Bool) -> Slip? {
     slip.owed_after >= 0 and (slip.owed_after == 0 or slip.paid == slip.guaranteed)
   }
 
+  // Cash is paid in whole coins, and is only rounded up if one fewer wouldn't reach her minimum.
+  claim if is_cash and result is some(slip) {
+    slip.paid % 10 == 0
+      and -10 < slip.paid - paid_without_cash(slip) < 10
+      and (slip.paid <= paid_without_cash(slip) or slip.paid - 10 < slip.guaranteed)
+  }
+
+  // With a slip or without one, all she's been paid is never 10 pesos short of all she's earned.
+  claim if kept(@slips) == @slips.sum(counted) {
+    total_of(@before_period) + total_of(@in_period) - slips_after.sum(slip => slip.paid) < 10
+  }
+
   spec is_worth_a_slip = if is_cash {
     still_owed(@slips) <= -10 or still_owed(@slips) >= 10
   } else {
@@ -199,6 +214,7 @@ pub fn History.next_slip(self, is_cash: Bool) -> Slip? {
       and slip.days.value == @in_period.map(worked => worked.pay)
       and slip.earned == total_of(@in_period)
       and slip.owed_before == still_owed(@slips)
+      and slip.owed_after == slip.paid - due_on(slip)
       and lists_changes(slip.adjustments.value, @before_period, @slips)
       and (slip.days.value.size > 0 or slip.adjustments.value.size > 0 or is_worth_a_slip)
   } else {
