@@ -65,8 +65,8 @@ Send `Authorization: Bearer TOKEN`. Money is in whole pesos, and times are RFC 3
 | | `GET /pay-sheets?day=` | Every picker's sheet |
 | | `GET /pickers/:id/pay?from=&to=` | What that picker sees |
 | | `GET /block-costs?from=&to=` | Costs and flags. `flag_above_percent` is 25 unless you pass it |
-| | `GET /payroll-preview?through=` | The `total` and `slips` that closing would give, and the `open_stints` that prevent it |
-| | `POST /payrolls` | `through`, `expected_total?`. It closes a payroll, which can't be undone |
+| | `GET /payroll-preview?through=` | The `total` and `slips` that closing would give, and the `open_stints` that prevent it. Add `&cash=true` for a cash payroll |
+| | `POST /payrolls` | `through`, `expected_total?`, `cash?`. It closes a payroll, which can't be undone |
 | | `GET /payrolls`, `/payrolls/:id` | The payrolls without their slips, or one with them |
 | Foreman or manager | `GET /accounts`, `/crews` | For a foreman, the pickers and their own crews |
 | The crew's foreman, or a manager | `POST /crews/:id/check-ins` | `picker_ids`, `block_id`, `started_at?`. It moves them from wherever they were. With `ended_at`, it logs a stint that's over |
@@ -111,8 +111,8 @@ give each of its `open_stints` an end, and look again. Then close it with that t
 The refusals, in order, are 400 if the day isn't over, and 409 `already_closed`, `open_stints` and
 `total_changed`.
 
-A picker has a slip if she worked in the period, has an adjustment, or still owes. Besides her
-`picker_id` and `name`, it has:
+A picker has a slip if she worked in the period, has an adjustment, or still owes or is owed. Besides
+her `picker_id` and `name`, it has:
 
 | Field | What it is |
 |-|-|
@@ -120,8 +120,15 @@ A picker has a slip if she worked in the period, has an adjustment, or still owe
 | `guaranteed` | The minimum for those days' hours, with each day's rounded up |
 | `adjustments` | For each earlier day whose pay has changed, its total now less what payrolls have counted for it |
 | `owed_before` | Her last slip's `owed_after`, or 0 |
-| `paid` | What's due, or `guaranteed` if that's more. What's due is `earned` plus the adjustments, less `owed_before` |
-| `owed_after` | `paid` less what's due |
+| `paid` | What's due, or `guaranteed` if that's more, and rounded if it's in cash. What's due is `earned` plus the adjustments, less `owed_before` |
+| `owed_after` | `paid` less what's due. If it's negative, we owe her |
+
+**With `cash` true, each `paid` is a multiple of 10.** Odd pesos are held over for her next slip, so
+24,007 pays 24,000, with an `owed_after` of -7. If that would be less than `guaranteed`, it's rounded up
+instead, and she owes the difference. Less than 10 pesos outstanding, whoever owes it, isn't enough by
+itself for a cash slip, and stays outstanding. `total` is the sum of `paid`, so preview with the same
+`cash` as you close with. Left out, or null in the body, it's false. Anything else but `true` or `false`
+gets 400.
 
 **Only the manager can change a closed day.** A foreman gets 409 `day_closed`. Sheets and costs go on
 following the log, and the difference is an adjustment on the next payroll.
@@ -169,8 +176,13 @@ returns, ends at the record that's sent as JSON or saved, and covers the calls t
   her earlier slips balance, as each closing is proved to leave them. Each adjustment is that day's pay
   now less what her slips counted for it, and a day has one just if those differ. That every picker is
   gone through, and her slips are saved and read back whole and in order, is only tested.
-- **A slip's minimum (14).** A slip pays at least the minimum for its days' hours, and she's left owing
-  only if it pays exactly that.
+- **A slip's minimum (14).** A slip pays at least the minimum for its days' hours, in cash or not.
+  Without cash, it leaves nothing owed to her, and she's left owing only if it pays exactly that minimum.
+- **Cash (15, 16).** A closing works its slips out in cash just if `cash` is true. Each then pays a
+  multiple of 10, less than 10 pesos from what it would without cash, and is rounded up only to reach
+  its minimum. With a slip or without, all she's been paid is less than 10 pesos short of her sheets'
+  total, on the same terms as for rule 12. Saving the slips, and that the preview follows its `cash`,
+  are only tested.
 
 **Kept by the database,** whichever route writes. src/database.tests tries these with plain SQL.
 - A stint's and a bin's times lie in its day, and a picker's stints on a day never overlap.
@@ -196,9 +208,9 @@ returns, ends at the record that's sent as JSON or saved, and covers the calls t
   retries, and foremen writing at once.
 - Signing in, and who may call each route. No route tells a picker a crewmate's hours, bonus, top-up
   or total, in a test that compares two worlds where those differ.
-- test/model.py compares the running service with a plain model, payrolls included. test/season.py runs
-  a season of 600 pickers and 144,000 bins, and closes it in under ten seconds, even with every day
-  changed and the foremen still logging.
+- test/model.py compares the running service with a plain model, including payrolls with and without
+  cash. test/season.py runs a season of 600 pickers and 144,000 bins, and closes it in under ten seconds,
+  in cash too, and even with every day changed and the foremen still logging.
 - The limits on a day's log. test/flood.py pays a day on which one crew of 600 reaches both.
 
 **Checked at run time:** the ranges of inputs, and that no sum overflows.
