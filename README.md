@@ -97,9 +97,9 @@ had an end after it. Those are paid as logged, so correct any that's wrong. With
 
 **A day has room for 50 stints of a picker's, over all crews, and 2,000 bins of a crew's.** One more
 gets 409 `too_many`. Removed entries don't count, and a log that's already over a limit can still be
-listed, corrected and cut down. The limits bound what one crew can do, but not many together. With 600
+listed, corrected and cut down. A day within the limits can still be too large to read. With 600
 pickers at 50 stints each, a day's pay was read with four crews at 2,000 bins. It failed with five whose
-bins everyone shared, and with ten crews of 15.
+bins everyone shared, and with ten crews of 15. It also failed with one crew of 3,000 at 2,000 bins.
 
 **A night crew must be checked in again at midnight,** because the day ends then. If that's forgotten,
 their time stops at midnight, and later bins are refused, or go wholly to anyone who was checked in
@@ -138,51 +138,55 @@ each season of 600 pickers and 144,000 bins, and entries for any day wait while 
 whose log is too large to read (see above) stops every later payroll until it's cut down.
 
 ## What's proved, and what's tested
-The numbers are those of the rules in NOTES.md. Each proof starts from the rows that the database
-returns, ends at the record that's sent as JSON or saved, and covers the calls that return an answer.
+The numbers are those of the rules in NOTES.md. The proofs cover what's worked out from the rows that
+the database returns, in calls that return an answer. Finding the right rows, saving the results and
+writing the JSON are only tested. Nothing is proved about time, memory or panics.
 
 **Proved**
-- **Bins (1, 2).** A bin is worth its block's rate, and its bonus too just if it passed. The sheets'
+- **Bins (1, 2).** A bin is worth its block's rate, plus the bonus if it passed its check. The sheets'
   bin pay and bonuses add up to exactly that. A picker gets one share of each bin that they were
   present for, and of no other. Shares of a bin's pay are equal to within a peso, as are shares of
   its bonus, and the odd pesos go round in turn while the crew stays together. The shares on a sheet
   are that picker's own, and add up to its bin pay and bonus.
 - **The minimum (3).** Everyone who worked has one sheet, whose total reaches the minimum for each
-  whole second of their stints. A top-up is the least that does so. A day's sheets come from one
-  reading of the log, the rates and the minimum, and the last two are asked for by that log's day.
-- **Hours (4).** A sheet never has more time than passed from the picker's first start to their last
-  end. This, and that nobody gets two shares of a bin, suppose that the database has kept their stints
-  apart and returned them in order.
+  whole second of their stints. A top-up is the least that does so. A day's sheets come only from the
+  log, rates and minimum that were found for that day, so a good day never cancels a top-up.
+- **Hours (4).** If the database keeps a picker's stints apart and returns them in order, they never
+  get two shares of a bin, or more time than passed from their first start to their last end.
 - **Lines (5, 6).** A sheet has one line for each block that the picker worked on, with the time, bin
   pay and bonus of their stints there. Its top-up is charged in full, to the lines that paid less
   than the minimum, in proportion to how far each fell short, to within a peso.
 - **Costs (5, 6).** The report adds each day that it finds once. A block's bin pay, bonus, top-up,
-  hours and topped-up hours are the sums of its own lines. It's flagged just when its topped-up time
-  is more than the given percentage of its time. Its cost per kilo is its total over the kilos that
-  were found, and that and its hours are rounded to the nearest hundredth. The report's total is the
-  sheets' total, if it lists each block once, which is only tested.
-- **What's marked provisional (8).** A sheet is, just when its picker, or someone who shared one of
-  their bins, isn't checked out. A block's cost is, just when that's so of someone's work there, or
-  the block paid less than the minimum on a provisional sheet.
-- **One sheet for both readers (2, 7).** The log of a picker's own crews gives them the same sheet as
-  the whole day's log does, in every figure, line and share. That their query finds all of those
-  crews' log, in the manager's order, is only tested.
+  hours and topped-up hours are the sums of its own lines. It's flagged exactly when its topped-up time
+  is more than the given percentage of its time. Its cost per kilo is its total over the kilos shown
+  beside it, and that and its hours are rounded to the nearest hundredth. The report's total is the
+  sheets' total, if it lists each block once. That it does, and shows the right kilos and number of
+  bins, is only tested.
+- **What's marked provisional (8).** A sheet is marked exactly when its picker, or someone who shared
+  one of their bins, isn't checked out. A block's cost is marked exactly when that's so of someone's
+  work there, or the block paid less than the minimum on a provisional sheet.
+- **One sheet for both readers (2, 7).** A picker's sheet is worked out from their own crews' log, and
+  the manager's copy from the whole day's. Given all of those crews' log, in the same order, the two
+  agree in every figure, line and share.
 - **What a picker is shown (7).** `GET /my-pay` has the signed-in picker's own sheet for each day that
   it finds, with that day's minimum, their total, and nothing else. It never refuses because of what's
-  on a sheet. The manager's two routes show the sheets' figures unchanged too. This says nothing of
-  timing or panics, or of what someone can work out from their own shares (see NOTES.md).
-- **Each peso is paid once (12).** After a picker's next slip, or none, all she's been paid less what
-  she owes is the total of her sheets on the days that were found through the period's end. That supposes
-  her earlier slips balance, as each closing is proved to leave them. Each adjustment is that day's pay
-  now less what her slips counted for it, and a day has one just if those differ. That every picker is
-  gone through, and her slips are saved and read back whole and in order, is only tested.
-- **A slip's minimum (14).** A slip pays at least the minimum for its days' hours, in cash or not.
+  on a sheet. The manager's two routes show the sheets' figures unchanged too. NOTES.md says what
+  someone can still work out from their own shares.
+
+**Proved of one picker's slip,** given the period, her sheets and her earlier slips. The rest of a
+payroll is only tested: that its period has the right first and last days, that it goes through every
+picker once, and that the slips are shown, saved and read back unchanged.
+- **Each peso is paid once (12).** After a closing, all she's been paid, less what she owes, is the
+  total of her sheets through the period's end. That supposes her earlier slips balance, as each closing
+  is proved to leave them. An earlier day has an adjustment exactly when its pay now differs from what
+  her slips counted for it, and the adjustment is that difference.
+- **A slip's minimum (14).** A slip pays at least the minimum for her hours in the period, in cash or
+  not. Hours added later to a closed day are paid as an adjustment, which that minimum doesn't cover.
   Without cash, it leaves nothing owed to her, and she's left owing only if it pays exactly that minimum.
-- **Cash (15, 16).** A closing works its slips out in cash just if `cash` is true. Each then pays a
-  multiple of 10, less than 10 pesos from what it would without cash, and is rounded up only to reach
-  its minimum. With a slip or without, all she's been paid is less than 10 pesos short of her sheets'
-  total, on the same terms as for rule 12. Saving the slips, and that the preview follows its `cash`,
-  are only tested.
+- **Cash (15, 16).** A closing works a slip out in cash exactly when `cash` is true. The slip then pays
+  a multiple of 10, less than 10 pesos from what it would without cash, and is rounded up only to reach
+  its minimum. If her earlier slips balance, a closing never leaves 10 pesos or more owed to her, even
+  when it gives her no slip. That the preview follows its `cash` is only tested.
 
 **Kept by the database,** whichever route writes. src/database.tests tries these with plain SQL.
 - A stint's and a bin's times lie in its day, and a picker's stints on a day never overlap.
