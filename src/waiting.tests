@@ -1,0 +1,110 @@
+// What happens to the writes that are sent while a payroll is being closed.
+import json
+import keys
+import tasks
+import server/db
+import server/scenarios { Reply }
+import server/test_db
+import ./scenes { Crew, Person, manager, with_vineyard }
+
+with scenarios
+with Keys, KeyChecks = scenes.server_keys()
+
+// Calls `send` a second into a closing, which a lock holds up for `length`.
+fn during_closing<R: Owned>(length: Duration, send: concurrent fn() -> R) -> R {
+  (_, closed, sent) = tasks.all(
+    () => lock_payrolls(1s + length),
+    () => after(1s, () => manager().post("/payrolls", `{"through":"2027-02-21"}`)),
+    () => after(2s, send),
+  )
+  expect closed.status() == 201
+  sent
+}
+
+fn lock_payrolls(length: Duration) {
+  var database = test_db.of_scene()
+  database.idle_transaction_timeout = none
+  with db.Pool = db.new_pool(), db.Db = database {
+    db.transaction_no_retry(tx => {
+      _ = tx.execute_and_count("lock table payroll in share mode")
+      scenarios.wait(length)
+    })
+  }
+}
+
+fn after<R: Owned>(delay: Duration, send: concurrent fn() -> R) -> R {
+  scenarios.wait(delay)
+  send()
+}
+
+// These three give no time.
+fn check_in(crew: Crew, picker: Person, block_id: Int) -> Reply {
+  body = json.object().put("picker_ids", [picker.id]).put("block_id", block_id)
+  crew.foreman.post("/crews/{crew.id}/check-ins", body.finish())
+}
+
+fn check_out(crew: Crew, picker: Person) -> Reply {
+  body = json.object().put("picker_ids", [picker.id])
+  crew.foreman.post("/crews/{crew.id}/check-outs", body.finish())
+}
+
+fn fill(crew: Crew, block_id: Int) -> Reply {
+  body = json.object().put("block_id", block_id).put("kilos", 400)
+  crew.foreman.post("/crews/{crew.id}/bins", body.finish())
+}
+
+const an_hour_ago: Str = "2027-03-01T08:00:00Z"
+
+fn bin_pay_today(picker: Person) -> Int {
+  picker.client.get("/my-pay?from=2027-03-01&to=2027-03-01").int_at("days.0.bin_pay")
+}
+
+// Expects the entry to be accepted, with the second in which it was sent as this field.
+fn expect_logged_as_sent(field: Str, send: fn() -> Reply) {
+  sent = Clock.now()
+  reply = send()
+  expect reply.status() < 300
+  expect json.decode<Moment>(reply.json_at(field)).seconds() == sent.seconds()
+}
+
+test "a picker who's checked in during a closing shares the bin that's sent after that" {
+  with_vineyard(v => {
+    scenes.set_rate("2027-03-01", 24_000)
+    _ = v.red.check_in([v.beto], v.north, an_hour_ago)
+    _ = during_closing(
+      5s,
+      () => tasks.all(
+        () => expect_logged_as_sent("items.0.started_at", () => check_in(v.red, v.ana, v.north)),
+        () => after(2s, () => expect_logged_as_sent("filled_at", () => fill(v.red, v.north))),
+      ),
+    )
+    expect [v.ana, v.beto].map(bin_pay_today) == [12_000, 12_000]
+  })
+}
+
+test "a picker who's checked out during a closing shares the bin that was sent before that" {
+  set_time_limit(120s)
+  crew_count = each(1, 20)
+  with_vineyard(v => {
+    scenes.set_rate("2027-03-01", 24_000)
+    crews = List.filled_by(crew_count, i => scenes.add_crew("Crew {i}"))
+    pairs = List.filled_by(crew_count, i => [scenes.hire("Ana {i}"), scenes.hire("Beto {i}")])
+    for i, crew in crews { _ = crew.check_in(pairs[i], v.north, an_hour_ago) }
+
+    replies = during_closing(
+      5s,
+      () => tasks.map_index(
+        crew_count,
+        i => tasks.all(
+          () => fill(crews[i], v.north),
+          () => after(2s, () => check_out(crews[i], pairs[i][0])),
+        ),
+      ),
+    )
+    for (filled, left) in replies {
+      expect filled.text_at("filled_at") < left.text_at("items.0.ended_at")
+    }
+
+    for pair in pairs { expect pair.map(bin_pay_today) == [12_000, 12_000] }
+  })
+}
