@@ -1,6 +1,7 @@
 // What happens to the writes that are sent while a payroll is being closed.
 import json
 import keys
+import random
 import tasks
 import server/db
 import server/scenarios { Reply }
@@ -106,5 +107,34 @@ test "a picker who's checked out during a closing shares the bin that was sent b
     }
 
     for pair in pairs { expect pair.map(bin_pay_today) == [12_000, 12_000] }
+  })
+}
+
+type Seed = u64 where it < 8
+
+// There are more requests than connections, so some wait before they're even signed in.
+test "an entry with no time is logged as of when it was sent, however long it waits" (seed: Seed) {
+  set_time_limit(120s)
+  with_vineyard(v => {
+    var rng = random.new(seed)
+    seconds = 2 + rng.below(25)
+    pickers = List.filled_by(40, i => scenes.hire("Picker {i}"))
+    plans = List.filled_by(pickers.size, _ => (rng.below(seconds), rng.below(4)))
+    _ = v.red.check_in(pickers, v.north, an_hour_ago)
+    _ = v.red.check_in([v.beto], v.south, an_hour_ago)
+
+    _ = during_closing(1s * seconds, () => tasks.map_index(pickers.size, i => {
+      (delay, kind) = plans[i]
+      scenarios.wait(1s * delay)
+      match kind {
+        0 => expect_logged_as_sent(
+          "items.0.started_at",
+          () => check_in(v.blue, pickers[i], v.south),
+        )
+        1 => expect_logged_as_sent("items.0.ended_at", () => check_out(v.red, pickers[i]))
+        2 => expect_logged_as_sent("filled_at", () => fill(v.red, v.south))
+        else => expect pickers[i].pay().status() == 200
+      }
+    }))
   })
 }
