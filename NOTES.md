@@ -27,6 +27,7 @@
 14. No slip pays me less than the minimum for its days' hours, even in cash.
 15. Every slip of a cash payroll can be paid in 10-peso coins.
 16. Paying in cash never holds back 10 pesos or more of what I'm due.
+17. Waiting for a closing never changes the time that my work is logged at.
 
 ## Other rules
 - A day runs from midnight to midnight in mainland Chile (America/Santiago). A stint stays within
@@ -75,7 +76,7 @@
 - A slip's minimum is the one in force when it's closed. One that's backdated later is an adjustment.
 - An `expected_total` of null counts as left out.
 - A check-in or a check-out of several pickers is done for all of them or none.
-- Times are cut to whole seconds, and can't be in the future. Replies give them in UTC.
+- Times are cut to whole seconds, and can't be later than the entry's arrival. Replies give them in UTC.
 - A block's grape and slope never change, so one that has been worked on keeps them even if they're
   wrong. Grapes match whatever their case, but accents count.
 - A rate, a bonus or a minimum is at most 1,000,000 pesos. A bin weighs at most 10,000 kilos, in

@@ -48,9 +48,10 @@ three hours. North costs 43.64 pesos a kilo, and is flagged.
 
 ## Routes
 Send `Authorization: Bearer TOKEN`. Money is in whole pesos, and times are RFC 3339. A field marked
-`?` may be left out, and a time that's left out is now. A write that's repeated under the same
-`Idempotency-Key` header is done once, so send one with each bin. A list comes in pages: pass its
-`next` as `?after=`. An error is `{"error": …}`, often with a `code` or a `field`.
+`?` may be left out. A time that's left out is when the entry reached the service, however long it then
+waits. A write that's repeated under the same `Idempotency-Key` header is done once, so send one with
+each bin. A list comes in pages: pass its `next` as `?after=`.
+An error is `{"error": …}`, often with a `code` or a `field`.
 
 | Who | Route | Body, or what it shows |
 |-|-|-|
@@ -137,6 +138,18 @@ following the log, and the difference is an adjustment on the next payroll.
 each season of 600 pickers and 144,000 bins, and entries for any day wait while a closing does it. A day
 whose log is too large to read (see above) stops every later payroll until it's cut down.
 
+**Entries that wait together keep their times, but may be carried out in either order.** The result is
+then as if the earlier one had been logged late:
+- A bin is refused if it overtakes the check-in of the only pickers there. So is a check-out that
+  overtakes its pickers' check-in, and a whole crew's may instead succeed and leave them checked in.
+- A move gets `takes_bins` if a later bin of the old crew's overtakes it, and `overlap` if a later move
+  or check-out does. A check-out is refused if a later bin overtakes it, and would be left with nobody.
+- If a later move or check-out overtakes a picker's check-out, she's paid until that later time. The
+  earlier one gets `not_checked_in`, or lists her in `stayed_later`.
+
+To keep the order, wait for each reply. Give a refused entry its time when you send it again, or it's
+logged as of then.
+
 ## What's proved, and what's tested
 The numbers are those of the rules in NOTES.md. The proofs cover what's worked out from the rows that
 the database returns, in calls that return an answer. Finding the right rows, saving the results and
@@ -206,6 +219,8 @@ picker once, and that the slips are shown, saved and read back unchanged.
   staying later.
 - A payroll's total, its refusals, the order of its slips and adjustments, and that a picker is shown
   only her own slips. So are closed days, and entries and closings that race each other.
+- That an entry keeps the time at which it arrived (17), on generated entries during a closing.
+  package.stet also keeps the log's handlers from reading the clock.
 - That the routes pass the current time on, for a stint with no end, and that the names on the
   manager's sheets and in the report are the right ones.
 - Which day a time falls on, that a valid entry is accepted and saved as it was sent, the JSON,

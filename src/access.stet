@@ -20,16 +20,17 @@ pub type Role = picker | foreman | manager
 pub Role is Json
 pub Role is Row
 
-pub type Manager = Staff<Text>
+// Whose request this is, and when it reached the service.
+pub type Caller { pub readonly account_id: Int, arrived_at: Moment }
+
+pub type Manager = Staff<Caller>
 
 // A foreman or a manager.
-pub type Foreman = verbs.HasRole<Text, 1>
+pub type Foreman = verbs.HasRole<Caller, 1>
 
-fn is_manager(caller: SignedIn<Text>) -> Bool { caller.role == Int(Role.manager) }
+fn is_manager(caller: SignedIn<Caller>) -> Bool { caller.role == Int(Role.manager) }
 
-fn account_id(caller: SignedIn<Text>) -> Int {
-  caller.id.to_int() else panic("sign_in only returns an account's id")
-}
+fn account_id(caller: SignedIn<Caller>) -> Int { caller.id.account_id }
 
 // The first migration adds this account, which is a manager's.
 pub const admin_id = 1
@@ -37,20 +38,26 @@ pub const admin_id = 1
 data TokenOwner is Row { id: Int, role: Role }
 
 // The admin's token is a setting. Every other is stored, as its hash.
-pub fn sign_in(request: http.SignInRequest, admin_token: keys.Key) -> auth.SignIn<Text> {
+pub fn sign_in(request: http.SignInRequest, admin_token: keys.Key) -> auth.SignIn<Caller> {
+  // This is the first that we see of a request. Even looking up its token may wait for a closing.
+  arrived_at = Clock.now()
   proof = auth.verify_key("ADMIN_TOKEN", request.bearer(), admin_token) catch e {
     return auth.key_unavailable(e)
   }
 
   if proof is not none {
-    return auth.by_proof_lookup(proof, _ => :found("{admin_id}", Int(Role.manager)))
+    admin = Caller { account_id: admin_id, arrived_at }
+    return auth.by_proof_lookup_with_id(proof, _ => :found(admin, Int(Role.manager)), account_of)
   }
 
-  auth.by_hash(request.bearer(), hash => {
+  auth.by_hash_with_id(request.bearer(), hash => {
     owner = Accounts.whole().find_by_token<TokenOwner>("token_hash", hash) else return :unknown
-    :found("{owner.id}", Int(owner.role))
-  })
+    :found(Caller { account_id: owner.id, arrived_at }, Int(owner.role))
+  }, account_of)
 }
+
+// The server library keeps a caller's idempotency keys under this.
+fn account_of(caller: Caller) -> Text { "{caller.account_id}" }
 
 // ## Accounts
 
@@ -119,7 +126,7 @@ pub fn editable_crews(_: Manager) -> sql.Writable<Crews, sql.Everyone> { Crews.r
 pub fn visible_crews(foreman: Foreman) -> sql.Rows<Crews> { crews_kept_by(foreman.caller) }
 
 // A manager may keep any crew's log, and a foreman only their own crews'.
-fn crews_kept_by(caller: SignedIn<Text>) -> sql.Rows<Crews> {
+fn crews_kept_by(caller: SignedIn<Caller>) -> sql.Rows<Crews> {
   crews = Crews.rows().read_only()
   if is_manager(caller) { crews } else { crews.where("foreman_id = {account_id(caller)}") }
 }
@@ -127,18 +134,28 @@ fn crews_kept_by(caller: SignedIn<Text>) -> sql.Rows<Crews> {
 // ## A crew's log
 
 // The foreman of the crew in the path, or a manager. To another foreman, the crew isn't there.
-pub check LogKeeper { pub readonly crew_id: Int, kept_crews: sql.Rows<Crews>, is_manager: Bool }
+pub check LogKeeper {
+  pub readonly crew_id: Int,
+  pub readonly arrived_at: Moment,
+  kept_crews: sql.Rows<Crews>,
+  is_manager: Bool,
+}
 
 data InCrew { crew_id: Int }
 
-pub LogKeeper is verbs.Caller<Text> {
+pub LogKeeper is verbs.Caller<Caller> {
   checks = ["keeps the crew's log"]
   role = Int(Role.foreman)
 
-  fn admit(take by: SignedIn<Text>, given: InCrew, edit tx: Tx) -> LogKeeper {
+  fn admit(take by: SignedIn<Caller>, given: InCrew, edit tx: Tx) -> LogKeeper {
     kept_crews = crews_kept_by(by)
     found = tx.one<Int>("select id from {kept_crews} where id = {given.crew_id}")
-    LogKeeper { crew_id: error.found(found), kept_crews, is_manager: is_manager(by) }
+    LogKeeper {
+      crew_id: error.found(found),
+      arrived_at: by.id.arrived_at,
+      kept_crews,
+      is_manager: is_manager(by),
+    }
   }
 }
 
@@ -283,7 +300,7 @@ fn log_of(day: Date) -> DayLog {
 // Someone who may see this picker's pay: the picker, or a manager.
 pub check PayReader { pub readonly picker_id: Int }
 
-pub fn own_pay(caller: SignedIn<Text>) -> PayReader {
+pub fn own_pay(caller: SignedIn<Caller>) -> PayReader {
   if caller.role != Int(Role.picker) { fail error.forbidden("only pickers have pay sheets") }
   PayReader { picker_id: account_id(caller) }
 }

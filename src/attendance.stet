@@ -8,12 +8,12 @@ import server/http { Created }
 import server/owned
 import server/row
 import server/verbs { Verbs }
-import ./access { LogKeeper }
+import ./access { Caller, LogKeeper }
 import ./blocks
 import ./calendar { OnDay }
 import ./rates
 
-pub fn add_routes(edit router: http.Router<Text>) {
+pub fn add_routes(edit router: http.Router<Caller>) {
   router.read("GET /crews/:crew_id/stints", list_stints)
   router.change("POST /crews/:crew_id/check-ins", check_in)
   router.change("POST /crews/:crew_id/check-outs", check_out)
@@ -71,7 +71,7 @@ fn span_to_log(given_start: Moment?, given_end: Moment?, now: Moment) -> Span {
 const max_stints_per_day = 50
 
 fn check_in(keeper: LogKeeper, edit tx: Tx, new: CheckIn) -> Created<Stints> {
-  span = span_to_log(new.started_at, new.ended_at, Clock.now())
+  span = span_to_log(new.started_at, new.ended_at, keeper.arrived_at)
   block = blocks.named_in_request(edit tx, new.block_id)
   pickers =
     Set.of(tx.all<Int>("select id from {access.pickers(keeper)} where id = any({new.picker_ids})"))
@@ -130,7 +130,7 @@ CheckOut is Json { null_is_none = false }
 data CheckedOut is Json { items: List<Stint>, stayed_later: List<Stint> }
 
 fn check_out(keeper: LogKeeper, edit tx: Tx, leaving: CheckOut) -> CheckedOut {
-  at = calendar.time_to_log("ended_at", leaving.ended_at, Clock.now())
+  at = calendar.time_to_log("ended_at", leaving.ended_at, keeper.arrived_at)
   day = calendar.day_ending(at)
   var stints = access.editable_stints(keeper.writing_on(edit tx, day))
   if leaving.picker_ids is some(ids) { stints = stints.where("picker_id = any({ids})") }
@@ -170,7 +170,7 @@ data Times is Json { started_at: Moment, ended_at: Moment? }
 fn correct_stint(keeper: LogKeeper, edit tx: Tx, id: Int, patch: http.Patch<Times>) -> Stint {
   stint = error.found(tx.find<Stint>(access.stints(keeper), id))
   times = patch.applied_to(Times { started_at: stint.started_at, ended_at: stint.ended_at })
-  span = span_to_log(times.started_at, times.ended_at, Clock.now())
+  span = span_to_log(times.started_at, times.ended_at, keeper.arrived_at)
   if span.day != stint.day {
     fail error.with_field(error.bad_request("must be on the stint's day"), "started_at")
   }

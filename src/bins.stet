@@ -8,12 +8,12 @@ import server/http { Created }
 import server/owned
 import server/row
 import server/verbs { Verbs }
-import ./access { LogKeeper, LogWriter }
+import ./access { Caller, LogKeeper, LogWriter }
 import ./blocks
 import ./calendar { OnDay }
 import ./rates
 
-pub fn add_routes(edit router: http.Router<Text>) {
+pub fn add_routes(edit router: http.Router<Caller>) {
   router.read("GET /crews/:crew_id/bins", list_bins)
   router.change("POST /crews/:crew_id/bins", add_bin)
   router.change("PUT /crews/:crew_id/bins/:id/quality", record_check)
@@ -46,7 +46,7 @@ const max_bins_per_day = 2000
 
 // The rule bin_has_pickers refuses a bin that nobody was present for.
 fn add_bin(keeper: LogKeeper, edit tx: Tx, new: NewBin) -> Created<Bin> {
-  filled_at = calendar.time_to_log("filled_at", new.filled_at, Clock.now())
+  filled_at = calendar.time_to_log("filled_at", new.filled_at, keeper.arrived_at)
   day = calendar.day_ending(filled_at)
   block = blocks.named_in_request(edit tx, new.block_id)
   writer = keeper.writing_on(edit tx, day)

@@ -9,10 +9,10 @@ import server/http { Created, SignedIn }
 import server/owned
 import server/row_ids { Id }
 import server/verbs { Verbs }
-import ./access { Blocks, Manager }
+import ./access { Blocks, Caller, Manager }
 import ./names { Name }
 
-pub fn add_routes(edit router: http.Router<Text>) {
+pub fn add_routes(edit router: http.Router<Caller>) {
   router.read("GET /blocks", list_blocks)
   router.change("POST /blocks", add_block)
   router.change("DELETE /blocks/:id", remove_block)
@@ -28,7 +28,7 @@ pub fn grape_key(grape: Str) -> Text { unicode.name_key(grape) }
 data NewBlock is Json { name: Name, grape: Name, slope: Slope }
 pub data Block is Json, Row { id: Id<Blocks>, name: Text, grape: Text, slope: Slope }
 
-fn list_blocks(_: SignedIn<Text>, paging: owned.Wanted<500>) -> Page<Block> {
+fn list_blocks(_: SignedIn<Caller>, paging: owned.Wanted<500>) -> Page<Block> {
   db.page<Block>(access.blocks(), "id", paging.page())
 }
 

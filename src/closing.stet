@@ -9,13 +9,13 @@ import server/http { Created, SignedIn }
 import server/owned
 import server/row
 import server/verbs { Verbs }
-import ./access { Manager }
+import ./access { Caller, Manager }
 import ./calendar
 import ./payroll { Payday }
 import ./sheets { Sheet }
 import ./slips { DayPay, History, Slip, WorkedDay }
 
-pub fn add_routes(edit router: http.Router<Text>) {
+pub fn add_routes(edit router: http.Router<Caller>) {
   router.read("GET /payrolls", list_payrolls)
   router.read("GET /my-payslips", list_own_slips)
   router.with(payroll.route_limits, group => {
@@ -247,7 +247,7 @@ fn list_payrolls(manager: Manager, paging: owned.Wanted<500>) -> Page<Summary> {
 data DatedSlip is Row { payroll_id: Int, through: Date, slip: Slip }
 data OwnSlip is Json { payroll_id: Int, through: Date, slip: format.Flat<Slip> }
 
-fn list_own_slips(caller: SignedIn<Text>, paging: owned.Wanted<500>) -> Page<OwnSlip> {
+fn list_own_slips(caller: SignedIn<Caller>, paging: owned.Wanted<500>) -> Page<OwnSlip> {
   own = access.own_pay(caller).payslips()
   dated: sql.Rows<DatedSlip> =
     "select payslip.*, through from {own} join {access.payroll_days()} closed using (payroll_id)"

@@ -7,10 +7,10 @@ import server/http { Created }
 import server/owned
 import server/row_ids { Id }
 import server/verbs { Verbs }
-import ./access { Crews, Foreman, Manager, Role }
+import ./access { Caller, Crews, Foreman, Manager, Role }
 import ./names { Name }
 
-pub fn add_routes(edit router: http.Router<Text>) {
+pub fn add_routes(edit router: http.Router<Caller>) {
   router.read("GET /crews", list_crews)
   router.change("POST /crews", add_crew)
   router.change("PUT /crews/:id/foreman", hand_over)

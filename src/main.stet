@@ -9,7 +9,7 @@ import system
 import server/config
 import server/db { Db, Tx }
 import server/http
-import ./access { Role }
+import ./access { Caller, Role }
 import ./accounts
 import ./attendance
 import ./bins
@@ -21,7 +21,7 @@ import ./pay
 import ./rates
 import ./report
 
-fn add_routes(edit router: http.Router<Text>) {
+fn add_routes(edit router: http.Router<Caller>) {
   accounts.add_routes(edit router)
   blocks.add_routes(edit router)
   rates.add_routes(edit router)

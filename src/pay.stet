@@ -6,13 +6,13 @@ import time { Date }
 import server/db { Tx }
 import server/http { SignedIn }
 import server/verbs { Verbs }
-import ./access { Manager, PayReader, Role }
+import ./access { Caller, Manager, PayReader, Role }
 import ./calendar { OnDay, Period }
 import ./payroll { Payday }
 import ./shares { Share }
 import ./sheets { Line, Sheet }
 
-pub fn add_routes(edit router: http.Router<Text>) {
+pub fn add_routes(edit router: http.Router<Caller>) {
   router.with(payroll.route_limits, group => {
     group.query("GET /my-pay", show_own_pay)
     group.query("GET /pickers/:id/pay", show_pickers_pay)
@@ -101,10 +101,8 @@ spec fn is_pay_of(reply: PickersPay, owner_id: Int, paydays: [Payday]) -> Bool {
     and every at, payday in paydays { shows_own_sheet(days[at], owner_id, payday) }
 }
 
-fn show_own_pay(caller: SignedIn<Text>, edit tx: Tx, period: Period) -> PickersPay {
-  claim if succeeds {
-    caller.id.to_int() is some(id) and is_pay_of(result, id, payroll.paydays())
-  }
+fn show_own_pay(caller: SignedIn<Caller>, edit tx: Tx, period: Period) -> PickersPay {
+  claim if succeeds { is_pay_of(result, caller.id.account_id, payroll.paydays()) }
 
   claim fails == (caller.role != Int(Role.picker) or pay_over failed _)
 

@@ -8,11 +8,11 @@ import server/db { Page, Tx }
 import server/http { SignedIn }
 import server/owned
 import server/verbs { Verbs }
-import ./access { Manager }
+import ./access { Caller, Manager }
 import ./blocks { Slope }
 import ./names { Name }
 
-pub fn add_routes(edit router: http.Router<Text>) {
+pub fn add_routes(edit router: http.Router<Caller>) {
   router.read("GET /rates", list_rates)
   router.change("PUT /rates", set_rate)
   router.read("GET /minimums", list_minimums)
@@ -25,7 +25,7 @@ type Pesos = Int where 0 <= it <= 1_000_000
 data NewRate is Json { grape: Name, slope: Slope, from_day: Date, per_bin: Pesos, bonus: Pesos }
 data Rate is Json, Row { grape: Text, slope: Slope, from_day: Date, per_bin: Pesos, bonus: Pesos }
 
-fn list_rates(_: SignedIn<Text>, paging: owned.Wanted<500>) -> Page<Rate> {
+fn list_rates(_: SignedIn<Caller>, paging: owned.Wanted<500>) -> Page<Rate> {
   db.page<Rate>(access.rates(), "grape, slope, from_day", paging.page())
 }
 
@@ -45,7 +45,7 @@ fn set_rate(manager: Manager, edit tx: Tx, new: NewRate) {
 
 data Minimum is Json, Row { from_day: Date, per_hour: Pesos }
 
-fn list_minimums(_: SignedIn<Text>, paging: owned.Wanted<500>) -> Page<Minimum> {
+fn list_minimums(_: SignedIn<Caller>, paging: owned.Wanted<500>) -> Page<Minimum> {
   db.page<Minimum>(access.minimums(), "from_day", paging.page())
 }
 

@@ -6,7 +6,7 @@ import sql { Row }
 import server/db { Tx }
 import server/http
 import server/verbs { Verbs }
-import ./access { Manager }
+import ./access { Caller, Manager }
 import ./bins { Kilos }
 import ./blocks { Block, Slope }
 import ./calendar { Period }
@@ -14,7 +14,7 @@ import ./costs { Cost, Costs, Percent }
 import ./payroll { Payday }
 import ./sheets { Line, Sheet }
 
-pub fn add_routes(edit router: http.Router<Text>) {
+pub fn add_routes(edit router: http.Router<Caller>) {
   router.with(payroll.route_limits, group => group.query("GET /block-costs", show_costs))
 }
 
