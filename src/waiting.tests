@@ -18,7 +18,9 @@ fn during_closing<R: Owned>(length: Duration, send: concurrent fn() -> R) -> R {
     () => after(1s, () => manager().post("/payrolls", `{"through":"2027-02-21"}`)),
     () => after(2s, send),
   )
-  expect closed.status() == 201
+
+  // A closing that lost to another write, and had to do its work again, would have used up this id.
+  expect closed.status() == 201 and closed.int_at("id") == 1
   sent
 }
 
@@ -136,5 +138,34 @@ test "an entry with no time is logged as of when it was sent, however long it wa
         else => expect pickers[i].pay().status() == 200
       }
     }))
+  })
+}
+
+test "a payroll is closed while foremen log bins and the manager adds accounts or makes tokens" {
+  is_enrolling = each(true, false)
+  with_vineyard(v => {
+    _ = v.red.check_in([v.ana], v.north, scenes.at("08:00", 21), scenes.at("12:00", 21))
+    _ = v.red.check_in([v.beto], v.north, an_hour_ago)
+    seen = manager().get("/payroll-preview?through=2027-02-21")
+
+    replies = during_closing(
+      5s,
+      () => tasks.map_index(
+        4,
+        i => after(
+          1s * i,
+          () => tasks.all(
+            () => fill(v.red, v.north),
+            () => if is_enrolling {
+              manager().post("/accounts", `{"name":"Dani","role":"picker"}`)
+            } else {
+              manager().post("/accounts/{v.ana.id}/token", "")
+            },
+          ),
+        ),
+      ),
+    )
+    for (filled, added) in replies { expect (filled.status(), added.status()) == (201, 201) }
+    expect manager().get("/payrolls/1").int_at("total") == seen.int_at("total")
   })
 }

@@ -1,39 +1,15 @@
 #!/usr/bin/env python3
 """A large vineyard's whole season: 600 pickers in 40 crews fill 144,000 bins in 40 days. Each read
 has to answer with the right total, and the foremen have to be able to log all at once, even while
-a payroll is being closed."""
-import os
-import subprocess
+a payroll is being closed and pickers are being enrolled."""
 import sys
 import threading
 import time
 from concurrent.futures import ThreadPoolExecutor
 
 sys.dont_write_bytecode = True
-from service import MANAGER, call, must, new_token, running
+from service import MANAGER, PICKERS, call, load_seasons, must, new_token, run_sql, running
 
-# Each day has three stints of three hours, and everyone changes crew between them. In each, a crew
-# of 15 fills 30 bins, which pays each picker 2 * 4,000 pesos against a minimum of 9,000. The season
-# is written straight to the database, since the routes would take minutes.
-SEASON = """
-    insert into account (name, role) select 'foreman ' || n, 'foreman' from generate_series(1, 40) n;
-    insert into account (name, role) select 'picker ' || n, 'picker' from generate_series(1, 600) n;
-    insert into crew (name, foreman_id) select n, n + 1 from generate_series(1, 40) n;
-    insert into block (name, grape, slope) select n, 'merlot', 'flat' from generate_series(1, 100) n;
-    insert into rate values ('merlot', 'flat', '2026-01-01', 4000, 0);
-    insert into minimum values ('2026-01-01', 3000);
-    create temporary view shift as
-      select crew, part, date '2026-02-01' + d as day, (crew + 3 * d + part) % 100 + 1 as block,
-        timestamptz '2026-02-01 08:00-03' + d * interval '24h' + part * interval '3h' as start
-      from generate_series(0, 39) d, generate_series(0, 2) part, generate_series(1, 40) crew;
-    insert into stint (picker_id, crew_id, block_id, day, started_at, ended_at)
-      select 42 + (crew + part) % 40 * 15 + seat, crew, block, day, start, start + interval '3h'
-      from shift, generate_series(0, 14) seat;
-    analyze stint;
-    insert into bin (crew_id, block_id, day, filled_at, kilos)
-      select crew, block, day, start + n * interval '6m', 400 from shift, generate_series(1, 30) n;
-    analyze bin;
-"""
 # A closing of over two seconds, as a longer history would have, gets no help from the server library
 # when it conflicts with other writes.
 SLOW_CLOSING = """
@@ -42,7 +18,6 @@ SLOW_CLOSING = """
     create trigger dawdle before insert on payroll for each row execute function dawdle();
 """
 WHOLE_SEASON = "from=0001-01-01&to=9999-12-31"
-PICKERS = range(42, 642)
 
 
 def timed(label, work):
@@ -79,18 +54,23 @@ def close_while_logging(through, pool, crews, tokens):
             is_too_late = through >= "2026-05-01" and reply.get("code") == "day_closed"
             assert status == 201 or is_too_late, (status, reply)
 
+    def enrol():
+        while not closed.wait(1):
+            new_token(must(MANAGER, "POST", "/accounts", {"name": "new", "role": "picker"})["id"])
+
     foremen = pool.map(log_bins, crews, tokens)
+    manager = pool.submit(enrol)
     try:
         time.sleep(0.5)
         return close(through)
     finally:
         closed.set()
         list(foremen)
+        manager.result()
 
 
-with running(), ThreadPoolExecutor(40) as pool:
-    psql = ["psql", "-qX", "-v", "ON_ERROR_STOP=1", os.environ["DATABASE_URL"]]
-    timed("loading", lambda: subprocess.run(psql, input=SEASON, text=True, check=True))
+with running(), ThreadPoolExecutor(41) as pool:
+    timed("loading", lambda: load_seasons(1))
 
     report = timed("costs", lambda: must(MANAGER, "GET", f"/block-costs?{WHOLE_SEASON}"))
     assert report["total"] == 600 * 40 * 27_000
@@ -123,7 +103,7 @@ with running(), ThreadPoolExecutor(40) as pool:
     # At 5,000 a bin, each day pays 30,000. The foremen go on logging a later day meanwhile.
     rate = {"from_day": "2026-01-01", "per_bin": 5000, "bonus": 0}
     must(MANAGER, "PUT", "/rates", {"grape": "merlot", "slope": "flat", **rate})
-    subprocess.run(psql, input=SLOW_CLOSING, text=True, check=True)
+    run_sql(SLOW_CLOSING)
     second = timed("every day changed", lambda: close_while_logging("2026-04-01", pool, crews, tokens))
     amounts = [[each["amount"] for each in slip["adjustments"]] for slip in second["slips"]]
     assert amounts == [[3000] * 40] * 600 and second["total"] == 600 * 40 * 3000

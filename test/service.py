@@ -1,4 +1,4 @@
-"""Starts the built program for a script, and calls it."""
+"""Starts the built program for a script, calls it, and fills its database."""
 import contextlib
 import decimal
 import json
@@ -10,6 +10,30 @@ import urllib.error
 import urllib.request
 
 MANAGER = secrets.token_hex(16)
+
+# Each day has three stints of three hours, and everyone changes crew between them. In each, a crew
+# of 15 fills 30 bins, which pays each picker 2 * 4,000 pesos against a minimum of 9,000. It's
+# written straight to the database, since the routes would take minutes.
+HARVEST = """
+    insert into account (name, role) select 'foreman ' || n, 'foreman' from generate_series(1, 40) n;
+    insert into account (name, role) select 'picker ' || n, 'picker' from generate_series(1, 600) n;
+    insert into crew (name, foreman_id) select n, n + 1 from generate_series(1, 40) n;
+    insert into block (name, grape, slope) select n, 'merlot', 'flat' from generate_series(1, 100) n;
+    insert into rate values ('merlot', 'flat', '2026-01-01', 4000, 0);
+    insert into minimum values ('2026-01-01', 3000);
+    create temporary view shift as
+      select crew, part, date '2026-02-01' + d as day, (crew + 3 * d + part) % 100 + 1 as block,
+        timestamptz '2026-02-01 08:00-03' + d * interval '24h' + part * interval '3h' as start
+      from generate_series(0, {days} - 1) d, generate_series(0, 2) part, generate_series(1, 40) crew;
+    insert into stint (picker_id, crew_id, block_id, day, started_at, ended_at)
+      select 42 + (crew + part) % 40 * 15 + seat, crew, block, day, start, start + interval '3h'
+      from shift, generate_series(0, 14) seat;
+    analyze stint;
+    insert into bin (crew_id, block_id, day, filled_at, kilos)
+      select crew, block, day, start + n * interval '6m', 400 from shift, generate_series(1, 30) n;
+    analyze bin;
+"""
+PICKERS = range(42, 642)
 
 
 def call(token, method, path, body=None):
@@ -36,6 +60,16 @@ def must(token, method, path, body=None):
 
 def new_token(account_id):
     return must(MANAGER, "POST", f"/accounts/{account_id}/token")["token"]
+
+
+def run_sql(statements):
+    psql = ["psql", "-qX", "-v", "ON_ERROR_STOP=1", os.environ["DATABASE_URL"]]
+    subprocess.run(psql, input=statements, text=True, check=True)
+
+
+def load_seasons(count):
+    """In each, 600 pickers in 40 crews fill 144,000 bins in 40 days."""
+    run_sql(HARVEST.format(days=40 * count))
 
 
 @contextlib.contextmanager
