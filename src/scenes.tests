@@ -161,3 +161,35 @@ pub fn with_morning(scene: fn(Vineyard)) {
     scene(v)
   })
 }
+
+// Returns a valid request for each route that writes, for a manager to send in `with_morning`.
+pub fn every_write(client: TestClient) -> List<scenarios.Call> {
+  rate = `{"grape":"merlot","slope":"flat","from_day":"2027-02-01","per_bin":1,"bonus":0}`
+  writes: List<(Str, Str, Str)> = [
+    ("POST", "/accounts", `{"name":"Dani","role":"picker"}`),
+    ("POST", "/accounts/4/token", ""),
+    ("DELETE", "/accounts/4/token", ""),
+    ("POST", "/blocks", `{"name":"East","grape":"merlot","slope":"flat"}`),
+    ("DELETE", "/blocks/2", ""),
+    ("PUT", "/rates", rate),
+    ("PUT", "/minimums", `{"from_day":"2027-02-01","per_hour":1}`),
+    ("POST", "/crews", `{"name":"Green","foreman_id":2}`),
+    ("PUT", "/crews/2/foreman", `{"foreman_id":2}`),
+    ("POST", "/crews/1/check-ins", `{"picker_ids":[4],"block_id":1}`),
+    ("POST", "/crews/1/check-outs", `{"ended_at":"2027-02-22T12:00:00-03:00"}`),
+    ("PATCH", "/crews/1/stints/1", `{"started_at":"2027-02-22T07:00:00-03:00"}`),
+    ("DELETE", "/crews/1/stints/1", ""),
+    ("POST", "/crews/1/bins", `{"block_id":1,"kilos":400,"filled_at":"2027-02-22T10:00:00-03:00"}`),
+    ("PUT", "/crews/1/bins/1/quality", `{"quality":"passed"}`),
+    ("DELETE", "/crews/1/bins/1", ""),
+    ("POST", "/payrolls", `{"through":"2027-02-21"}`),
+  ]
+
+  // A route that's added later needs its request here too.
+  for (method, pattern) in scenarios.served_routes() {
+    paths = scenarios.fill_in_path(pattern, ["1", "2", "4"])
+    expect method == "GET" or writes.any(write => write.0 == method and paths.has(write.1))
+  }
+
+  writes.map(((method, path, body)) => client.new_request(method, path, body))
+}

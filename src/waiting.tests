@@ -15,7 +15,7 @@ with Keys, KeyChecks = scenes.server_keys()
 fn during_closing<R: Owned>(length: Duration, send: concurrent fn() -> R) -> R {
   (_, closed, sent) = tasks.all(
     () => lock_payrolls(1s + length),
-    () => after(1s, () => manager().post("/payrolls", `{"through":"2027-02-21"}`)),
+    () => after(1s, () => manager().with_timeout(3m).post("/payrolls", `{"through":"2027-02-20"}`)),
     () => after(2s, send),
   )
 
@@ -144,9 +144,9 @@ test "an entry with no time is logged as of when it was sent, however long it wa
 test "a payroll is closed while foremen log bins and the manager adds accounts or makes tokens" {
   is_enrolling = each(true, false)
   with_vineyard(v => {
-    _ = v.red.check_in([v.ana], v.north, scenes.at("08:00", 21), scenes.at("12:00", 21))
+    _ = v.red.check_in([v.ana], v.north, scenes.at("08:00", 20), scenes.at("12:00", 20))
     _ = v.red.check_in([v.beto], v.north, an_hour_ago)
-    seen = manager().get("/payroll-preview?through=2027-02-21")
+    seen = manager().get("/payroll-preview?through=2027-02-20")
 
     replies = during_closing(
       5s,
@@ -167,5 +167,26 @@ test "a payroll is closed while foremen log bins and the manager adds accounts o
     )
     for (filled, added) in replies { expect (filled.status(), added.status()) == (201, 201) }
     expect manager().get("/payrolls/1").int_at("total") == seen.int_at("total")
+  })
+}
+
+test "no write makes a closing start again, or fails for having waited" {
+  set_time_limit(120s)
+  length = each(5s, 110s)
+  scenes.with_morning(v => {
+    _ = v.red.check_in([v.ana], v.north, scenes.at("08:00", 20), scenes.at("12:00", 20))
+    _ = v.red.check_in([v.beto], v.north, an_hour_ago)
+    red = Crew { id: v.red.id, foreman: v.red.foreman.with_timeout(3m) }
+    writes = scenes.every_write(manager().with_timeout(3m))
+    write = writes[each(0..writes.size)]
+
+    (_, reply) = during_closing(
+      length,
+      () => tasks.all(
+        () => expect_logged_as_sent("filled_at", () => fill(red, v.north)),
+        () => after(1s, () => write.send()),
+      ),
+    )
+    expect reply.status() < 300
   })
 }
