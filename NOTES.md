@@ -66,7 +66,6 @@
   day's pay is an adjustment on the next payroll.
 - Every day up to the last payroll's `through` is closed, worked or not. Only a manager can change its
   log. An entry that races a closing is counted in it, or treated as coming after it.
-- While a payroll is being closed, entries for any day wait for it.
 - A foreman's entry on a closed day gets any 400 or 404 first, and then `day_closed`. A retry of one
   that was accepted, under the same `Idempotency-Key`, still gets its first reply.
 - An overpayment is taken back only from what a slip would pay above its minimum. The rest stays owed.

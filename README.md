@@ -135,7 +135,8 @@ gets 400.
 following the log, and the difference is an adjustment on the next payroll.
 
 **Each preview and closing works out every day from the beginning.** That takes one to two seconds for
-each season of 600 pickers and 144,000 bins, and entries for any day wait while a closing does it. A day
+each season of 600 pickers and 144,000 bins. Every other write waits while a closing does it, even one
+that revokes a token. A closing may take two minutes, and a write that waits for it two and a half. A day
 whose log is too large to read (see above) stops every later payroll until it's cut down.
 
 **Entries that wait together keep their times, but may be carried out in either order.** The result is
@@ -221,6 +222,8 @@ picker once, and that the slips are shown, saved and read back unchanged.
   only her own slips. So are closed days, and entries and closings that race each other.
 - That an entry keeps the time at which it arrived (17), on generated entries during a closing.
   package.stet also keeps the log's handlers from reading the clock.
+- That no write makes a closing do its work again, or fails for having waited, on every route that
+  writes. slow/four_seasons.py tries that with four seasons saved. Run it by hand, as its first lines say.
 - That the routes pass the current time on, for a stint with no end, and that the names on the
   manager's sheets and in the report are the right ones.
 - Which day a time falls on, that a valid entry is accepted and saved as it was sent, the JSON,
@@ -229,7 +232,7 @@ picker once, and that the slips are shown, saved and read back unchanged.
   or total, in a test that compares two worlds where those differ.
 - test/model.py compares the running service with a plain model, including payrolls with and without
   cash. test/season.py runs a season of 600 pickers and 144,000 bins, and closes it in under ten seconds,
-  in cash too, and even with every day changed and the foremen still logging.
+  in cash too, and even with every day changed, the foremen still logging and pickers being enrolled.
 - The limits on a day's log. test/flood.py pays a day on which one crew of 600 reaches both.
 
 **Checked at run time:** the ranges of inputs, and that no sum overflows.

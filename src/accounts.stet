@@ -29,8 +29,9 @@ fn list_accounts(foreman: Foreman, paging: owned.Wanted<500>) -> Page<Account> {
 }
 
 fn add_account(manager: Manager, edit tx: Tx, new: NewAccount) -> Created<Account> {
+  accounts = access.editable_accounts(access.editing(manager, edit tx))
   Created(row.required(tx.execute_one<Account>("""
-    insert into {access.accounts(manager)} (name, role) values ({new.name}, {new.role})
+    insert into {accounts} (name, role) values ({new.name}, {new.role})
     returning id, name, role
     """)))
 }
@@ -46,12 +47,14 @@ fn check_token_is_stored(id: Int) {
 fn replace_token(manager: Manager, edit tx: Tx, id: Int) -> http.Response {
   check_token_is_stored(id)
   token = auth.new_token()
-  tx.must_change("update {access.accounts(manager)} set token_hash = {token.hash} where id = {id}")
+  accounts = access.editable_accounts(access.editing(manager, edit tx))
+  tx.must_change("update {accounts} set token_hash = {token.hash} where id = {id}")
   http.json_with_token(201, "token", token)
 }
 
 // The account stays, since it's on past pay sheets.
 fn revoke_token(manager: Manager, edit tx: Tx, id: Int) {
   check_token_is_stored(id)
-  tx.must_change("update {access.accounts(manager)} set token_hash = null where id = {id}")
+  accounts = access.editable_accounts(access.editing(manager, edit tx))
+  tx.must_change("update {accounts} set token_hash = null where id = {id}")
 }

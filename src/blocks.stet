@@ -33,8 +33,9 @@ fn list_blocks(_: SignedIn<Caller>, paging: owned.Wanted<500>) -> Page<Block> {
 }
 
 fn add_block(manager: Manager, edit tx: Tx, new: NewBlock) -> Created<Block> {
+  editor = access.editing(manager, edit tx)
   added = tx.execute_one<Block>("""
-    insert into {access.editable_blocks(manager)} (name, grape, slope)
+    insert into {access.editable_blocks(editor)} (name, grape, slope)
     values ({new.name}, {grape_key(new.grape)}, {new.slope})
     on conflict (name) do nothing returning *
     """)
@@ -44,7 +45,8 @@ fn add_block(manager: Manager, edit tx: Tx, new: NewBlock) -> Created<Block> {
 // This is for a block that was entered wrongly. Once anyone has worked on it, a foreign key
 // refuses.
 fn remove_block(manager: Manager, edit tx: Tx, id: Int) {
-  tx.must_change("delete from {access.editable_blocks(manager)} where id = {id}")
+  editor = access.editing(manager, edit tx)
+  tx.must_change("delete from {access.editable_blocks(editor)} where id = {id}")
 }
 
 pub fn named_in_request(edit tx: Tx, block_id: Int) -> Block {

@@ -204,7 +204,7 @@ fn close(manager: Manager, edit tx: Tx, new: Closing) -> http.Noted<db.NoNote, I
   claim before slips_for(_, _, _, is_cash) { is_cash == (new.cash is some(true)) }
 
   period = next_period(edit tx, new.through)
-  access.pause_log(manager, edit tx)
+  editor = access.pause_writes(manager, edit tx)
   if not open_stints(manager, edit tx, new.through).is_empty() {
     fail error.conflict("some stints have no end. The preview lists them.", code: "open_stints")
   }
@@ -217,10 +217,11 @@ fn close(manager: Manager, edit tx: Tx, new: Closing) -> http.Noted<db.NoNote, I
 
   closed_at = Moment.from_seconds(Clock.now().seconds())
   payroll_id = row.required(tx.execute_one<Int>("""
-    insert into {access.payrolls(manager)} (through, closed_at, total, slip_count)
+    insert into {access.editable_payrolls(editor)} (through, closed_at, total, slip_count)
     values ({new.through}, {closed_at}, {total}, {due.size}) returning id
     """))
-  _ = tx.insert_all(access.payslips(manager), due.map(slip => SavedSlip { payroll_id, slip }))
+  saved = due.map(slip => SavedSlip { payroll_id, slip })
+  _ = tx.insert_all(access.editable_payslips(editor), saved)
   http.Noted { note: (), reply: payroll_id }
 }
 

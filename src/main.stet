@@ -22,12 +22,16 @@ import ./rates
 import ./report
 
 fn add_routes(edit router: http.Router<Caller>) {
-  accounts.add_routes(edit router)
-  blocks.add_routes(edit router)
-  rates.add_routes(edit router)
-  crews.add_routes(edit router)
-  attendance.add_routes(edit router)
-  bins.add_routes(edit router)
+  // These wait for a closing, so they get longer than payroll.route_limits gives that.
+  router.with(http.Options { time_limit: 150s }, group => {
+    accounts.add_routes(edit group)
+    blocks.add_routes(edit group)
+    rates.add_routes(edit group)
+    crews.add_routes(edit group)
+    attendance.add_routes(edit group)
+    bins.add_routes(edit group)
+  })
+
   pay.add_routes(edit router)
   report.add_routes(edit router)
   closing.add_routes(edit router)

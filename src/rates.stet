@@ -35,8 +35,9 @@ fn set_rate(manager: Manager, edit tx: Tx, new: NewRate) {
     fail error.with_field(error.bad_request("isn't any block's grape"), "grape")
   }
 
+  editor = access.editing(manager, edit tx)
   tx.execute("""
-    insert into {access.editable_rates(manager)} (grape, slope, from_day, per_bin, bonus)
+    insert into {access.editable_rates(editor)} (grape, slope, from_day, per_bin, bonus)
     values ({grape}, {new.slope}, {new.from_day}, {new.per_bin}, {new.bonus})
     on conflict (grape, slope, from_day)
     do update set per_bin = excluded.per_bin, bonus = excluded.bonus
@@ -50,8 +51,9 @@ fn list_minimums(_: SignedIn<Caller>, paging: owned.Wanted<500>) -> Page<Minimum
 }
 
 fn set_minimum(manager: Manager, edit tx: Tx, new: Minimum) {
+  editor = access.editing(manager, edit tx)
   tx.execute("""
-    insert into {access.editable_minimums(manager)} (from_day, per_hour)
+    insert into {access.editable_minimums(editor)} (from_day, per_hour)
     values ({new.from_day}, {new.per_hour})
     on conflict (from_day) do update set per_hour = excluded.per_hour
     """)
