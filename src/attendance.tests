@@ -283,6 +283,70 @@ test "when two foremen remove their moves at once, the first stint is open again
   })
 }
 
+test "when a move is corrected to a later time, the stint that it ended follows" {
+  with_vineyard(v => {
+    scenes.set_rate("2027-02-01", 24_000)
+    _ = v.red.check_in([v.ana, v.beto], v.north, at("08:00"))
+    moved = move_ana(v, v.blue, "09:00")
+    expect v.blue.correct(moved, "started_at", at("12:00")).body
+      == v.blue.stints().json_at("items.0")
+    expect anas_end(v) == 12
+
+    for clock in ["10:00", "11:00"] { _ = v.red.fill(v.north, at(clock)) }
+    for crew in [v.red, v.blue] { _ = crew.check_out(at("13:00")) }
+    for picker in [v.ana, v.beto] { expect sheet_of(picker) == (5 * 3600, 24_000, false) }
+    expect v.blue.remove_stint(moved).status() == 204 and anas_end(v) is none
+  })
+}
+
+test "correcting a move to an earlier time is refused as a move at that time would be" {
+  with_morning(v => {
+    _ = v.red.fill(v.north, at("11:00"))
+    moved = move_ana(v, v.blue, "12:00")
+    before = (v.red.stints().body, v.blue.stints().body)
+    reply = v.blue.correct(moved, "started_at", "2027-02-22T10:59:59-03:00")
+    expect reply.status() == 409 and reply.text_at("code") == "takes_bins"
+    expect v.blue.correct(moved, "started_at", at("08:00")).text_at("code") == "overlap"
+    expect (v.red.stints().body, v.blue.stints().body) == before
+
+    expect v.blue.correct(moved, "started_at", at("11:00")).status() == 200
+    expect anas_end(v) == 11 and v.ana.pay().int_at("days.0.bin_pay") == 24_000
+
+    by_manager = scenes.Crew { id: v.blue.id, foreman: manager() }
+    expect by_manager.correct(moved, "started_at", at("10:00")).status() == 200
+    expect [v.ana, v.beto].map(picker => picker.pay().int_at("days.0.bin_pay")) == [12_000, 36_000]
+    expect by_manager.correct(moved, "started_at", at("08:00")).text_at("code") == "overlap"
+
+    // She's no longer on the bin of 11:00, so this takes nothing from her.
+    expect v.blue.correct(moved, "started_at", at("09:00")).status() == 200
+  })
+}
+
+test "a move can't be corrected so as to leave a bin with nobody" {
+  with_morning(v => {
+    moved = move_ana(v, v.blue, "09:00")
+    _ = v.blue.fill(v.north, at("10:00"))
+    reply = v.blue.correct(moved, "started_at", at("12:00"))
+    expect reply.status() == 409 and reply.contains("no picker present")
+    expect anas_end(v) == 9
+
+    // If it's another foreman's bin, that refusal comes first.
+    back = move_ana(v, v.red, "11:00")
+    expect v.red.correct(back, "started_at", at("09:30")).text_at("code") == "takes_bins"
+    by_manager = scenes.Crew { id: v.red.id, foreman: manager() }
+    expect by_manager.correct(back, "started_at", at("09:30")).contains("no picker present")
+  })
+}
+
+test "an end that was corrected stays when the move is corrected" {
+  with_morning(v => {
+    moved = move_ana(v, v.blue, "09:00")
+    _ = v.red.correct(1, "ended_at", at("08:30"))
+    expect v.blue.correct(moved, "started_at", at("12:00")).status() == 200
+    expect v.red.stints().text_at("items.0.ended_at") == "2027-02-22T11:30:00.000Z"
+  })
+}
+
 test "a whole crew's check-out lists whoever is logged as staying later" {
   with_morning(v => {
     _ = (move_ana(v, v.blue, "14:00"), v.blue.check_out(at("15:00")))
