@@ -149,6 +149,38 @@ test "no foreman's check-in costs anyone a share of another crew's bin" (seed: S
   })
 }
 
+test "no foreman's correction takes anyone off another crew's bin" (seed: Seed) {
+  set_time_limit(120s)
+  for_each_entry(seed, (day, entry) => {
+    if entry.kind is not :correct_start | :correct_end | :reopen | :remove {
+      _ = entry.send()
+      return
+    }
+
+    // Few bins would be at stake otherwise.
+    day.fill_bins_at_start_of(entry.stint_id)
+
+    crew = entry.crew
+    before = day.shares_outside(crew)
+    reply = entry.send()
+    expect day.shares_outside(crew).has_all(before)
+
+    by_manager = Entry { ..copy entry, crew: Crew { id: crew.id, foreman: manager() } }
+    if reply.contains("takes_bins") and by_manager.send().status() == 200 {
+      expect not day.shares_outside(crew).has_all(before)
+    }
+  })
+}
+
+// Each crew that has anyone there fills a bin as this stint starts.
+fn Day.fill_bins_at_start_of(self, stint_id: Int) {
+  stints = @stints()
+  stint = stints.first_where(each => each.id == stint_id) else return
+  for crew in @crews {
+    for block_id in @blocks { _ = crew.fill(block_id, "{stint.started_at}") }
+  }
+}
+
 fn saved_log() -> List<List<Text?>> {
   test_db.rows("select stint::text from stint union all select bin::text from bin order by 1")
 }
@@ -189,6 +221,34 @@ test "a check-in that's removed at once leaves every sheet and cost as it was" (
   })
 }
 
+test "a check-in whose time is corrected at once is as if it had that time" (seed: Seed) {
+  set_time_limit(120s)
+  var rng = random.new(seed)
+  for_each_entry(seed, (_, entry) => {
+    if entry.kind is :check_in {
+      (crew, picker, right_time) = (entry.crew, entry.pickers[..1], at(entry.hour))
+      direct = crew.check_in(picker, entry.block_id, right_time)
+      expected = sheets_and_costs()
+      if direct.status() == 201 { _ = crew.remove_stint(direct.int_at("items.0.id")) }
+
+      mistake = crew.check_in(picker, entry.block_id, at(max(entry.hour - 3, 0) + rng.below(7)))
+      if mistake.status() == 201 {
+        id = mistake.int_at("items.0.id")
+        corrected = crew.correct(id, "started_at", right_time)
+        if direct.status() == 201 {
+          expect corrected.status() == 200 and sheets_and_costs() == expected
+        } else {
+          expect corrected.body == direct.body
+        }
+
+        _ = crew.remove_stint(id)
+      }
+    }
+
+    _ = entry.send()
+  })
+}
+
 // A plain model of what accepted entries do to the stints. `ended_by` has the id of each stint that
 // a check-in ended, with the id of the one that it began.
 data Model { stints: List<Stint> = [], ended_by: Map<Int, Int> = Map() }
@@ -214,7 +274,7 @@ fn Model.apply(edit self, entry: Entry, reply: Reply) {
       }
     }
     :bin => {}
-    :correct_start => @stints[@place_of(entry.stint_id)].started_at = when
+    :correct_start => @correct_start(entry.stint_id, when)
     :correct_end => @correct_end(entry.stint_id, when)
     :reopen => @correct_end(entry.stint_id, none)
     :remove => @remove(entry.stint_id)
@@ -223,6 +283,13 @@ fn Model.apply(edit self, entry: Entry, reply: Reply) {
 
 fn Model.place_of(self, id: Int) -> Int {
   @stints.find_where(stint => stint.id == id) else panic("the server found that stint")
+}
+
+fn Model.correct_start(edit self, id: Int, start: Moment) {
+  for edit stint in @stints {
+    if stint.id == id { stint.started_at = start }
+    if @ended_by.get(stint.id) == id { stint.ended_at = start }
+  }
 }
 
 fn Model.correct_end(edit self, id: Int, end: Moment?) {
