@@ -14,8 +14,8 @@
 5. The blocks' costs add up to exactly what the pickers are paid, top-ups included.
 6. A block is flagged when too many of its hours needed a top-up, and only then.
 7. Only I and the manager see my pay. Only the manager sets rates, and only a crew's own foreman or
-   the manager keeps its log, except that a move to another crew ends my open stint, and removing the
-   move undoes that.
+   the manager keeps its log, except that a move to another crew ends my open stint, correcting the
+   move's start changes that end, and removing the move undoes it.
 8. A sheet or a cost that isn't marked provisional doesn't change when a missing check-out is given.
 9. No check-in by another crew's foreman costs me my share of a bin that's already logged.
 10. A refused entry changes nothing.
@@ -28,6 +28,9 @@
 15. Every slip of a cash payroll can be paid in 10-peso coins.
 16. Paying in cash never holds back 10 pesos or more of what I'm due.
 17. Waiting for a closing never changes the time that my work is logged at.
+18. If a move's time is corrected before anything else is logged, every sheet and cost is as if it had
+    been logged at that time.
+19. No correction by another crew's foreman takes me off a bin that's already logged.
 
 ## Other rules
 - A day runs from midnight to midnight in mainland Chile (America/Santiago). A stint stays within
@@ -58,10 +61,14 @@
 - Work can't be logged until its day has a minimum, nor a bin until its block has a rate.
 - A bin that nobody was present for is refused, and so is a move, a check-out or a correction that
   would leave a bin with nobody. Remove the bin first.
-- A move that would break rule 9 is refused for that before it's refused for leaving a bin with nobody.
+- An entry that would break rule 9 or 19 is refused for that before it's refused for leaving a bin with
+  nobody.
 - An end only counts as corrected once a correction changes it. Sending the same end again, or
   correcting only the start, leaves it to be undone with the move.
-- An end that was saved before the service recorded moves is never undone by a removal.
+- An end that was saved before the service recorded moves is never undone by a removal, and doesn't
+  follow a correction.
+- An end only follows a start that changes. So a gap that an older build left before a corrected move
+  stays until that start is changed again, or the end is corrected.
 - A payroll is final, and the log isn't. Sheets and costs follow the log, and a change to a closed
   day's pay is an adjustment on the next payroll.
 - Every day up to the last payroll's `through` is closed, worked or not. Only a manager can change its

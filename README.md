@@ -90,7 +90,12 @@ or a foreman of both crews, may still make it.
 
 **To undo a mistaken move, remove its stint.** The stint that it ended opens again, in whichever crew.
 If the picker has a later stint that day, it runs until the first of those starts, and counts as ended
-by that one. An end that has been corrected stays. Correcting a stint never changes another.
+by that one. An end that has been corrected stays.
+
+**To change a move's time, correct its stint's start.** The end that a removal would undo follows it,
+earlier or later. It gets 409 `overlap` if that would leave the earlier stint with no time, or run it
+over another of hers. It gets `takes_bins` as a move would, and her old crew's foreman must then correct
+that end first. Correcting only an end changes no other stint.
 
 **Look at `stayed_later` after a whole crew's check-out.** The reply's `items` are the stints that it
 ended. `stayed_later` lists, in the same form, the crew's stints that began before its time and already
@@ -215,9 +220,9 @@ picker once, and that the slips are shown, saved and read back unchanged.
   their kilos.
 - That nothing but what's marked provisional changes when the missing check-outs are given (8), on
   generated days.
-- That no check-in takes a share of another foreman's bin (9), that a refused entry changes nothing
-  (10), and that removing a move undoes it (11), on generated logs. So is whom a check-out lists as
-  staying later.
+- That no check-in or correction takes a picker off another foreman's bin (9, 19), that a refused entry
+  changes nothing (10), that removing a move undoes it (11), and that a corrected move is as if it had
+  been logged at that time (18), on generated logs. So is whom a check-out lists as staying later.
 - A payroll's total, its refusals, the order of its slips and adjustments, and that a picker is shown
   only her own slips. So are closed days, and entries and closings that race each other.
 - That an entry keeps the time at which it arrived (17), on generated entries during a closing.

@@ -262,23 +262,47 @@ pub fn editable_bins(writer: LogWriter) -> sql.Writable<Bins, sql.Everyone> {
 }
 
 // ## Moves
-// Making a move and undoing it are the only changes that a foreman can make to another crew's log.
+// A foreman can only change another crew's log by making a move, correcting it or undoing it.
 
 // The stints that a check-in has ended.
 pub check Departures { stint_ids: List<Int> }
 
-// Ends the stints that these pickers are in, as they join the keeper's crew. It refuses to take
-// anyone off a bin in a log that the keeper doesn't keep.
+// Ends the stints that these pickers are in, as they join the keeper's crew.
 pub fn leave_for_crew(writer: LogWriter, edit tx: Tx, picker_ids: [Int], at: Moment) -> Departures {
   leaving = Stints.rows().where(
     "picker_id = any({picker_ids}) and day = {writer.day} and ended_at is null and started_at < {at}"
   )
+  Departures { stint_ids: end_for_move(writer, edit tx, leaving, at) }
+}
+
+// Changes the end that one of the keeper's stints gave to another, if it gave one, in any crew.
+pub fn correct_move(writer: LogWriter, edit tx: Tx, stint_id: Int, at: Moment) {
+  moved = stints(writer.keeper).where("id = {stint_id} and day = {writer.day}")
+  ended = Stints.rows().where("ended_by = (select id from {moved})")
+  if tx.one<Int>("select picker_id from {ended} where started_at >= {at}") is some(id) {
+    fail overlap(id)
+  }
+
+  _ = end_for_move(writer, edit tx, ended, at)
+}
+
+pub fn overlap(picker_id: Int) -> error.Error {
+  error.conflict("picker {picker_id} has another stint at that time", code: "overlap")
+}
+
+// Returns their ids. It refuses to take anyone off a bin in a log that the keeper doesn't keep.
+fn end_for_move(
+  writer: LogWriter,
+  edit tx: Tx,
+  leaving: sql.Writable<Stints, sql.Everyone>,
+  at: Moment,
+) -> List<Int> {
   losing_bins = tx.one<Int>("""
     select picker_id from {leaving}
     where crew_id not in (select id from {writer.keeper.kept_crews}) and exists (
       select 1 from {Bins.rows()}
       where bin.day = stint.day and bin.crew_id = stint.crew_id and bin.block_id = stint.block_id
-        and bin.filled_at > {at})
+        and bin.filled_at > {at} and (stint.ended_at is null or bin.filled_at <= stint.ended_at))
     order by picker_id limit 1
     """)
   if losing_bins is some(id) {
@@ -288,7 +312,7 @@ pub fn leave_for_crew(writer: LogWriter, edit tx: Tx, picker_ids: [Int], at: Mom
     )
   }
 
-  Departures { stint_ids: tx.execute_all<Int>("update {leaving} set ended_at = {at} returning id") }
+  tx.execute_all<Int>("update {leaving} set ended_at = {at} returning id")
 }
 
 // Records which stint ended each of these. Call it once the new ones have been added.

@@ -8,7 +8,7 @@ import server/http { Created }
 import server/owned
 import server/row
 import server/verbs { Verbs }
-import ./access { Caller, LogKeeper }
+import ./access { Caller, LogKeeper, LogWriter }
 import ./blocks
 import ./calendar { OnDay }
 import ./rates
@@ -98,7 +98,7 @@ fn check_in(keeper: LogKeeper, edit tx: Tx, new: CheckIn) -> Created<Stints> {
     from {access.pickers(keeper)} where id = any({new.picker_ids}) order by id
     on conflict do nothing returning *
     """)
-  if left_out(new.picker_ids, added) is some(id) { fail overlap(id) }
+  if left_out(new.picker_ids, added) is some(id) { fail access.overlap(id) }
 
   if access.picker_with_more_stints(keeper, edit tx, new.picker_ids, span.day, max_stints_per_day)
       is some(id) {
@@ -110,10 +110,6 @@ fn check_in(keeper: LogKeeper, edit tx: Tx, new: CheckIn) -> Created<Stints> {
 
   if departures is some(ended) { ended.link(edit tx) }
   Created(Stints { items: added })
-}
-
-fn overlap(picker_id: Int) -> error.Error {
-  error.conflict("picker {picker_id} has another stint at that time", code: "overlap")
 }
 
 fn left_out(picker_ids: [Int], stints: [Stint]) -> Int? {
@@ -175,16 +171,24 @@ fn correct_stint(keeper: LogKeeper, edit tx: Tx, id: Int, patch: http.Patch<Time
     fail error.with_field(error.bad_request("must be on the stint's day"), "started_at")
   }
 
-  stints = access.editable_stints(keeper.writing_on(edit tx, stint.day))
-  corrected = tx.execute_one<Stint>("""
-    update {stints} set started_at = {span.started_at}, ended_at = {span.ended_at},
-      ended_by = case when ended_at = {span.ended_at} then ended_by end
-    where id = {id} returning *
-    """) catch error.Error { cause: :duplicate(_), .. } {
-    fail overlap(stint.picker_id)
+  writer = keeper.writing_on(edit tx, stint.day)
+  save_times(writer, edit tx, stint, span) catch error.Error { cause: :duplicate(_), .. } {
+    fail access.overlap(stint.picker_id)
   }
+}
 
-  row.required(corrected)
+// The stint that this one ended follows its start. They can't overlap even between two statements,
+// so the one that gives up time is changed first.
+fn save_times(writer: LogWriter, edit tx: Tx, stint: Stint, span: Span) -> Stint {
+  start = span.started_at
+  if start < stint.started_at { access.correct_move(writer, edit tx, stint.id, start) }
+  saved = row.required(tx.execute_one<Stint>("""
+    update {access.editable_stints(writer)} set started_at = {start}, ended_at = {span.ended_at},
+      ended_by = case when ended_at = {span.ended_at} then ended_by end
+    where id = {stint.id} returning *
+    """))
+  if start > stint.started_at { access.correct_move(writer, edit tx, stint.id, start) }
+  saved
 }
 
 fn remove_stint(keeper: LogKeeper, edit tx: Tx, id: Int) {

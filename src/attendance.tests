@@ -242,7 +242,7 @@ test "corrections that leave an end as it was don't stop it from being undone" {
     expect v.red.correct(1, "started_at", at("07:00")).status() == 200
     expect v.red.correct(1, "ended_at", at("10:00")).status() == 200
     expect v.blue.correct(mistake, "started_at", at("11:00")).status() == 200
-    expect anas_end(v) == 10
+    expect anas_end(v) == 11
     _ = v.blue.remove_stint(mistake)
     expect anas_end(v) is none
   })
@@ -344,6 +344,45 @@ test "an end that was corrected stays when the move is corrected" {
     _ = v.red.correct(1, "ended_at", at("08:30"))
     expect v.blue.correct(moved, "started_at", at("12:00")).status() == 200
     expect v.red.stints().text_at("items.0.ended_at") == "2027-02-22T11:30:00.000Z"
+  })
+}
+
+test "a stint follows the move that has come to end it, and never runs over another" {
+  with_morning(v => {
+    (first, second) = (move_ana(v, v.blue, "10:00"), move_ana(v, v.blue, "11:00"))
+    _ = v.blue.check_out(at("13:00"))
+    later = json.object().put("started_at", at("14:00")).put("ended_at", at("15:00")).finish()
+    expect v.blue.foreman.patch("/crews/2/stints/{first}", later).text_at("code") == "overlap"
+
+    _ = v.blue.remove_stint(first)
+    expect v.blue.correct(second, "started_at", at("12:00")).status() == 200 and anas_end(v) == 12
+  })
+}
+
+test "a gap that an older build left before a move is closed once its start changes" {
+  hour = each(9, 11, 13)
+  with_morning(v => {
+    moved = move_ana(v, v.blue, "10:00")
+    expect scenes.outcome("update stint set started_at = started_at + interval '2h' where id = 3")
+      == "saved"
+    expect v.blue.correct(moved, "ended_at", at("15:00")).status() == 200 and anas_end(v) == 10
+    expect v.blue.correct(moved, "started_at", at("{hour.zero_pad(2)}:00")).status() == 200
+    expect anas_end(v) == hour
+  })
+}
+
+test "when a lone picker's bin races a correction of her move, one is refused" {
+  with_vineyard(v => {
+    _ = v.red.check_in([v.ana], v.north, at("08:00"))
+    moved = move_ana(v, v.blue, "12:00")
+    (filled, corrected) = simulate(
+      only: [],
+      () => tasks.all(
+        () => v.red.fill(v.north, at("11:00")).status(),
+        () => v.blue.correct(moved, "started_at", at("10:00")).status(),
+      ),
+    )
+    expect (filled, corrected, anas_end(v)) is (201, 409, some(12)) | (409, 200, some(10))
   })
 }
 
