@@ -149,36 +149,34 @@ test "no foreman's check-in costs anyone a share of another crew's bin" (seed: S
   })
 }
 
-test "no foreman's correction takes anyone off another crew's bin" (seed: Seed) {
-  set_time_limit(120s)
-  for_each_entry(seed, (day, entry) => {
-    if entry.kind is not :correct_start | :correct_end | :reopen | :remove {
-      _ = entry.send()
-      return
-    }
+fn Day.send_correction(self, entry: Entry) {
+  before = @shares_outside(entry.crew)
+  reply = entry.send()
+  expect @shares_outside(entry.crew).has_all(before)
 
-    // Few bins would be at stake otherwise.
-    day.fill_bins_at_start_of(entry.stint_id)
-
-    crew = entry.crew
-    before = day.shares_outside(crew)
-    reply = entry.send()
-    expect day.shares_outside(crew).has_all(before)
-
-    by_manager = Entry { ..copy entry, crew: Crew { id: crew.id, foreman: manager() } }
-    if reply.contains("takes_bins") and by_manager.send().status() == 200 {
-      expect not day.shares_outside(crew).has_all(before)
-    }
-  })
+  by_manager = Entry { ..copy entry, crew: Crew { id: entry.crew.id, foreman: manager() } }
+  if reply.contains("takes_bins") and by_manager.send().status() == 200 {
+    expect not @shares_outside(entry.crew).has_all(before)
+  }
 }
 
-// Each crew that has anyone there fills a bin as this stint starts.
-fn Day.fill_bins_at_start_of(self, stint_id: Int) {
-  stints = @stints()
-  stint = stints.first_where(each => each.id == stint_id) else return
-  for crew in @crews {
-    for block_id in @blocks { _ = crew.fill(block_id, "{stint.started_at}") }
-  }
+test "no foreman's correction takes anyone off another crew's bin" (seed: Seed) {
+  set_time_limit(120s)
+  var rng = random.new(seed)
+  for_each_entry(seed, (day, entry) => {
+    if entry.kind is :correct_start | :correct_end | :reopen | :remove {
+      return day.send_correction(entry)
+    }
+
+    reply = entry.send()
+    if entry.kind is not :check_in or reply.status() != 201 { return }
+
+    // Few of those have a bin at stake, so each check-in is corrected too, with bins around it.
+    nearby = List.filled_by(2, _ => max(entry.hour - 2, 0) + rng.below(4)).sorted()
+    for crew in day.crews { _ = crew.fill(entry.block_id, at(nearby[1])) }
+    stint_id = reply.int_at("items.0.id")
+    day.send_correction(Entry { ..copy entry, kind: :correct_start, stint_id, hour: nearby[0] })
+  })
 }
 
 fn saved_log() -> List<List<Text?>> {
