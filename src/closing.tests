@@ -466,3 +466,21 @@ test "cash has to be true or false, or null in a body" {
     expect_both_slips(pay_with_cash(22, "null"), owed_before: 0, paid: 24_007, owed_after: 0)
   })
 }
+
+test "a closing or a check-out with its options in the address is refused" {
+  with_march([], v => {
+    _ = v.red.check_in([v.ana, v.beto], v.north, at("08:00", 16))
+    leaving = `{"ended_at":"2026-03-16T12:00:04-03:00"}`
+    refused = v.red.foreman.post("/crews/1/check-outs?picker_ids={v.ana.id}", leaving)
+    expect refused.status() == 400 and refused.text_at("field") == "picker_ids"
+    expect v.red.foreman.post("/crews/1/check-outs", leaving).int_at("items.size") == 2
+
+    for (name, value) in [("cash", "true"), ("expected_total", "1")] {
+      reply = manager().post("/payrolls?{name}={value}", `{"through":"2026-03-16"}`)
+      expect reply.status() == 400 and reply.text_at("field") == name
+    }
+
+    expect manager().get("/payrolls").json_at("items") == "[]"
+    expect each_slips(pay_with_cash(16), "paid") == [12_010, 12_010]
+  })
+}
