@@ -116,3 +116,37 @@ test "no request gets a 500 or a panic" (seed: request_search.Seed) {
   once_only = ["POST /crews/:crew_id/check-ins", "POST /crews/:crew_id/check-outs"]
   request_search.run(with_server, seed, set_up_with_manager, except: once_only, requests: 300)
 }
+
+test "every write is refused if its query has a name, and changes nothing" {
+  queries: List<(Str, Str)> = [
+    ("cash=true", "cash"),
+    ("id=1&id=1", "id"),
+    ("dry_run", "dry_run"),
+    ("&=1&picker_ids=", "picker_ids"),
+    ("d%C3%ADa+1=2", "día 1"),
+    ("ids%5B%5D=%zz", "ids[]"),
+    ("%zz", "%zz"),
+  ]
+  scenes.with_morning(_ => {
+    before = test_db.read_rows()
+    for write in scenes.every_write(manager()) {
+      for (query, name) in queries {
+        reply = scenarios.Call { ..copy write, path: "{write.path}?{query}" }.send()
+        expect reply.status() == 400 and reply.text_at("field") == name
+      }
+    }
+
+    expect test_db.read_rows() == before
+  })
+}
+
+test "a query makes no difference to a read or a stranger, or if it has no name" {
+  scenes.with_vineyard(v => {
+    expect manager().get("/payrolls?cash=true").status() == 200
+    expect scenarios.anonymous().post("/payrolls?cash=true", "").status() == 401
+    expect v.ana.client.post("/payrolls?cash=true", "").status() == 403
+    expect manager().post("/nowhere?cash=true", "").status() == 404
+    expect manager().put("/payrolls?cash=true", "").status() == 405
+    expect manager().delete("/blocks/{v.north}?").status() == 204
+  })
+}
