@@ -80,6 +80,7 @@
   of 0 on every later payroll, except on a cash one if she owes less than 10 pesos.
 - A cash slip is rounded down to a multiple of 10, or up if down would be less than its minimum.
 - A slip's minimum is the one in force when it's closed. One that's backdated later is an adjustment.
+- A write with a name in its query gets any 401 or 403 first, or 404 or 405 if there's no such route.
 - An `expected_total` of null counts as left out.
 - A check-in or a check-out of several pickers is done for all of them or none.
 - Times are cut to whole seconds, and can't be later than the entry's arrival. Replies give them in UTC.

@@ -81,7 +81,8 @@ An error is `{"error": …}`, often with a `code` or a `field`.
 | | `GET /my-payslips` | Their own slips, each with its `payroll_id` and `through` |
 | Anyone signed in | `GET /blocks`, `/rates`, `/minimums` | |
 
-`GET /healthz` needs no token.
+`GET /healthz` needs no token. Only reads take a query. A write with any name in its query gets 400,
+with one of them as `field`, and changes nothing.
 
 ## Keeping the log
 **A move can't take a picker off another crew's bins.** If it would cost her a share of one that's

@@ -3,9 +3,11 @@
 // copies can share the database. NOTES.md lists the rules that must always hold.
 
 import cores
+import error
 import keys
 import settings
 import system
+import url
 import server/config
 import server/db { Db, Tx }
 import server/http
@@ -36,6 +38,31 @@ fn add_routes(edit router: http.Router<Caller>) {
   report.add_routes(edit router)
   closing.add_routes(edit router)
   router.health("/healthz", () => true)
+}
+
+// The library's usual order, except that a write's query is refused where it would be ignored.
+data NoQueryOnWrites {}
+
+NoQueryOnWrites is http.Order<Caller> {
+  fn answer(
+    self,
+    edit arrived: http.Arrived<Caller>,
+    steps: http.OrderSteps<Caller>,
+  ) -> http.Response {
+    arrived.require_path()
+    route = arrived.require_route()
+    if route.writes and name_in_query(arrived.request().target()) is some(name) {
+      arrived.require_caller()
+      fail error.with_field(error.bad_request("can't be in the address of a write"), name)
+    }
+
+    arrived.run(steps, route)
+  }
+}
+
+fn name_in_query(target: Str) -> Text? {
+  (_, query) = target.cut('?')
+  url.parse_query(try query).first_where(param => not param.name.is_empty())?.name
 }
 
 // HOSTS lists the names that the server answers to, and DATABASE_URL names the database.
@@ -69,6 +96,7 @@ pub fn main() {
         request => access.sign_in(request, admin_token),
         http.json_errors,
         add_routes,
+        order: NoQueryOnWrites {},
       )
     }
   })
