@@ -1,10 +1,5 @@
 # Notes
 
-## Open questions
-- **Should cash round up to keep the minimum?** It does today, since rule 14 outranks holding odd pesos
-  over: a minimum of 12,004 pays 12,010, and she owes 6. For a picker who stays on the minimum, those
-  advances add up, by at most 9 pesos a payroll, until she earns more.
-
 ## Rules that must always hold
 1. Every peso of a bin's pay and bonus goes to a picker. None is lost, and none is made up.
 2. I get an equal share, to within a peso, of each bin that my crew filled while I was with it, and
@@ -78,7 +73,8 @@
 - An overpayment is taken back only from what a slip would pay above its minimum. The rest stays owed.
 - A debt is never forgiven, or repaid outside a payroll. A picker who leaves while she owes has a slip
   of 0 on every later payroll, except on a cash one if she owes less than 10 pesos.
-- A cash slip is rounded down to a multiple of 10, or up if down would be less than its minimum.
+- A cash slip is rounded down to a multiple of 10, or up if down would be less than its minimum. For a
+  picker who stays on the minimum, those advances add up, by at most 9 pesos a payroll.
 - A slip's minimum is the one in force when it's closed. One that's backdated later is an adjustment.
 - A write with a name in its query gets any 401 or 403 first, or 404 or 405 if there's no such route.
 - An `expected_total` of null counts as left out.

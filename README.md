@@ -50,8 +50,8 @@ three hours. North costs 43.64 pesos a kilo, and is flagged.
 Send `Authorization: Bearer TOKEN`. Money is in whole pesos, and times are RFC 3339. A field marked
 `?` may be left out. A time that's left out is when the entry reached the service, however long it then
 waits. A write that's repeated under the same `Idempotency-Key` header is done once, so send one with
-each bin. A list comes in pages: pass its `next` as `?after=`.
-An error is `{"error": …}`, often with a `code` or a `field`.
+each bin. A list comes in pages: pass its `next` as `?after=`. An error is `{"error": …}`,
+often with a `code` or a `field`.
 
 | Who | Route | Body, or what it shows |
 |-|-|-|
@@ -87,7 +87,9 @@ with one of them as `field`, and changes nothing.
 ## Keeping the log
 **A move can't take a picker off another crew's bins.** If it would cost her a share of one that's
 already logged, it gets 409 `takes_bins`, and her crew's foreman must check her out first. The manager,
-or a foreman of both crews, may still make it.
+or a foreman of both crews, may still make it. **That can't protect a bin that's logged after the move.**
+If she's wrongly moved as of 08:01, and Red then logs its bin of 09:00, she gets none of it, and nothing
+warns of that. Only her foreman knows that she was there, and has to have the move corrected or removed.
 
 **To undo a mistaken move, remove its stint.** The stint that it ended opens again, in whichever crew.
 If the picker has a later stint that day, it runs until the first of those starts, and counts as ended
@@ -97,6 +99,10 @@ by that one. An end that has been corrected stays.
 earlier or later. It gets 409 `overlap` if that would leave the earlier stint with no time, or run it
 over another of hers. It gets `takes_bins` as a move would, and her old crew's foreman must then correct
 that end first. Correcting only an end changes no other stint.
+
+**Removing or correcting a move can stretch a stint past its crew's check-out.** If Red left at 12:00,
+and her move is corrected from 10:00 to 16:00, she's paid with Red until 16:00. So she is if it's removed
+and her next stint starts then. Nothing warns of that, so her foreman has to correct the end.
 
 **Look at `stayed_later` after a whole crew's check-out.** The reply's `items` are the stints that it
 ended. `stayed_later` lists, in the same form, the crew's stints that began before its time and already
@@ -233,7 +239,7 @@ picker once, and that the slips are shown, saved and read back unchanged.
 - That the routes pass the current time on, for a stint with no end, and that the names on the
   manager's sheets and in the report are the right ones.
 - Which day a time falls on, that a valid entry is accepted and saved as it was sent, the JSON,
-  retries, and foremen writing at once.
+  retries, foremen writing at once, and that every write refuses a query.
 - Signing in, and who may call each route. No route tells a picker a crewmate's hours, bonus, top-up
   or total, in a test that compares two worlds where those differ.
 - test/model.py compares the running service with a plain model, including payrolls with and without
