@@ -1,7 +1,8 @@
 import keys
 import tasks
 import server/scenarios
-import ./scenes { Person, Vineyard, at, manager, with_morning, with_vineyard }
+import ./scenes { Person, Vineyard, manager, with_morning, with_vineyard }
+import ./times { at, moment, on_the_hour }
 
 with scenarios
 with Keys, KeyChecks = scenes.server_keys()
@@ -187,7 +188,7 @@ fn move_ana(v: Vineyard, to: scenes.Crew, clock: Str) -> Int {
 // Returns the hour in Chile at which her first stint ends, or none if it's open.
 fn anas_end(v: Vineyard) -> Int? {
   end = json.decode<Moment?>(v.red.stints().json_at("items.0.ended_at"))
-  midnight = time.parse(at("00:00")) else panic("that's a time")
+  midnight = moment(at("00:00"))
   hours = ((try end) - midnight).seconds() / 3600
   expect end == midnight + 1h * hours
   hours
@@ -366,7 +367,7 @@ test "a gap that an older build left before a move is closed once its start chan
     expect scenes.outcome("update stint set started_at = started_at + interval '2h' where id = 3")
       == "saved"
     expect v.blue.correct(moved, "ended_at", at("15:00")).status() == 200 and anas_end(v) == 10
-    expect v.blue.correct(moved, "started_at", at("{hour.zero_pad(2)}:00")).status() == 200
+    expect v.blue.correct(moved, "started_at", on_the_hour(hour)).status() == 200
     expect anas_end(v) == hour
   })
 }

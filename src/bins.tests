@@ -1,7 +1,8 @@
 import keys
 import tasks
 import server/scenarios
-import ./scenes { at, manager, with_morning, with_vineyard }
+import ./scenes { manager, with_morning, with_vineyard }
+import ./times { at }
 
 with scenarios
 with Keys, KeyChecks = scenes.server_keys()

@@ -1,5 +1,4 @@
-fn moment(text: Str) -> Moment { time.parse(text) else panic("that's a time") }
-fn date(text: Str) -> Date { Date.parse(text) else panic("that's a date") }
+import ./times { date, moment }
 
 test "a day ends at midnight in Chile, and not in UTC" {
   midnight = moment("2027-03-02T00:00:00-03:00")

@@ -2,17 +2,17 @@ import keys
 import tasks
 import server/scenarios { Reply }
 import ./scenes { Crew, Person, Vineyard, manager }
+import ./times { in_march, march }
 
 with scenarios
 with Keys, KeyChecks = scenes.server_keys()
 
-fn march(day: Int) -> Text { "2026-03-{day.zero_pad(2)}" }
-fn at(clock: Str, day: Int) -> Text { "{march(day)}T{clock}:00-03:00" }
-
 // Ana and Beto join Red at 08:00, and fill two bins.
 fn begin_day(v: Vineyard, day: Int) {
-  expect v.red.check_in([v.ana, v.beto], v.north, at("08:00", day)).status() == 201
-  for clock in ["09:00", "11:00"] { expect v.red.fill(v.north, at(clock, day)).status() == 201 }
+  expect v.red.check_in([v.ana, v.beto], v.north, in_march("08:00", day)).status() == 201
+  for clock in ["09:00", "11:00"] {
+    expect v.red.fill(v.north, in_march(clock, day)).status() == 201
+  }
 }
 
 // From 1 March 2026, a bin pays 24,000 and the minimum is 3,000. On each ordinary day, Ana and Beto
@@ -23,7 +23,7 @@ fn with_march(ordinary_days: [Int], scene: fn(Vineyard)) {
     scenes.set_minimum(march(1), 3000)
     for day in ordinary_days {
       begin_day(v, day)
-      expect v.red.check_out(at("12:00", day)).status() == 200
+      expect v.red.check_out(in_march("12:00", day)).status() == 200
     }
 
     scene(v)
@@ -62,8 +62,8 @@ fn each_slips(reply: Reply, field: Str) -> List<Int> {
 test "a preview has a slip for each picker who worked, with her sheets through that day" {
   with_march([17, 23], v => {
     scenes.set_rate(march(1), 24_000, bonus: 1000)
-    _ = v.blue.check_in([v.beto], v.south, at("08:00", 16), at("18:00", 16))
-    _ = v.blue.grade(v.blue.fill(v.south, at("09:00", 16)).int_at("id"), "passed")
+    _ = v.blue.check_in([v.beto], v.south, in_march("08:00", 16), in_march("18:00", 16))
+    _ = v.blue.grade(v.blue.fill(v.south, in_march("09:00", 16)).int_at("id"), "passed")
 
     seen = look(22)
     expect (seen.text_at("through"), seen.int_at("total")) == (march(22), 78_000)
@@ -83,18 +83,18 @@ test "a preview has a slip for each picker who worked, with her sheets through t
 test "an open stint is previewed until midnight, and prevents closing even from an earlier period" {
   with_march([], v => {
     begin_day(v, 16)
-    _ = v.red.correct(1, "ended_at", at("12:00", 16))
-    _ = v.red.check_in([v.ana], v.north, at("08:00", 23))
+    _ = v.red.correct(1, "ended_at", in_march("12:00", 16))
+    _ = v.red.check_in([v.ana], v.north, in_march("08:00", 23))
     expect look(22).json_at("open_stints")
       == `[{"id":2,"picker_id":5,"crew_id":1,"block_id":1,"day":"2026-03-16",`
         + `"started_at":"2026-03-16T11:00:00.000Z","ended_at":null}]`
     expect each_slips(look(22), "paid") == [24_000, 48_000]
     expect [pay(16), pay(22), pay(22, 1)].all(reply => conflict(reply) == "open_stints")
 
-    _ = v.red.check_out(at("12:00", 16))
+    _ = v.red.check_out(in_march("12:00", 16))
     expect pay(22).int_at("total") == 48_000
 
-    _ = by_manager(v.red).check_out(at("12:00", 23))
+    _ = by_manager(v.red).check_out(in_march("12:00", 23))
     expect manager().patch("/crews/1/stints/2", `{"ended_at":null}`).status() == 200
     expect [22, 29].map(day => conflict(pay(day))) == ["already_closed", "open_stints"]
   })
@@ -179,8 +179,8 @@ test "an overpayment is taken back over several slips, and never from their mini
 
 test "a backdated rate adjusts only the days whose totals it changes, and so does putting it back" {
   with_march([17], v => {
-    _ = v.red.check_in([v.ana, v.beto], v.north, at("08:00", 16), at("16:00", 16))
-    _ = v.red.fill(v.north, at("09:00", 16))
+    _ = v.red.check_in([v.ana, v.beto], v.north, in_march("08:00", 16), in_march("16:00", 16))
+    _ = v.red.fill(v.north, in_march("09:00", 16))
     expect each_slips(pay(22), "days.0.top_up") == [12_000, 12_000]
 
     scenes.set_rate(march(1), 30_000)
@@ -200,10 +200,11 @@ test "a backdated rate adjusts only the days whose totals it changes, and so doe
 
 test "adjustments that cancel out still make a slip" {
   with_march([16], v => {
-    stint = v.red.check_in([v.caro], v.north, at("08:00", 17), at("12:00", 17)).int_at("items.0.id")
+    stint = v.red.check_in([v.caro], v.north, in_march("08:00", 17), in_march("12:00", 17))
+      .int_at("items.0.id")
     _ = pay(22)
     _ = by_manager(v.red).remove_stint(stint)
-    _ = by_manager(v.red).check_in([v.caro], v.north, at("08:00", 18), at("12:00", 18))
+    _ = by_manager(v.red).check_in([v.caro], v.north, in_march("08:00", 18), in_march("12:00", 18))
 
     next = pay(29)
     expect each_slips(next, "picker_id") == [v.caro.id]
@@ -225,7 +226,7 @@ test "a closing that's retried under its key gets the same payroll, even if a re
 
 test "a picker reads her own slips in pages, oldest first, and nothing else of a payroll" {
   with_march([16, 23], v => {
-    _ = v.blue.check_in([v.beto], v.south, at("08:00", 17), at("09:00", 17))
+    _ = v.blue.check_in([v.beto], v.south, in_march("08:00", 17), in_march("09:00", 17))
     closed = [pay(16), pay(22), pay(29)]
     first = v.ana.client.get("/my-payslips?limit=1")
     second = v.ana.client.get("/my-payslips?after={first.text_at("next")}")
@@ -263,18 +264,18 @@ test "a foreman can read a closed day's log, but not change it" {
     paths = ["stints", "bins"].map(list => "/crews/{v.red.id}/{list}?day={march(16)}")
     before = paths.map(path => v.red.foreman.get(path).json_at("items"))
     for reply in [
-      v.red.fill(v.north, at("10:00", 16)),
+      v.red.fill(v.north, in_march("10:00", 16)),
       v.red.grade(1, "passed"),
       v.red.foreman.delete("/crews/{v.red.id}/bins/1"),
-      v.red.correct(1, "ended_at", at("13:00", 16)),
+      v.red.correct(1, "ended_at", in_march("13:00", 16)),
       v.red.remove_stint(1),
-      v.red.check_in([v.ana], v.north, at("08:00", 18)),
-      v.red.check_in([v.ana], v.north, at("08:00", 22), at("09:00", 22)),
+      v.red.check_in([v.ana], v.north, in_march("08:00", 18)),
+      v.red.check_in([v.ana], v.north, in_march("08:00", 22), in_march("09:00", 22)),
 
       // Each of these would get another 409 on an open day.
-      v.red.check_out(at("12:00", 16)),
-      v.blue.check_in([v.ana], v.north, at("10:00", 16)),
-      v.red.fill(v.south, at("10:00", 16)),
+      v.red.check_out(in_march("12:00", 16)),
+      v.blue.check_in([v.ana], v.north, in_march("10:00", 16)),
+      v.red.fill(v.south, in_march("10:00", 16)),
       v.red.check_in([v.ana], v.north, "2026-02-01T08:00:00Z"),
       v.red.fill(v.north, "2026-02-01T08:00:00Z"),
     ] {
@@ -283,14 +284,14 @@ test "a foreman can read a closed day's log, but not change it" {
 
     expect paths.map(path => v.red.foreman.get(path).json_at("items")) == before
     expect v.blue.remove_stint(1).status() == 404 and v.blue.grade(1, "passed").status() == 404
-    expect v.red.fill(v.north, at("10:00", 23)).status() == 201
+    expect v.red.fill(v.north, in_march("10:00", 23)).status() == 201
   })
 }
 
 test "the manager's late bin changes the sheets and the next payroll, but not the closed one" {
   with_march([16, 23], v => {
     closed = pay(22)
-    expect by_manager(v.red).fill(v.north, at("10:00", 16)).status() == 201
+    expect by_manager(v.red).fill(v.north, in_march("10:00", 16)).status() == 201
     day = manager().get("/pay-sheets?day={march(16)}")
     expect [0, 1].all(i => day.int_at("sheets.{i}.total") == 36_000)
     expect manager().get("/payrolls/1").body == closed.body
@@ -309,10 +310,10 @@ test "the manager's late bin changes the sheets and the next payroll, but not th
 
 test "at the midnight that ends a closed day, a bin is refused and a check-in isn't" {
   with_march([], v => {
-    midnight = at("00:00", 17)
-    _ = v.red.check_in([v.ana], v.north, at("22:00", 16), midnight)
+    midnight = in_march("00:00", 17)
+    _ = v.red.check_in([v.ana], v.north, in_march("22:00", 16), midnight)
     for day in [14, 15] {
-      _ = v.red.check_in([v.ana], v.north, at("08:00", day), "{march(day)}T08:00:04-03:00")
+      _ = v.red.check_in([v.ana], v.north, in_march("08:00", day), "{march(day)}T08:00:04-03:00")
     }
 
     closed = pay(16)
@@ -341,8 +342,9 @@ test "when entries race closings through different days, each peso is paid once"
       () => tasks.all(
         () => pay(20),
         () => pay(22),
-        () => v.red.fill(v.north, at("10:00", 16)),
-        () => by_manager(v.blue).check_in([v.caro], v.south, at("08:00", 17), at("09:00", 17)),
+        () => v.red.fill(v.north, in_march("10:00", 16)),
+        () => by_manager(v.blue)
+          .check_in([v.caro], v.south, in_march("08:00", 17), in_march("09:00", 17)),
       ),
     )
 
@@ -441,7 +443,12 @@ test "a debt of a whole coin stays on cash payrolls" {
 
 test "cash is rounded up to keep the minimum, and a later slip takes the advance back" {
   with_odd_pesos([30], v => {
-    _ = v.red.check_in([v.ana, v.beto], v.north, at("08:00", 16), "{march(16)}T12:00:04-03:00")
+    _ = v.red.check_in(
+      [v.ana, v.beto],
+      v.north,
+      in_march("08:00", 16),
+      "{march(16)}T12:00:04-03:00",
+    )
     first = pay_with_cash(22)
     expect each_slips(first, "guaranteed") == [12_004, 12_004]
     expect_both_slips(first, owed_before: 0, paid: 12_010, owed_after: 6)
@@ -469,7 +476,7 @@ test "cash has to be true or false, or null in a body" {
 
 test "a closing or a check-out with its options in the address is refused" {
   with_march([], v => {
-    _ = v.red.check_in([v.ana, v.beto], v.north, at("08:00", 16))
+    _ = v.red.check_in([v.ana, v.beto], v.north, in_march("08:00", 16))
     leaving = `{"ended_at":"2026-03-16T12:00:04-03:00"}`
     refused = v.red.foreman.post("/crews/1/check-outs?picker_ids={v.ana.id}", leaving)
     expect refused.status() == 400 and refused.text_at("field") == "picker_ids"

@@ -1,12 +1,12 @@
 // These write straight to the database, as a route that forgot a check would.
 import keys
 import sql
-import time
 import server/scenarios
 import server/test_db
 import ./main
-import ./scenes { at, outcome, with_vineyard }
+import ./scenes { outcome, with_vineyard }
 import ./shares { Bin, Stint }
+import ./times { at, moment }
 
 with scenarios
 with Keys, KeyChecks = scenes.server_keys()
@@ -230,5 +230,3 @@ test "bin_has_pickers and was_present_for mean the same by present" {
     }
   })
 }
-
-fn moment(text: Str) -> Moment { time.parse(text) else panic("that's a time") }

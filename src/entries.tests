@@ -3,10 +3,10 @@
 import json { Json }
 import keys
 import random
-import time
 import server/scenarios { Reply }
 import server/test_db
 import ./scenes { Crew, Person, manager }
+import ./times { moment, on_the_hour }
 
 with scenarios
 with Keys, KeyChecks = scenes.server_keys()
@@ -47,17 +47,14 @@ fn Day.stints(self) -> List<Stint> {
   all.sorted_by(stint => stint.id)
 }
 
-fn at(hour: Int) -> Text { scenes.at("{hour.zero_pad(2)}:00") }
-fn moment(hour: Int) -> Moment { time.parse(at(hour)) else panic("that's a time") }
-
 fn Entry.send(self) -> Reply {
   match @kind {
-    :check_in => @crew.check_in(@pickers, @block_id, at(@hour))
-    :past_stint => @crew.check_in(@pickers, @block_id, at(@hour), at(@hour + 1))
-    :check_out => @crew.check_out(at(@hour))
-    :bin => @crew.fill(@block_id, at(@hour + 1))
-    :correct_start => @crew.correct(@stint_id, "started_at", at(@hour))
-    :correct_end => @crew.correct(@stint_id, "ended_at", at(@hour))
+    :check_in => @crew.check_in(@pickers, @block_id, on_the_hour(@hour))
+    :past_stint => @crew.check_in(@pickers, @block_id, on_the_hour(@hour), on_the_hour(@hour + 1))
+    :check_out => @crew.check_out(on_the_hour(@hour))
+    :bin => @crew.fill(@block_id, on_the_hour(@hour + 1))
+    :correct_start => @crew.correct(@stint_id, "started_at", on_the_hour(@hour))
+    :correct_end => @crew.correct(@stint_id, "ended_at", on_the_hour(@hour))
     :reopen => @crew.foreman.patch("/crews/{@crew.id}/stints/{@stint_id}", `{"ended_at":null}`)
     :remove => @crew.remove_stint(@stint_id)
   }
@@ -87,7 +84,7 @@ fn Day.draw_entry(self, edit rng: random.Rng, earliest_hour: Int) -> Entry {
   entry.stint_id = stint.id
   entry.crew = @crews.first_where(crew => crew.id == stint.crew_id) else panic("it's one of these")
   if entry.kind is :check_out | :correct_end {
-    entry.hour = (stint.started_at - moment(0)).seconds() / 3600 + 1
+    entry.hour = (stint.started_at - moment(on_the_hour(0))).seconds() / 3600 + 1
   }
 
   entry
@@ -173,7 +170,7 @@ test "no foreman's correction takes anyone off another crew's bin" (seed: Seed) 
 
     // Few of those have a bin at stake, so each check-in is corrected too, with bins around it.
     nearby = List.filled_by(2, _ => max(entry.hour - 2, 0) + rng.below(4)).sorted()
-    for crew in day.crews { _ = crew.fill(entry.block_id, at(nearby[1])) }
+    for crew in day.crews { _ = crew.fill(entry.block_id, on_the_hour(nearby[1])) }
     stint_id = reply.int_at("items.0.id")
     day.send_correction(Entry { ..copy entry, kind: :correct_start, stint_id, hour: nearby[0] })
   })
@@ -224,12 +221,13 @@ test "a check-in whose time is corrected at once is as if it had that time" (see
   var rng = random.new(seed)
   for_each_entry(seed, (_, entry) => {
     if entry.kind is :check_in {
-      (crew, picker, right_time) = (entry.crew, entry.pickers[..1], at(entry.hour))
+      (crew, picker, right_time) = (entry.crew, entry.pickers[..1], on_the_hour(entry.hour))
       direct = crew.check_in(picker, entry.block_id, right_time)
       expected = sheets_and_costs()
       if direct.status() == 201 { _ = crew.remove_stint(direct.int_at("items.0.id")) }
 
-      mistake = crew.check_in(picker, entry.block_id, at(max(entry.hour - 3, 0) + rng.below(7)))
+      mistake =
+        crew.check_in(picker, entry.block_id, on_the_hour(max(entry.hour - 3, 0) + rng.below(7)))
       if mistake.status() == 201 {
         id = mistake.int_at("items.0.id")
         corrected = crew.correct(id, "started_at", right_time)
@@ -252,7 +250,7 @@ test "a check-in whose time is corrected at once is as if it had that time" (see
 data Model { stints: List<Stint> = [], ended_by: Map<Int, Int> = Map() }
 
 fn Model.apply(edit self, entry: Entry, reply: Reply) {
-  when = moment(entry.hour)
+  when = moment(on_the_hour(entry.hour))
   match entry.kind {
     :check_in | :past_stint => for added in json.decode<Stints>(reply.body).items {
       for edit stint in @stints {
@@ -324,7 +322,7 @@ test "a whole crew's check-out lists everyone who's still paid in that crew afte
     reply = entry.send()
     if entry.kind is not :check_out or reply.status() != 200 { return }
 
-    when = moment(entry.hour)
+    when = moment(on_the_hour(entry.hour))
     still_there = day.stints().filter(stint => {
       has_left = stint.ended_at is some(end) and end <= when
       stint.crew_id == entry.crew.id and stint.started_at < when and not has_left

@@ -4,7 +4,8 @@ import server/access_test { Customer }
 import server/request_search
 import server/scenarios { TestClient }
 import server/test_db
-import ./scenes { at, february, manager, with_server }
+import ./scenes { february, manager, with_server }
+import ./times { at }
 
 with scenarios
 with Keys, KeyChecks = scenes.server_keys()

@@ -5,7 +5,8 @@ import server/test_db
 import server/two_worlds
 import ./database
 import ./main
-import ./scenes { at, february, manager, with_vineyard }
+import ./scenes { february, manager, with_vineyard }
+import ./times { at }
 
 with scenarios
 with Keys, KeyChecks = scenes.server_keys()

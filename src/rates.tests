@@ -1,6 +1,7 @@
 import keys
 import server/scenarios
 import ./scenes { hire, manager, with_server }
+import ./times { at }
 
 with scenarios
 with Keys, KeyChecks = scenes.server_keys()
@@ -86,8 +87,8 @@ test "a rate is accepted just when its spelling would change a block's pay" {
     for id in [v.north, v.south] { _ = manager().delete("/blocks/{id}") }
     block = scenes.add_block("Hill", grape: of_block, slope: "steep")
     scenes.set_rate("2027-02-01", 24_000, grape: of_block, slope: "steep")
-    _ = v.red.check_in([v.ana], block, scenes.at("08:00"))
-    _ = v.red.fill(block, scenes.at("09:00"))
+    _ = v.red.check_in([v.ana], block, at("08:00"))
+    _ = v.red.fill(block, at("09:00"))
 
     raise =
       `{"grape":"?","slope":"steep","from_day":"2027-02-22","per_bin":30000,"bonus":0}`.replace(

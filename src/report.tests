@@ -1,6 +1,7 @@
 import keys
 import server/scenarios
-import ./scenes { at, february, manager, with_vineyard }
+import ./scenes { february, manager, with_vineyard }
+import ./times { at }
 
 with scenarios
 with Keys, KeyChecks = scenes.server_keys()

@@ -8,6 +8,7 @@ import server/scenarios { Reply, TestClient, as_user }
 import server/test_db
 import ./database
 import ./main
+import ./times { at }
 
 const admin_token: Str = "the admin's token for tests"
 
@@ -80,9 +81,6 @@ pub fn add_crew(name: Str) -> Crew {
   body = json.object().put("name", name).put("foreman_id", foreman.id).finish()
   Crew { id: manager().post("/crews", body).int_at("id"), foreman: foreman.client }
 }
-
-// Returns a time in Chile on a day of February 2027. A scene begins on the morning of 1 March.
-pub fn at(clock: Str, day: Int = 22) -> Text { "2027-02-{day.zero_pad(2)}T{clock}:00-03:00" }
 
 pub fn Crew.check_in(self, pickers: [Person], block_id: Int, from: Str, to: Str? = none) -> Reply {
   var body = json.object()

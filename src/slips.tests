@@ -1,10 +1,10 @@
-fn march(day: Int) -> Date { Date.of(2026, 3, day) else panic("March has that day") }
+import ./times { date, march }
 
 // The minimum is 3,000 an hour.
 fn worked(day: Int, seconds: Size, bin_pay: Size) -> WorkedDay {
   total = max(bin_pay, (seconds * 5 + 5) / 6)
   pay = DayPay {
-    day: march(day),
+    day: date(march(day)),
     seconds_worked: seconds,
     bin_pay,
     bonus: 0,
@@ -35,7 +35,7 @@ test "adjustments are oldest first, and leave out a day whose pay is the same" {
   second = slip_for([worked(1, 3600, 4000), worked(3, 3600, 2000), worked(4, 3600, 0)], [], [first])
     else panic("her pay has changed")
   expect second.adjustments.value.map(made => (made.day, made.amount))
-    == [(march(1), 4000), (march(2), -5000), (march(4), 3000)]
+    == [(date(march(1)), 4000), (date(march(2)), -5000), (date(march(4)), 3000)]
   expect second.paid == 2000
 }
 
@@ -82,15 +82,15 @@ type Step =
   | close(is_cash: Bool)
 
 test "over any run of corrections and closings, each peso is paid once" (steps: List<Step>) {
-  var log = List<WorkedDay>(), slips = List<Slip>(), through = march(1)
+  var log = List<WorkedDay>(), slips = List<Slip>(), through = date(march(1))
   for step in steps {
     match step {
       :log(day, seconds, bin_pay) => {
-        log.retain(each => each.pay.day != march(day))
+        log.retain(each => each.pay.day != date(march(day)))
         log.push(worked(day, seconds, bin_pay))
         log.sort_by(each => each.pay.day)
       }
-      :remove(day) => log.retain(each => each.pay.day != march(day))
+      :remove(day) => log.retain(each => each.pay.day != date(march(day)))
       :close(is_cash) => {
         before = log.filter(each => each.pay.day < through)
         during = log.filter(each => each.pay.day == through)

@@ -7,6 +7,7 @@ import server/db
 import server/scenarios { Reply }
 import server/test_db
 import ./scenes { Crew, Person, manager, with_vineyard }
+import ./times { at }
 
 with scenarios
 with Keys, KeyChecks = scenes.server_keys()
@@ -144,7 +145,7 @@ test "an entry with no time is logged as of when it was sent, however long it wa
 test "a payroll is closed while foremen log bins and the manager adds accounts or makes tokens" {
   is_enrolling = each(true, false)
   with_vineyard(v => {
-    _ = v.red.check_in([v.ana], v.north, scenes.at("08:00", 20), scenes.at("12:00", 20))
+    _ = v.red.check_in([v.ana], v.north, at("08:00", 20), at("12:00", 20))
     _ = v.red.check_in([v.beto], v.north, an_hour_ago)
     seen = manager().get("/payroll-preview?through=2027-02-20")
 
@@ -174,7 +175,7 @@ test "no write makes a closing start again, or fails for having waited" {
   set_time_limit(120s)
   length = each(5s, 110s)
   scenes.with_morning(v => {
-    _ = v.red.check_in([v.ana], v.north, scenes.at("08:00", 20), scenes.at("12:00", 20))
+    _ = v.red.check_in([v.ana], v.north, at("08:00", 20), at("12:00", 20))
     _ = v.red.check_in([v.beto], v.north, an_hour_ago)
     red = Crew { id: v.red.id, foreman: v.red.foreman.with_timeout(3m) }
     writes = scenes.every_write(manager().with_timeout(3m))
