@@ -42,11 +42,8 @@ test "when two foremen check a picker in at once, only one gets them" {
 test "a check-out names some of the crew, who have to be checked in" {
   with_vineyard(v => {
     _ = v.red.check_in([v.ana, v.beto], v.north, at("08:00"))
-    for (ids, status) in [([v.ana.id, v.caro.id], 409), ([v.ana.id, v.ana.id], 200)] {
-      body = json.object().put("picker_ids", ids).put("ended_at", at("12:00")).finish()
-      expect v.red.foreman.post("/crews/{v.red.id}/check-outs", body).status() == status
-    }
-
+    expect v.red.check_out(at("12:00"), only: [v.ana, v.caro]).status() == 409
+    expect v.red.check_out(at("12:00"), only: [v.ana, v.ana]).status() == 200
     expect v.red.check_out(at("07:00")).text_at("code") == "not_checked_in"
     expect v.red.check_out(at("17:00")).int_at("items.0.picker_id") == v.beto.id
   })
@@ -57,8 +54,7 @@ test "a check-out that comes after its stint has ended says to correct the stint
     _ = v.red.check_in([v.ana], v.north, at("08:00"))
     _ = v.blue.check_in([v.ana], v.south, at("14:00"))
     advice = "To change an end that's already logged, correct the stint."
-    body = json.object().put("picker_ids", [v.ana.id]).put("ended_at", at("12:00")).finish()
-    expect v.red.foreman.post("/crews/{v.red.id}/check-outs", body).text_at("error")
+    expect v.red.check_out(at("12:00"), only: [v.ana]).text_at("error")
       == "picker {v.ana.id} has no open stint here at that time. {advice}"
     expect v.red.check_out(at("12:00")).text_at("error")
       == "nobody has an open stint here at that time. {advice}"
@@ -119,11 +115,10 @@ test "a foreman removes only their own stints, and undoes a check-out with a nul
   with_vineyard(v => {
     first = v.red.check_in([v.ana], v.north, at("08:00")).int_at("items.0.id")
     mistake = v.blue.check_in([v.ana], v.north, at("12:00")).int_at("items.0.id")
-    expect v.red.foreman.delete("/crews/{v.red.id}/stints/{mistake}").status() == 404
-    expect v.blue.foreman.delete("/crews/{v.blue.id}/stints/{mistake}").status() == 204
+    expect v.red.remove_stint(mistake).status() == 404
+    expect v.blue.remove_stint(mistake).status() == 204
     expect v.red.check_out(at("13:00")).status() == 200
-    expect v.red.foreman.patch("/crews/{v.red.id}/stints/{first}", `{"ended_at":null}`).status()
-      == 200
+    expect v.red.reopen(first).status() == 200
     expect v.red.stints().json_at("items.0.ended_at") == "null"
   })
 }
@@ -158,8 +153,7 @@ test "the manager, or a foreman of both crews, can move a picker away from a bin
   with_morning(v => {
     _ = v.red.fill(v.north, at("11:00"))
     if not is_manager {
-      id = v.red.foreman.get("/crews").int_at("items.0.foreman_id")
-      _ = manager().put("/crews/{v.blue.id}/foreman", json.object().put("foreman_id", id).finish())
+      _ = v.blue.hand_to(v.red.foreman.get("/crews").int_at("items.0.foreman_id"))
     }
 
     blue = scenes.Crew {
@@ -313,10 +307,10 @@ test "correcting a move to an earlier time is refused as a move at that time wou
     expect v.blue.correct(moved, "started_at", at("11:00")).status() == 200
     expect anas_end(v) == 11 and v.ana.pay().int_at("days.0.bin_pay") == 24_000
 
-    by_manager = scenes.Crew { id: v.blue.id, foreman: manager() }
-    expect by_manager.correct(moved, "started_at", at("10:00")).status() == 200
+    expect v.blue.by_manager().correct(moved, "started_at", at("10:00")).status() == 200
     expect [v.ana, v.beto].map(picker => picker.pay().int_at("days.0.bin_pay")) == [12_000, 36_000]
-    expect by_manager.correct(moved, "started_at", at("08:00")).text_at("code") == "overlap"
+    expect v.blue.by_manager().correct(moved, "started_at", at("08:00")).text_at("code")
+      == "overlap"
 
     // She's no longer on the bin of 11:00, so this takes nothing from her.
     expect v.blue.correct(moved, "started_at", at("09:00")).status() == 200
@@ -334,8 +328,7 @@ test "a move can't be corrected so as to leave a bin with nobody" {
     // If it's another foreman's bin, that refusal comes first.
     back = move_ana(v, v.red, "11:00")
     expect v.red.correct(back, "started_at", at("09:30")).text_at("code") == "takes_bins"
-    by_manager = scenes.Crew { id: v.red.id, foreman: manager() }
-    expect by_manager.correct(back, "started_at", at("09:30")).contains("no picker present")
+    expect v.red.by_manager().correct(back, "started_at", at("09:30")).contains("no picker present")
   })
 }
 
@@ -403,8 +396,7 @@ test "a whole crew's check-out lists whoever is logged as staying later" {
 test "a check-out of some pickers lists nobody as staying later" {
   with_morning(v => {
     _ = move_ana(v, v.blue, "14:00")
-    body = json.object().put("picker_ids", [v.beto.id]).put("ended_at", at("12:00")).finish()
-    expect v.red.foreman.post("/crews/{v.red.id}/check-outs", body).json_at("stayed_later") == "[]"
+    expect v.red.check_out(at("12:00"), only: [v.beto]).json_at("stayed_later") == "[]"
   })
 }
 

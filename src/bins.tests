@@ -14,8 +14,8 @@ test "a foreman logs, checks and removes their own crew's bins" {
     expect v.red.bins().text_at("items.0.quality") == "unchecked"
     expect v.blue.grade(id, "failed").status() == 404
     expect v.red.grade(id, "passed").text_at("quality") == "passed"
-    expect v.blue.foreman.delete("/crews/{v.blue.id}/bins/{id}").status() == 404
-    expect v.red.foreman.delete("/crews/{v.red.id}/bins/{id}").status() == 204
+    expect v.blue.remove_bin(id).status() == 404
+    expect v.red.remove_bin(id).status() == 204
     expect v.red.bins().int_at("items.size") == 0
   })
 }
@@ -52,7 +52,7 @@ test "no change of attendance takes a bin's last picker away" {
     expect v.blue.check_in([v.ana], v.north, at("09:00")).status() == 409
     expect v.red.check_in([v.ana], v.south, at("09:00")).contains("no picker present")
     expect v.red.correct(id, "started_at", at("10:00")).status() == 409
-    expect v.red.foreman.delete("/crews/{v.red.id}/stints/{id}").status() == 409
+    expect v.red.remove_stint(id).status() == 409
     expect v.red.check_out(at("10:00")).status() == 200
   })
 }
@@ -94,7 +94,7 @@ test "a crew has at most 2,000 bins in a day, over all blocks" {
     expect v.red.fill(v.north, at("11:00")).status() == 201
     reply = v.red.fill(v.north, at("11:00"))
     expect reply.status() == 409 and reply.text_at("code") == "too_many"
-    expect v.red.foreman.delete("/crews/{v.red.id}/bins/1").status() == 204
+    expect v.red.remove_bin(1).status() == 204
     expect v.red.fill(v.north, at("11:00")).status() == 201
 
     day = manager().get("/pay-sheets?day=2027-02-22")
@@ -126,7 +126,7 @@ test "a crew's day that's already over the limit can be read, corrected and cut 
   with_morning(v => {
     give_red_bins(2002)
     expect v.red.grade(1, "passed").status() == 200
-    expect v.red.foreman.delete("/crews/{v.red.id}/bins/2").status() == 204
+    expect v.red.remove_bin(2).status() == 204
     expect v.red.fill(v.north, at("11:00")).text_at("code") == "too_many"
     expect v.ana.pay().int_at("days.0.bin_pay") == 2001 * 12_000
   })

@@ -1,7 +1,7 @@
 import keys
 import tasks
 import server/scenarios { Reply }
-import ./scenes { Crew, Person, Vineyard, manager }
+import ./scenes { Vineyard, manager }
 import ./times { in_march, march }
 
 with scenarios
@@ -30,29 +30,24 @@ fn with_march(ordinary_days: [Int], scene: fn(Vineyard)) {
   })
 }
 
-fn look(through: Int) -> Reply { manager().get("/payroll-preview?through={march(through)}") }
+// In these two, `cash` is sent as it's written, so that it can be malformed.
+fn look(through: Int, cash: Str? = none) -> Reply {
+  var path = "/payroll-preview?through={march(through)}"
+  if cash is some(value) { path.add("&cash={value}") }
+  manager().get(path)
+}
 
-fn pay(through: Int, expected_total: Int? = none) -> Reply {
+fn pay(through: Int, expected_total: Int? = none, cash: Str? = none) -> Reply {
   var body = json.object().put("through", march(through))
   if expected_total is some(total) { body = body.put("expected_total", total) }
+  if cash is some(value) { body = body.raw("cash", value) }
   manager().post("/payrolls", body.finish())
-}
-
-// `cash` is sent as it's written.
-fn look_with_cash(through: Int, cash: Str = "true") -> Reply {
-  manager().get("/payroll-preview?through={march(through)}&cash={cash}")
-}
-
-fn pay_with_cash(through: Int, cash: Str = "true") -> Reply {
-  manager().post("/payrolls", `{"through":"` + march(through) + `","cash":` + cash + `}`)
 }
 
 fn conflict(reply: Reply) -> Text {
   expect reply.status() == 409
   reply.text_at("code")
 }
-
-fn by_manager(crew: Crew) -> Crew { Crew { id: crew.id, foreman: manager() } }
 
 // Returns this field of each slip.
 fn each_slips(reply: Reply, field: Str) -> List<Int> {
@@ -94,8 +89,8 @@ test "an open stint is previewed until midnight, and prevents closing even from 
     _ = v.red.check_out(in_march("12:00", 16))
     expect pay(22).int_at("total") == 48_000
 
-    _ = by_manager(v.red).check_out(in_march("12:00", 23))
-    expect manager().patch("/crews/1/stints/2", `{"ended_at":null}`).status() == 200
+    _ = v.red.by_manager().check_out(in_march("12:00", 23))
+    expect v.red.by_manager().reopen(2).status() == 200
     expect [22, 29].map(day => conflict(pay(day))) == ["already_closed", "open_stints"]
   })
 }
@@ -156,7 +151,7 @@ test "payrolls are listed in pages, oldest first and without slips" {
 test "an overpayment is taken back over several slips, and never from their minimums" {
   with_march([16, 17, 23, 31], v => {
     first = pay(22)
-    expect by_manager(v.red).remove_stint(1).status() == 204
+    expect v.red.by_manager().remove_stint(1).status() == 204
 
     second = pay(29)
     expect each_slips(second, "adjustments.0.amount") == [-24_000, 24_000]
@@ -203,8 +198,8 @@ test "adjustments that cancel out still make a slip" {
     stint = v.red.check_in([v.caro], v.north, in_march("08:00", 17), in_march("12:00", 17))
       .int_at("items.0.id")
     _ = pay(22)
-    _ = by_manager(v.red).remove_stint(stint)
-    _ = by_manager(v.red).check_in([v.caro], v.north, in_march("08:00", 18), in_march("12:00", 18))
+    _ = v.red.by_manager().remove_stint(stint)
+    _ = v.red.by_manager().check_in([v.caro], v.north, in_march("08:00", 18), in_march("12:00", 18))
 
     next = pay(29)
     expect each_slips(next, "picker_id") == [v.caro.id]
@@ -266,7 +261,7 @@ test "a foreman can read a closed day's log, but not change it" {
     for reply in [
       v.red.fill(v.north, in_march("10:00", 16)),
       v.red.grade(1, "passed"),
-      v.red.foreman.delete("/crews/{v.red.id}/bins/1"),
+      v.red.remove_bin(1),
       v.red.correct(1, "ended_at", in_march("13:00", 16)),
       v.red.remove_stint(1),
       v.red.check_in([v.ana], v.north, in_march("08:00", 18)),
@@ -291,7 +286,7 @@ test "a foreman can read a closed day's log, but not change it" {
 test "the manager's late bin changes the sheets and the next payroll, but not the closed one" {
   with_march([16, 23], v => {
     closed = pay(22)
-    expect by_manager(v.red).fill(v.north, in_march("10:00", 16)).status() == 201
+    expect v.red.by_manager().fill(v.north, in_march("10:00", 16)).status() == 201
     day = manager().get("/pay-sheets?day={march(16)}")
     expect [0, 1].all(i => day.int_at("sheets.{i}.total") == 36_000)
     expect manager().get("/payrolls/1").body == closed.body
@@ -343,7 +338,7 @@ test "when entries race closings through different days, each peso is paid once"
         () => pay(20),
         () => pay(22),
         () => v.red.fill(v.north, in_march("10:00", 16)),
-        () => by_manager(v.blue)
+        () => v.blue.by_manager()
           .check_in([v.caro], v.south, in_march("08:00", 17), in_march("09:00", 17)),
       ),
     )
@@ -374,14 +369,13 @@ fn expect_both_slips(reply: Reply, owed_before: Int, paid: Int, owed_after: Int)
 
 test "a cash payroll pays what its preview showed, and rounds nothing but what's paid" {
   with_odd_pesos([16], v => {
-    seen = look_with_cash(22)
-    expect [look(22), look_with_cash(22, "false"), seen].map(reply => reply.int_at("total"))
+    seen = look(22, cash: "true")
+    expect [look(22), look(22, cash: "false"), seen].map(reply => reply.int_at("total"))
       == [48_014, 48_014, 48_000]
 
-    closing = `{"through":"2026-03-22","cash":true,"expected_total":48014}`
-    expect conflict(manager().post("/payrolls", closing)) == "total_changed"
+    expect conflict(pay(22, 48_014, cash: "true")) == "total_changed"
 
-    closed = manager().post("/payrolls", closing.replace("48014", "48000"))
+    closed = pay(22, 48_000, cash: "true")
     expect closed.status() == 201 and closed.json_at("slips") == seen.json_at("slips")
     expect each_slips(closed, "earned") == [24_007, 24_007]
     expect_both_slips(closed, owed_before: 0, paid: 24_000, owed_after: -7)
@@ -399,19 +393,19 @@ test "a cash payroll pays what its preview showed, and rounds nothing but what's
 
 test "odd pesos are carried from slip to slip, until a payroll without cash pays them" {
   with_odd_pesos([16, 23, 30], _ => {
-    expect_both_slips(pay_with_cash(22), owed_before: 0, paid: 24_000, owed_after: -7)
-    expect_both_slips(pay_with_cash(29), owed_before: -7, paid: 24_010, owed_after: -4)
+    expect_both_slips(pay(22, cash: "true"), owed_before: 0, paid: 24_000, owed_after: -7)
+    expect_both_slips(pay(29, cash: "true"), owed_before: -7, paid: 24_010, owed_after: -4)
     expect_both_slips(pay(30), owed_before: -4, paid: 24_011, owed_after: 0)
   })
 }
 
 test "small change gets no envelope, and stays outstanding" {
   with_odd_pesos([16], _ => {
-    _ = pay_with_cash(22)
-    empty = pay_with_cash(23)
+    _ = pay(22, cash: "true")
+    empty = pay(23, cash: "true")
     expect (empty.json_at("slips"), empty.int_at("total")) == ("[]", 0)
 
-    exact = pay_with_cash(24, "false")
+    exact = pay(24, cash: "false")
     expect each_slips(exact, "days.size") == [0, 0]
     expect_both_slips(exact, owed_before: -7, paid: 7, owed_after: 0)
     expect pay(25).json_at("slips") == "[]"
@@ -420,9 +414,9 @@ test "small change gets no envelope, and stays outstanding" {
 
 test "an adjustment and odd pesos add up to a coin" {
   with_odd_pesos([16], _ => {
-    _ = pay_with_cash(22)
+    _ = pay(22, cash: "true")
     scenes.set_rate(march(1), 24_012)
-    next = pay_with_cash(23)
+    next = pay(23, cash: "true")
     expect_both_slips(next, owed_before: -7, paid: 10, owed_after: -2)
     for i in 0..2 {
       expect next.json_at("slips.{i}.adjustments") == `[{"day":"2026-03-16","amount":5}]`
@@ -432,12 +426,12 @@ test "an adjustment and odd pesos add up to a coin" {
 
 test "a debt of a whole coin stays on cash payrolls" {
   with_odd_pesos([16], _ => {
-    _ = pay_with_cash(22)
+    _ = pay(22, cash: "true")
     scenes.set_rate(march(1), 23_990)
-    next = pay_with_cash(23)
+    next = pay(23, cash: "true")
     expect each_slips(next, "adjustments.0.amount") == [-17, -17]
     expect_both_slips(next, owed_before: -7, paid: 0, owed_after: 10)
-    expect_both_slips(pay_with_cash(24), owed_before: 10, paid: 0, owed_after: 10)
+    expect_both_slips(pay(24, cash: "true"), owed_before: 10, paid: 0, owed_after: 10)
   })
 }
 
@@ -449,10 +443,10 @@ test "cash is rounded up to keep the minimum, and a later slip takes the advance
       in_march("08:00", 16),
       "{march(16)}T12:00:04-03:00",
     )
-    first = pay_with_cash(22)
+    first = pay(22, cash: "true")
     expect each_slips(first, "guaranteed") == [12_004, 12_004]
     expect_both_slips(first, owed_before: 0, paid: 12_010, owed_after: 6)
-    expect pay_with_cash(29).json_at("slips") == "[]"
+    expect pay(29, cash: "true").json_at("slips") == "[]"
     expect_both_slips(pay(30), owed_before: 6, paid: 24_001, owed_after: 0)
   })
 }
@@ -460,17 +454,17 @@ test "cash is rounded up to keep the minimum, and a later slip takes the advance
 test "cash has to be true or false, or null in a body" {
   with_odd_pesos([16], _ => {
     for cash in [`"yes"`, `"true"`, `""`, "1", "0", "[]"] {
-      reply = pay_with_cash(22, cash)
+      reply = pay(22, cash: cash)
       expect reply.status() == 400 and reply.text_at("field") == "cash"
     }
 
     for cash in ["maybe", "null", "", "1", "0", "on", "yes", "TRUE", "true&cash=false"] {
-      reply = look_with_cash(22, cash)
+      reply = look(22, cash: cash)
       expect reply.status() == 400 and reply.text_at("field") == "cash"
     }
 
     expect manager().get("/payrolls").json_at("items") == "[]"
-    expect_both_slips(pay_with_cash(22, "null"), owed_before: 0, paid: 24_007, owed_after: 0)
+    expect_both_slips(pay(22, cash: "null"), owed_before: 0, paid: 24_007, owed_after: 0)
   })
 }
 
@@ -488,6 +482,6 @@ test "a closing or a check-out with its options in the address is refused" {
     }
 
     expect manager().get("/payrolls").json_at("items") == "[]"
-    expect each_slips(pay_with_cash(16), "paid") == [12_010, 12_010]
+    expect each_slips(pay(16, cash: "true"), "paid") == [12_010, 12_010]
   })
 }

@@ -13,7 +13,7 @@ test "a foreman sees only their own crews, until the manager hands one over" {
 
     to_tito = json.object().put("foreman_id", tito.id).finish()
     expect tito.client.put("/crews/{red.id}/foreman", to_tito).status() == 403
-    expect manager().put("/crews/{red.id}/foreman", to_tito).status() == 204
+    expect red.hand_to(tito.id).status() == 204
     expect red.foreman.get("/crews").int_at("items.size") == 0
     expect tito.client.get("/crews").int_at("items.size") == 1
   })

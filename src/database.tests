@@ -164,7 +164,7 @@ test "an end that was saved before moves were recorded stays when the next stint
       (2, 1, 1, '2027-02-22', '2027-02-22 10:00-03', null)
     """
   test_db.run(main.main, Migrations.steps[..20], inserts: [old_log], () => {
-    (red, ana) = (scenes.Crew { id: 1, foreman: scenes.manager() }, scenes.sign_in("Ana", 2))
+    (red, ana) = (scenes.crew_by_manager(1), scenes.sign_in("Ana", 2))
 
     // An old stint that a new move ends does open again.
     _ = red.remove_stint(red.check_in([ana], 1, at("11:00")).int_at("items.0.id"))

@@ -55,7 +55,7 @@ fn Entry.send(self) -> Reply {
     :bin => @crew.fill(@block_id, on_the_hour(@hour + 1))
     :correct_start => @crew.correct(@stint_id, "started_at", on_the_hour(@hour))
     :correct_end => @crew.correct(@stint_id, "ended_at", on_the_hour(@hour))
-    :reopen => @crew.foreman.patch("/crews/{@crew.id}/stints/{@stint_id}", `{"ended_at":null}`)
+    :reopen => @crew.reopen(@stint_id)
     :remove => @crew.remove_stint(@stint_id)
   }
 }
@@ -139,7 +139,7 @@ test "no foreman's check-in costs anyone a share of another crew's bin" (seed: S
     expect day.shares_outside(crew) == before
 
     // Nor is one refused for that needlessly, as the manager shows by making the same move.
-    by_manager = Entry { ..copy entry, crew: Crew { id: crew.id, foreman: manager() } }
+    by_manager = Entry { ..copy entry, crew: crew.by_manager() }
     if reply.contains("takes_bins") and by_manager.send().status() == 201 {
       expect not day.shares_outside(crew).has_all(before)
     }
@@ -151,7 +151,7 @@ fn Day.send_correction(self, entry: Entry) {
   reply = entry.send()
   expect @shares_outside(entry.crew).has_all(before)
 
-  by_manager = Entry { ..copy entry, crew: Crew { id: entry.crew.id, foreman: manager() } }
+  by_manager = Entry { ..copy entry, crew: entry.crew.by_manager() }
   if reply.contains("takes_bins") and by_manager.send().status() == 200 {
     expect not @shares_outside(entry.crew).has_all(before)
   }

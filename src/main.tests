@@ -37,10 +37,9 @@ fn set_up_crew(name: Str) -> Customer {
   _ = crew.check_in([picker, partner], block, at("08:00"))
   _ = crew.fill(block, at("09:00"))
   _ = crew.grade(crew.fill(block, at("10:00")).int_at("id"), "passed")
-  leaving = json.object().put("picker_ids", [picker.id, partner.id]).put("ended_at", at("12:00"))
-  _ = crew.foreman.post("/crews/{crew.id}/check-outs", leaving.finish())
+  _ = crew.check_out(at("12:00"), only: [picker, partner])
   mistake = crew.check_in([picker], block, at("13:00")).int_at("items.0.id")
-  _ = crew.foreman.delete("/crews/{crew.id}/stints/{mistake}")
+  _ = crew.remove_stint(mistake)
 
   _ = picker.pay()
   for list in ["rates", "minimums"] { read_two_pages(picker.client, "/{list}?limit=1") }
@@ -104,8 +103,8 @@ fn set_up_with_manager(name: Str) -> Customer {
   // It goes on until each route has saved something, which is slow for these without an example.
   _ = manager().delete("/blocks/{scenes.add_block("{name} mistake")}")
   _ = scenes.add_block("{name} unworked")
-  relief = json.object().put("foreman_id", scenes.hire("{name} relief", "foreman").id)
-  _ = manager().put("/crews/{scenes.add_crew("{name} spare").id}/foreman", relief.finish())
+  relief = scenes.hire("{name} relief", "foreman")
+  _ = scenes.add_crew("{name} spare").hand_to(relief.id)
 
   Customer { people }
 }

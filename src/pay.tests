@@ -136,8 +136,7 @@ test "without a check-out, pay is provisional and counts until now, or that day'
     _ = v.red.check_out(at("21:00"))
     expect v.ana.pay().int_at("total") == 3000 and v.ana.pay().contains(`"is_provisional":false`)
 
-    body = json.object().put("picker_ids", [v.ana.id]).put("block_id", v.north).finish()
-    _ = v.red.foreman.post("/crews/{v.red.id}/check-ins", body)
+    _ = v.red.check_in([v.ana], v.north)
     wait(1h)
     today = v.ana.client.get("/my-pay?from=2027-03-01&to=2027-03-01")
     expect 3600 <= today.int_at("days.0.seconds_worked") <= 3601
@@ -206,7 +205,7 @@ test "no route tells a picker a crewmate's hours, bonus, top-up or total" {
   set_time_limit(5m)
   two_worlds.run(with_shared_morning, worlds => {
     (ana, beto) = (scenes.sign_in("Ana", 3), scenes.sign_in("Beto", 4))
-    red = scenes.Crew { id: 1, foreman: manager() }
+    red = scenes.crew_by_manager(1)
     _ = worlds.secretly_either(
       owner: beto.client,
       outsiders: [ana.client],

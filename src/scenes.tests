@@ -82,21 +82,43 @@ pub fn add_crew(name: Str) -> Crew {
   Crew { id: manager().post("/crews", body).int_at("id"), foreman: foreman.client }
 }
 
-pub fn Crew.check_in(self, pickers: [Person], block_id: Int, from: Str, to: Str? = none) -> Reply {
-  var body = json.object()
-    .put("picker_ids", pickers.map(picker => picker.id))
-    .put("block_id", block_id)
-    .put("started_at", from)
+// The crew, with the manager keeping its log.
+pub fn crew_by_manager(id: Int) -> Crew { Crew { id, foreman: manager() } }
+pub fn Crew.by_manager(self) -> Crew { crew_by_manager(@id) }
+
+pub fn Crew.hand_to(self, foreman_id: Int) -> Reply {
+  manager().put("/crews/{@id}/foreman", json.object().put("foreman_id", foreman_id).finish())
+}
+
+// In these entries, a time that's none is left out of the request.
+pub fn Crew.check_in(
+  self,
+  pickers: [Person],
+  block_id: Int,
+  from: Str? = none,
+  to: Str? = none,
+) -> Reply {
+  var body =
+    json.object().put("picker_ids", pickers.map(picker => picker.id)).put("block_id", block_id)
+  if from is some(start) { body = body.put("started_at", start) }
   if to is some(end) { body = body.put("ended_at", end) }
   @foreman.post("/crews/{@id}/check-ins", body.finish())
 }
 
-pub fn Crew.check_out(self, when: Str) -> Reply {
-  @foreman.post("/crews/{@id}/check-outs", json.object().put("ended_at", when).finish())
+// It's for the whole crew, unless `only` names some pickers.
+pub fn Crew.check_out(self, when: Str? = none, only: [Person] = []) -> Reply {
+  var body = json.object()
+  if not only.is_empty() { body = body.put("picker_ids", only.map(picker => picker.id)) }
+  if when is some(end) { body = body.put("ended_at", end) }
+  @foreman.post("/crews/{@id}/check-outs", body.finish())
 }
 
 pub fn Crew.correct(self, stint_id: Int, field: Str, when: Str) -> Reply {
   @foreman.patch("/crews/{@id}/stints/{stint_id}", json.object().put(field, when).finish())
+}
+
+pub fn Crew.reopen(self, stint_id: Int) -> Reply {
+  @foreman.patch("/crews/{@id}/stints/{stint_id}", `{"ended_at":null}`)
 }
 
 pub fn Crew.remove_stint(self, id: Int) -> Reply { @foreman.delete("/crews/{@id}/stints/{id}") }
@@ -105,14 +127,17 @@ pub fn Crew.stints(self, day: Int = 22) -> Reply {
   @foreman.get("/crews/{@id}/stints?day=2027-02-{day.zero_pad(2)}&limit=500")
 }
 
-pub fn Crew.fill(self, block_id: Int, when: Str, kilos: Int = 400) -> Reply {
-  body = json.object().put("block_id", block_id).put("filled_at", when).put("kilos", kilos)
+pub fn Crew.fill(self, block_id: Int, when: Str? = none, kilos: Int = 400) -> Reply {
+  var body = json.object().put("block_id", block_id).put("kilos", kilos)
+  if when is some(filled_at) { body = body.put("filled_at", filled_at) }
   @foreman.post("/crews/{@id}/bins", body.finish())
 }
 
 pub fn Crew.grade(self, bin_id: Int, quality: Str) -> Reply {
   @foreman.put("/crews/{@id}/bins/{bin_id}/quality", json.object().put("quality", quality).finish())
 }
+
+pub fn Crew.remove_bin(self, id: Int) -> Reply { @foreman.delete("/crews/{@id}/bins/{id}") }
 
 pub fn Crew.bins(self) -> Reply { @foreman.get("/crews/{@id}/bins?day=2027-02-22") }
 

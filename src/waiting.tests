@@ -41,22 +41,6 @@ fn after<R: Owned>(delay: Duration, send: concurrent fn() -> R) -> R {
   send()
 }
 
-// These three give no time.
-fn check_in(crew: Crew, picker: Person, block_id: Int) -> Reply {
-  body = json.object().put("picker_ids", [picker.id]).put("block_id", block_id)
-  crew.foreman.post("/crews/{crew.id}/check-ins", body.finish())
-}
-
-fn check_out(crew: Crew, picker: Person) -> Reply {
-  body = json.object().put("picker_ids", [picker.id])
-  crew.foreman.post("/crews/{crew.id}/check-outs", body.finish())
-}
-
-fn fill(crew: Crew, block_id: Int) -> Reply {
-  body = json.object().put("block_id", block_id).put("kilos", 400)
-  crew.foreman.post("/crews/{crew.id}/bins", body.finish())
-}
-
 const an_hour_ago: Str = "2027-03-01T08:00:00Z"
 
 fn bin_pay_today(picker: Person) -> Int {
@@ -78,8 +62,8 @@ test "a picker who's checked in during a closing shares the bin that's sent afte
     _ = during_closing(
       5s,
       () => tasks.all(
-        () => expect_logged_as_sent("items.0.started_at", () => check_in(v.red, v.ana, v.north)),
-        () => after(2s, () => expect_logged_as_sent("filled_at", () => fill(v.red, v.north))),
+        () => expect_logged_as_sent("items.0.started_at", () => v.red.check_in([v.ana], v.north)),
+        () => after(2s, () => expect_logged_as_sent("filled_at", () => v.red.fill(v.north))),
       ),
     )
     expect [v.ana, v.beto].map(bin_pay_today) == [12_000, 12_000]
@@ -100,8 +84,8 @@ test "a picker who's checked out during a closing shares the bin that was sent b
       () => tasks.map_index(
         crew_count,
         i => tasks.all(
-          () => fill(crews[i], v.north),
-          () => after(2s, () => check_out(crews[i], pairs[i][0])),
+          () => crews[i].fill(v.north),
+          () => after(2s, () => crews[i].check_out(only: [pairs[i][0]])),
         ),
       ),
     )
@@ -132,10 +116,10 @@ test "an entry with no time is logged as of when it was sent, however long it wa
       match kind {
         0 => expect_logged_as_sent(
           "items.0.started_at",
-          () => check_in(v.blue, pickers[i], v.south),
+          () => v.blue.check_in([pickers[i]], v.south),
         )
-        1 => expect_logged_as_sent("items.0.ended_at", () => check_out(v.red, pickers[i]))
-        2 => expect_logged_as_sent("filled_at", () => fill(v.red, v.south))
+        1 => expect_logged_as_sent("items.0.ended_at", () => v.red.check_out(only: [pickers[i]]))
+        2 => expect_logged_as_sent("filled_at", () => v.red.fill(v.south))
         else => expect pickers[i].pay().status() == 200
       }
     }))
@@ -156,7 +140,7 @@ test "a payroll is closed while foremen log bins and the manager adds accounts o
         i => after(
           1s * i,
           () => tasks.all(
-            () => fill(v.red, v.north),
+            () => v.red.fill(v.north),
             () => if is_enrolling {
               manager().post("/accounts", `{"name":"Dani","role":"picker"}`)
             } else {
@@ -184,7 +168,7 @@ test "no write makes a closing start again, or fails for having waited" {
     (_, reply) = during_closing(
       length,
       () => tasks.all(
-        () => expect_logged_as_sent("filled_at", () => fill(red, v.north)),
+        () => expect_logged_as_sent("filled_at", () => red.fill(v.north)),
         () => after(1s, () => write.send()),
       ),
     )
