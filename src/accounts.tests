@@ -37,6 +37,16 @@ test "only a manager hands out tokens, and one that's replaced or revoked stops 
   })
 }
 
+test "asking for a token again makes a new one, even under the same key" {
+  with_server(() => {
+    (ana, asker) = (hire("Ana"), manager().with_header("idempotency-key", "k"))
+    tokens = List.filled_by(2, _ => asker.post("/accounts/{ana.id}/token", "").text_at("token"))
+    expect tokens[0] != tokens[1]
+    expect tokens.map(token => scenes.with_token("Ana", token).get("/my-payslips").status())
+      == [401, 200]
+  })
+}
+
 test "the admin's token can't be replaced or revoked, since it's a setting" {
   with_server(() => {
     ines = hire("Inés", "manager")

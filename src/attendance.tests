@@ -1,8 +1,8 @@
 import keys
 import tasks
 import server/scenarios
-import ./scenes { Person, Vineyard, manager, with_morning, with_vineyard }
-import ./times { at, moment, on_the_hour }
+import ./scenes { Person, Vineyard, manager, march_sheets, with_morning, with_vineyard }
+import ./times { at, in_march, moment, on_the_hour }
 
 with scenarios
 with Keys, KeyChecks = scenes.server_keys()
@@ -220,6 +220,20 @@ test "a stint that opens again after its crew's check-out makes their pay provis
   })
 }
 
+test "a mistaken move keeps a picker off the bins that are logged after it, until it's removed" {
+  scenes.with_march_morning(v => {
+    mistake = v.blue.check_in([v.ana], v.north, in_march("08:01")).int_at("items.0.id")
+    _ = v.blue.check_out(in_march("08:02"))
+    for clock in ["09:00", "11:00"] { _ = v.red.fill(v.north, in_march(clock)) }
+    _ = v.red.check_out(in_march("12:00"))
+    expect march_sheets<Int>("total") == [100, 48_000]
+
+    _ = v.blue.remove_stint(mistake)
+    _ = v.red.check_out(in_march("12:00"))
+    expect march_sheets<Int>("total") == [24_000, 24_000]
+  })
+}
+
 test "an end that was corrected stays when the move is removed" {
   with_morning(v => {
     mistake = move_ana(v, v.blue, "10:00")
@@ -350,6 +364,18 @@ test "a stint follows the move that has come to end it, and never runs over anot
 
     _ = v.blue.remove_stint(first)
     expect v.blue.correct(second, "started_at", at("12:00")).status() == 200 and anas_end(v) == 12
+  })
+}
+
+test "correcting a move can stretch the stint that it ended past its crew's check-out" {
+  scenes.with_march_morning(v => {
+    moved = v.blue.check_in([v.ana], v.north, in_march("10:00")).int_at("items.0.id")
+    _ = v.red.check_out(in_march("12:00"))
+    expect v.blue.correct(moved, "started_at", in_march("16:00")).status() == 200
+    _ = v.blue.check_out(in_march("18:00"))
+    expect march_sheets<Int>("seconds_worked") == [10 * 3600, 4 * 3600]
+    expect march_sheets<Int>("total") == [30_000, 12_000]
+    expect march_sheets<Bool>("is_provisional") == [false, false]
   })
 }
 

@@ -2,7 +2,7 @@ import keys
 import tasks
 import server/scenarios
 import ./scenes { manager, with_morning, with_vineyard }
-import ./times { at }
+import ./times { at, in_march, march }
 
 with scenarios
 with Keys, KeyChecks = scenes.server_keys()
@@ -29,6 +29,25 @@ test "a bin needs a weight and a rate" {
     scenes.set_rate("2027-02-22", 14_000, slope: "steep")
     expect v.red.fill(hill, at("09:00"), kilos: 0).text_at("field") == "kilos"
     expect v.red.fill(hill, at("09:00")).status() == 201
+  })
+}
+
+test "a bin weighs up to 10,000 kilos, in tenths, and pays its rate whatever it weighs" {
+  scenes.with_march_morning(v => {
+    for kilos in [0.1, 10_000] {
+      expect v.red.fill(v.north, in_march("09:00"), kilos).status() == 201
+    }
+
+    for kilos in [10_000.1, 412.55] {
+      reply = v.red.fill(v.north, in_march("09:00"), kilos)
+      expect (reply.status(), reply.text_at("field")) == (400, "kilos")
+    }
+
+    _ = v.red.check_out(in_march("12:00"))
+    expect scenes.march_sheets<Int>("bin_pay") == [24_000, 24_000]
+    report = manager().get("/block-costs?from={march(16)}&to={march(16)}")
+    expect report.json_at("blocks.0.kilos") == "10000.1"
+    expect report.json_at("blocks.0.cost_per_kilo") == "4.80"
   })
 }
 
@@ -72,7 +91,7 @@ test "when a bin is logged just as its only picker is moved, one of the two is r
 test "a retry doesn't log a bin twice, even if a reply is lost" {
   with_vineyard(v => {
     _ = v.red.check_in([v.ana], v.north, at("08:00"))
-    red = scenes.Crew { id: v.red.id, foreman: v.red.foreman.with_header("idempotency-key", "k") }
+    red = v.red.with_key("k")
     _ = simulate(only: [:lost_reply], () => red.fill(v.north, at("09:00")))
     expect red.fill(v.north, at("09:00")).status() == 201
     expect v.red.bins().int_at("items.size") == 1

@@ -15,12 +15,10 @@ fn begin_day(v: Vineyard, day: Int) {
   }
 }
 
-// From 1 March 2026, a bin pays 24,000 and the minimum is 3,000. On each ordinary day, Ana and Beto
-// work until 12:00, so each earns 24,000, with 12,000 guaranteed.
+// On each ordinary day, Ana and Beto work until 12:00, so each earns 24,000, with 12,000
+// guaranteed.
 fn with_march(ordinary_days: [Int], scene: fn(Vineyard)) {
-  scenes.with_vineyard(v => {
-    scenes.set_rate(march(1), 24_000)
-    scenes.set_minimum(march(1), 3000)
+  scenes.with_march_rates(v => {
     for day in ordinary_days {
       begin_day(v, day)
       expect v.red.check_out(in_march("12:00", day)).status() == 200
@@ -193,6 +191,23 @@ test "a backdated rate adjusts only the days whose totals it changes, and so doe
   })
 }
 
+test "a backdated minimum is an adjustment, which the next slip's minimum doesn't cover" {
+  scenes.with_march_morning(v => {
+    _ = v.red.check_out(in_march("12:00"))
+    first = pay(16)
+    expect each_slips(first, "paid") == [12_000, 12_000]
+
+    scenes.set_minimum(march(1), 3500)
+    next = pay(17)
+    for i in 0..2 {
+      expect next.json_at("slips.{i}.adjustments") == `[{"day":"2026-03-16","amount":2000}]`
+    }
+
+    expect each_slips(next, "guaranteed") == [0, 0] and each_slips(next, "paid") == [2000, 2000]
+    expect manager().get("/payrolls/{first.int_at("id")}").body == first.body
+  })
+}
+
 test "adjustments that cancel out still make a slip" {
   with_march([16], v => {
     stint = v.red.check_in([v.caro], v.north, in_march("08:00", 17), in_march("12:00", 17))
@@ -280,6 +295,23 @@ test "a foreman can read a closed day's log, but not change it" {
     expect paths.map(path => v.red.foreman.get(path).json_at("items")) == before
     expect v.blue.remove_stint(1).status() == 404 and v.blue.grade(1, "passed").status() == 404
     expect v.red.fill(v.north, in_march("10:00", 23)).status() == 201
+  })
+}
+
+test "on a closed day, a foreman's retry gets its first reply, and a bad entry gets its 400" {
+  scenes.with_march_morning(v => {
+    first = v.red.with_key("k").fill(v.north, in_march("09:00"))
+    _ = v.red.check_out(in_march("12:00"))
+    closed = manager().post("/payrolls", `{"through":"2026-03-16","expected_total":null}`)
+    expect (closed.status(), closed.int_at("total")) == (201, 24_000)
+
+    again = v.red.with_key("k").fill(v.north, in_march("09:00"))
+    expect again.status() == 201 and again.body == first.body
+    expect v.red.foreman.get("/crews/{v.red.id}/bins?day={march(16)}").int_at("items.size") == 1
+    expect conflict(v.red.with_key("new").fill(v.north, in_march("09:00"))) == "day_closed"
+
+    nowhere = v.red.fill(99, in_march("09:00"))
+    expect (nowhere.status(), nowhere.text_at("field")) == (400, "block_id")
   })
 }
 

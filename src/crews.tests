@@ -1,6 +1,7 @@
 import keys
 import server/scenarios
 import ./scenes { hire, manager, with_server }
+import ./times { in_march }
 
 with scenarios
 with Keys, KeyChecks = scenes.server_keys()
@@ -16,6 +17,18 @@ test "a foreman sees only their own crews, until the manager hands one over" {
     expect red.hand_to(tito.id).status() == 204
     expect red.foreman.get("/crews").int_at("items.size") == 0
     expect tito.client.get("/crews").int_at("items.size") == 1
+  })
+}
+
+test "a crew's new foreman takes over its past days" {
+  scenes.with_march_morning(v => {
+    _ = v.red.check_out(in_march("12:00"))
+    _ = v.red.hand_to(v.blue.foreman.get("/crews").int_at("items.0.foreman_id"))
+    expect v.red.correct(1, "ended_at", in_march("13:00")).status() == 404
+
+    taken_over = scenes.Crew { id: v.red.id, foreman: v.blue.foreman }
+    expect taken_over.correct(1, "ended_at", in_march("13:00")).status() == 200
+    expect scenes.march_sheets<Int>("total") == [15_000, 12_000]
   })
 }
 

@@ -6,7 +6,7 @@ import server/two_worlds
 import ./database
 import ./main
 import ./scenes { february, manager, with_vineyard }
-import ./times { at }
+import ./times { at, in_march, march }
 
 with scenarios
 with Keys, KeyChecks = scenes.server_keys()
@@ -116,6 +116,16 @@ test "bins that are filled at the same moment are shared in the order that they 
     for _ in 0..2 { _ = v.red.fill(v.north, at("09:00")) }
     expect v.beto.pay().json_at("days.0.shares")
       == `[{"bin_id":1,"pay":3333,"bonus":0},{"bin_id":2,"pay":3334,"bonus":0}]`
+  })
+}
+
+test "in a crew that's split between blocks, the same picker may get each odd peso" {
+  scenes.with_march_morning(v => {
+    scenes.set_rate(march(1), 12_001)
+    _ = v.red.check_in([v.caro, scenes.hire("Dani")], v.south, in_march("08:00"))
+    for clock in ["09:00", "09:20"] { _ = v.red.fill(v.north, in_march(clock)) }
+    for clock in ["09:10", "09:30"] { _ = v.red.fill(v.south, in_march(clock)) }
+    expect scenes.march_sheets<Int>("bin_pay") == [12_002, 12_000, 12_000, 12_002]
   })
 }
 

@@ -34,7 +34,7 @@ test "a report has the kilos and the pay of the same bins, failed ones too, and 
       _ = v.red.check_in([v.ana], v.north, at("08:00", day), at("09:00", day))
       _ = v.red.grade(v.red.fill(v.north, at("09:00", day)).int_at("id"), "failed")
       _ = v.red.check_in([v.ana], v.south, at("23:00", day))
-      _ = v.red.fill(v.south, at("00:00", day + 1), kilos: day * 10)
+      _ = v.red.fill(v.south, at("00:00", day + 1), kilos: F64(day * 10))
     }
 
     report = manager().get("/block-costs?from=2027-02-22&to=2027-02-23")

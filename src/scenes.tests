@@ -1,6 +1,6 @@
 // Steps for the tests that run the real server beside an empty database, on a simulated network and
 // clock.
-import json
+import json { Json }
 import keys { FakeKeys }
 import sql
 import server/db { Schema }
@@ -8,7 +8,7 @@ import server/scenarios { Reply, TestClient, as_user }
 import server/test_db
 import ./database
 import ./main
-import ./times { at }
+import ./times { at, in_march, march }
 
 const admin_token: Str = "the admin's token for tests"
 
@@ -28,7 +28,7 @@ pub fn outcome(statement: sql.Statement) -> Text {
   "saved"
 }
 
-fn with_token(name: Str, token: Str) -> TestClient {
+pub fn with_token(name: Str, token: Str) -> TestClient {
   as_user(name).with_header("authorization", "Bearer {token}")
 }
 
@@ -86,6 +86,10 @@ pub fn add_crew(name: Str) -> Crew {
 pub fn crew_by_manager(id: Int) -> Crew { Crew { id, foreman: manager() } }
 pub fn Crew.by_manager(self) -> Crew { crew_by_manager(@id) }
 
+pub fn Crew.with_key(self, key: Str) -> Crew {
+  Crew { id: @id, foreman: @foreman.with_header("idempotency-key", key) }
+}
+
 pub fn Crew.hand_to(self, foreman_id: Int) -> Reply {
   manager().put("/crews/{@id}/foreman", json.object().put("foreman_id", foreman_id).finish())
 }
@@ -127,7 +131,7 @@ pub fn Crew.stints(self, day: Int = 22) -> Reply {
   @foreman.get("/crews/{@id}/stints?day=2027-02-{day.zero_pad(2)}&limit=500")
 }
 
-pub fn Crew.fill(self, block_id: Int, when: Str? = none, kilos: Int = 400) -> Reply {
+pub fn Crew.fill(self, block_id: Int, when: Str? = none, kilos: F64 = 400) -> Reply {
   var body = json.object().put("block_id", block_id).put("kilos", kilos)
   if when is some(filled_at) { body = body.put("filled_at", filled_at) }
   @foreman.post("/crews/{@id}/bins", body.finish())
@@ -183,6 +187,30 @@ pub fn with_morning(scene: fn(Vineyard)) {
     expect v.red.fill(v.north, at("09:00")).status() == 201
     scene(v)
   })
+}
+
+// From 1 March 2026, a bin pays 24,000 with no bonus, and the minimum is 3,000.
+pub fn with_march_rates(scene: fn(Vineyard)) {
+  with_vineyard(v => {
+    set_rate(march(1), 24_000)
+    set_minimum(march(1), 3000)
+    scene(v)
+  })
+}
+
+// At those rates, Ana and Beto have been with Red on North since 08:00 on 16 March, in stints 1 and
+// 2. They have filled no bin.
+pub fn with_march_morning(scene: fn(Vineyard)) {
+  with_march_rates(v => {
+    expect v.red.check_in([v.ana, v.beto], v.north, in_march("08:00")).status() == 201
+    scene(v)
+  })
+}
+
+// Returns this field of each sheet of 16 March, in the order of the pickers' ids.
+pub fn march_sheets<T: Json + Owned>(field: Str) -> List<T> {
+  day = manager().get("/pay-sheets?day={march(16)}")
+  List.filled_by(day.int_at("sheets.size"), i => json.decode<T>(day.json_at("sheets.{i}.{field}")))
 }
 
 // Returns a valid request for each route that writes, for a manager to send in `with_morning`.
