@@ -125,36 +125,28 @@ fn Day.shares_outside(self, crew: Crew) -> Set<(Int, Int)> {
   shares
 }
 
+// Sends the entry, and expects it to take nobody off another crew's bin.
+fn Day.send_sparing_bins(self, entry: Entry) {
+  before = @shares_outside(entry.crew)
+  reply = entry.send()
+  after = @shares_outside(entry.crew)
+
+  // A correction may put someone back on such a bin, but a check-in can't.
+  expect if entry.kind is :check_in | :past_stint { after == before } else { after.has_all(before) }
+
+  // Nor is an entry refused for that needlessly, as the manager shows by sending the same one.
+  by_manager = Entry { ..copy entry, crew: entry.crew.by_manager() }
+  if reply.contains("takes_bins") and by_manager.send().status() < 300 {
+    expect not @shares_outside(entry.crew).has_all(before)
+  }
+}
+
 test "no foreman's check-in costs anyone a share of another crew's bin" (seed: Seed) {
   set_time_limit(120s)
   for_each_entry(seed, (day, entry) => {
-    if entry.kind is not :check_in | :past_stint {
-      _ = entry.send()
-      return
-    }
-
-    crew = entry.crew
-    before = day.shares_outside(crew)
-    reply = entry.send()
-    expect day.shares_outside(crew) == before
-
-    // Nor is one refused for that needlessly, as the manager shows by making the same move.
-    by_manager = Entry { ..copy entry, crew: crew.by_manager() }
-    if reply.contains("takes_bins") and by_manager.send().status() == 201 {
-      expect not day.shares_outside(crew).has_all(before)
-    }
+    if entry.kind is :check_in | :past_stint { return day.send_sparing_bins(entry) }
+    _ = entry.send()
   })
-}
-
-fn Day.send_correction(self, entry: Entry) {
-  before = @shares_outside(entry.crew)
-  reply = entry.send()
-  expect @shares_outside(entry.crew).has_all(before)
-
-  by_manager = Entry { ..copy entry, crew: entry.crew.by_manager() }
-  if reply.contains("takes_bins") and by_manager.send().status() == 200 {
-    expect not @shares_outside(entry.crew).has_all(before)
-  }
 }
 
 test "no foreman's correction takes anyone off another crew's bin" (seed: Seed) {
@@ -162,7 +154,7 @@ test "no foreman's correction takes anyone off another crew's bin" (seed: Seed) 
   var rng = random.new(seed)
   for_each_entry(seed, (day, entry) => {
     if entry.kind is :correct_start | :correct_end | :reopen | :remove {
-      return day.send_correction(entry)
+      return day.send_sparing_bins(entry)
     }
 
     reply = entry.send()
@@ -172,7 +164,7 @@ test "no foreman's correction takes anyone off another crew's bin" (seed: Seed) 
     nearby = List.filled_by(2, _ => max(entry.hour - 2, 0) + rng.below(4)).sorted()
     for crew in day.crews { _ = crew.fill(entry.block_id, on_the_hour(nearby[1])) }
     stint_id = reply.int_at("items.0.id")
-    day.send_correction(Entry { ..copy entry, kind: :correct_start, stint_id, hour: nearby[0] })
+    day.send_sparing_bins(Entry { ..copy entry, kind: :correct_start, stint_id, hour: nearby[0] })
   })
 }
 
