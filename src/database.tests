@@ -126,8 +126,14 @@ test "the database refuses each change that could leave logged work with no mini
   })
 }
 
+// The migrations of two older builds. Steps are only added at the end, so these never change.
+// The first ends with bin_has_pickers, before any rule about days, minimums or rates.
+const before_rules_on_days_and_rates = Migrations.steps[..9]
+
+// The second ends just before add_stint_ended_by.
+const before_moves_were_recorded = Migrations.steps[..20]
+
 test "a database that was in use before these rules takes them on, and pays as it did" {
-  steps = Migrations.steps
   old_log: Sql = """
     insert into account (name, role) values ('Ana', 'picker');
     insert into crew (name, foreman_id) values ('Red', 1);
@@ -139,7 +145,7 @@ test "a database that was in use before these rules takes them on, and pays as i
     insert into bin (crew_id, block_id, day, filled_at, kilos)
       values (1, 1, '2027-02-22', '2027-02-23 00:00-03', 400)
     """
-  test_db.run(main.main, steps[..9], inserts: [old_log], () => {
+  test_db.run(main.main, before_rules_on_days_and_rates, inserts: [old_log], () => {
     expect scenes.manager().get("/pay-sheets?day=2027-02-22").int_at("total") == 72_000
     expect outcome("delete from rate").contains("rate_is_never_removed")
   })
@@ -163,7 +169,7 @@ test "an end that was saved before moves were recorded stays when the next stint
       (2, 1, 1, '2027-02-22', '2027-02-22 08:00-03', '2027-02-22 10:00-03'),
       (2, 1, 1, '2027-02-22', '2027-02-22 10:00-03', null)
     """
-  test_db.run(main.main, Migrations.steps[..20], inserts: [old_log], () => {
+  test_db.run(main.main, before_moves_were_recorded, inserts: [old_log], () => {
     (red, ana) = (scenes.crew_by_manager(1), scenes.sign_in("Ana", 2))
 
     // An old stint that a new move ends does open again.
