@@ -8,7 +8,7 @@ import server/scenarios { Reply, TestClient, as_user }
 import server/test_db
 import ./database
 import ./main
-import ./times { at, in_march, march }
+import ./times { at, in_march, march, moment }
 
 const admin_token: Str = "the admin's token for tests"
 
@@ -187,6 +187,30 @@ pub fn with_morning(scene: fn(Vineyard)) {
     expect v.red.fill(v.north, at("09:00")).status() == 201
     scene(v)
   })
+}
+
+// Checks Ana in with that crew on North, and returns the id of her new stint.
+pub fn move_ana(v: Vineyard, to: Crew, clock: Str) -> Int {
+  to.check_in([v.ana], v.north, at(clock)).int_at("items.0.id")
+}
+
+// Returns the hour in Chile at which Red's first stint, which is Ana's, ends, or none if it's open.
+pub fn anas_end(v: Vineyard) -> Int? {
+  end = json.decode<Moment?>(v.red.stints().json_at("items.0.ended_at"))
+  midnight = moment(at("00:00"))
+  hours = ((try end) - midnight).seconds() / 3600
+  expect end == midnight + 1h * hours
+  hours
+}
+
+// Returns the seconds worked, the total and the provisional mark, of a picker who worked one day.
+pub fn sheet_of(picker: Person) -> (Int, Int, Bool) {
+  pay = picker.pay()
+  (
+    pay.int_at("days.0.seconds_worked"),
+    pay.int_at("total"),
+    pay.json_at("days.0.is_provisional") == "true",
+  )
 }
 
 // From 1 March 2026, a bin pays 24,000 with no bonus, and the minimum is 3,000.
