@@ -9,6 +9,9 @@ limits src/main.stet
   only src/access may use server/tables
   nobody may use db.unchecked
 
+  // Only a move reaches into another crew's log.
+  only src/moves may use src/access.stints_of_any_crew, src/access.bins_of_any_crew
+
   // A day's sheets have everyone's pay, so they only go to the routes whose claims say who sees it.
   only src/closing, src/pay, src/report may use src/payroll.work_out
 

@@ -177,7 +177,7 @@ fn crews_kept_by(caller: SignedIn<Caller>) -> sql.Rows<Crews> {
 pub check LogKeeper {
   pub readonly crew_id: Int,
   pub readonly arrived_at: Moment,
-  kept_crews: sql.Rows<Crews>,
+  pub readonly kept_crews: sql.Rows<Crews>,
   is_manager: Bool,
 }
 
@@ -200,7 +200,7 @@ pub LogKeeper is verbs.Caller<Caller> {
 }
 
 // A keeper who may change the log of this day. Every write to a log needs one.
-pub check LogWriter { keeper: LogKeeper, day: Date }
+pub check LogWriter { pub readonly keeper: LogKeeper, pub readonly day: Date }
 
 // Only a manager may change a closed day. Ask this before any other check that gives a 409.
 pub fn LogKeeper.writing_on(self, edit tx: Tx, day: Date) -> LogWriter {
@@ -261,82 +261,10 @@ pub fn editable_bins(writer: LogWriter) -> sql.Writable<Bins, sql.Everyone> {
   Bins.rows().restrict_to("crew_id = {writer.keeper.crew_id} and day = {writer.day}")
 }
 
-// ## Moves
-// A foreman can only change another crew's log by making a move, correcting it or undoing it.
-
-// The stints that a check-in has ended.
-pub check Departures { stint_ids: List<Int> }
-
-// Ends the stints that these pickers are in, as they join the keeper's crew.
-pub fn leave_for_crew(writer: LogWriter, edit tx: Tx, picker_ids: [Int], at: Moment) -> Departures {
-  leaving = Stints.rows().where(
-    "picker_id = any({picker_ids}) and day = {writer.day} and ended_at is null and started_at < {at}"
-  )
-  Departures { stint_ids: end_for_move(writer, edit tx, leaving, at) }
-}
-
-// Changes the end that one of the keeper's stints gave to another, if it gave one, in any crew.
-pub fn correct_move(writer: LogWriter, edit tx: Tx, stint_id: Int, at: Moment) {
-  moved = stints(writer.keeper).where("id = {stint_id} and day = {writer.day}")
-  ended = Stints.rows().where("ended_by = (select id from {moved})")
-  if tx.one<Int>("select picker_id from {ended} where started_at >= {at}") is some(id) {
-    fail overlap(id)
-  }
-
-  _ = end_for_move(writer, edit tx, ended, at)
-}
-
-pub fn overlap(picker_id: Int) -> error.Error {
-  error.conflict("picker {picker_id} has another stint at that time", code: "overlap")
-}
-
-// Returns their ids. It refuses to take anyone off a bin in a log that the keeper doesn't keep.
-fn end_for_move(
-  writer: LogWriter,
-  edit tx: Tx,
-  leaving: sql.Writable<Stints, sql.Everyone>,
-  at: Moment,
-) -> List<Int> {
-  losing_bins = tx.one<Int>("""
-    select picker_id from {leaving}
-    where crew_id not in (select id from {writer.keeper.kept_crews}) and exists (
-      select 1 from {Bins.rows()}
-      where bin.day = stint.day and bin.crew_id = stint.crew_id and bin.block_id = stint.block_id
-        and bin.filled_at > {at} and (stint.ended_at is null or bin.filled_at <= stint.ended_at))
-    order by picker_id limit 1
-    """)
-  if losing_bins is some(id) {
-    fail error.conflict(
-      "picker {id} would lose their share of a bin that's already logged. Their crew's foreman must check them out first.",
-      code: "takes_bins",
-    )
-  }
-
-  tx.execute_all<Int>("update {leaving} set ended_at = {at} returning id")
-}
-
-// Records which stint ended each of these. Call it once the new ones have been added.
-pub fn Departures.link(self, edit tx: Tx) {
-  if @stint_ids.is_empty() { return }
-  tx.execute(run_until_next(Stints.rows().where("id = any({@stint_ids})")))
-}
-
-// Removes one of the keeper's stints, and undoes the end that it gave to another, in any crew.
-pub fn remove_stint(writer: LogWriter, edit tx: Tx, id: Int) {
-  tx.must_change("delete from {editable_stints(writer)} where id = {id}")
-  tx.execute(run_until_next(Stints.rows().where("ended_by = {id}")))
-}
-
-// Has each of these ended by its picker's next stint that day, or open if there's none.
-fn run_until_next(ended: sql.Writable<Stints, sql.Everyone>) -> sql.Statement {
-  """
-    update {ended} set (ended_at, ended_by) = (
-      select later.started_at, later.id from {Stints.rows()} later
-      where later.picker_id = stint.picker_id and later.day = stint.day
-        and later.started_at > stint.started_at
-      order by later.started_at limit 1)
-    """
-}
+// A move changes another crew's log. package.stet keeps these two to src/moves.stet, which says
+// how.
+pub fn stints_of_any_crew(_: LogWriter) -> sql.Writable<Stints, sql.Everyone> { Stints.rows() }
+pub fn bins_of_any_crew(_: LogWriter) -> sql.Rows<Bins> { Bins.rows().read_only() }
 
 // ## Pay
 

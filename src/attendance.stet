@@ -1,4 +1,5 @@
-// Foremen log who worked with their crew, on which block, and when.
+// Foremen log who worked with their crew, on which block, and when. These handlers check what
+// was sent, and src/moves.stet saves the entries that may change a second stint.
 import error
 import json { Json }
 import sql { Row }
@@ -6,11 +7,11 @@ import time { Date }
 import server/db { Page, Tx }
 import server/http { Created }
 import server/owned
-import server/row
 import server/verbs { Verbs }
-import ./access { Caller, LogKeeper, LogWriter }
+import ./access { Caller, LogKeeper }
 import ./blocks
 import ./calendar { OnDay }
+import ./moves
 import ./rates
 
 pub fn add_routes(edit router: http.Router<Caller>) {
@@ -21,7 +22,7 @@ pub fn add_routes(edit router: http.Router<Caller>) {
   router.change("DELETE /crews/:crew_id/stints/:id", remove_stint)
 }
 
-data Stint {
+pub data Stint {
   id: Int,
   picker_id: Int,
   block_id: Int,
@@ -30,8 +31,8 @@ data Stint {
   ended_at: Moment?,
 }
 
-Stint is Json { writes_null = true }
-Stint is Row
+pub Stint is Json { writes_null = true }
+pub Stint is Row
 
 data Stints is Json { items: List<Stint> }
 
@@ -49,7 +50,7 @@ data CheckIn is Json {
   ended_at: Moment? = none,
 }
 
-data Span { day: Date, started_at: Moment, ended_at: Moment? }
+pub data Span { day: Date, started_at: Moment, ended_at: Moment? }
 
 fn span_to_log(given_start: Moment?, given_end: Moment?, now: Moment) -> Span {
   started_at = calendar.time_to_log("started_at", given_start, now)
@@ -84,22 +85,7 @@ fn check_in(keeper: LogKeeper, edit tx: Tx, new: CheckIn) -> Created<Stints> {
     fail error.conflict("the manager hasn't set that day's hourly minimum", code: "no_minimum")
   }
 
-  // A stint that's already over isn't a move, since that would drop the hours after it.
-  departures = if span.ended_at is none {
-    some(access.leave_for_crew(writer, edit tx, new.picker_ids, span.started_at))
-  } else {
-    none
-  }
-
-  added = tx.execute_all<Stint>("""
-    insert into {access.editable_stints(writer)}
-      (picker_id, crew_id, block_id, day, started_at, ended_at)
-    select id, {keeper.crew_id}, {block.id}, {span.day}::date, {span.started_at}, {span.ended_at}
-    from {access.pickers(keeper)} where id = any({new.picker_ids}) order by id
-    on conflict do nothing returning *
-    """)
-  if left_out(new.picker_ids, added) is some(id) { fail access.overlap(id) }
-
+  added = moves.check_in(writer, edit tx, new.picker_ids, block.id, span)
   if access.picker_with_more_stints(keeper, edit tx, new.picker_ids, span.day, max_stints_per_day)
       is some(id) {
     fail error.conflict(
@@ -108,11 +94,11 @@ fn check_in(keeper: LogKeeper, edit tx: Tx, new: CheckIn) -> Created<Stints> {
     )
   }
 
-  if departures is some(ended) { ended.link(edit tx) }
   Created(Stints { items: added })
 }
 
-fn left_out(picker_ids: [Int], stints: [Stint]) -> Int? {
+// Returns one of these pickers who has none of the stints.
+pub fn left_out(picker_ids: [Int], stints: [Stint]) -> Int? {
   logged = Set.of(stints.map(stint => stint.picker_id))
   picker_ids.first_where(id => not logged.has(id))
 }
@@ -162,7 +148,7 @@ fn not_checked_in(why: error.Sentence) -> error.Error {
 
 data Times is Json { started_at: Moment, ended_at: Moment? }
 
-// A null `ended_at` opens the stint again. An end that's changed is no longer a move's to undo.
+// A null `ended_at` opens the stint again.
 fn correct_stint(keeper: LogKeeper, edit tx: Tx, id: Int, patch: http.Patch<Times>) -> Stint {
   stint = error.found(tx.find<Stint>(access.stints(keeper), id))
   times = patch.applied_to(Times { started_at: stint.started_at, ended_at: stint.ended_at })
@@ -171,27 +157,10 @@ fn correct_stint(keeper: LogKeeper, edit tx: Tx, id: Int, patch: http.Patch<Time
     fail error.with_field(error.bad_request("must be on the stint's day"), "started_at")
   }
 
-  writer = keeper.writing_on(edit tx, stint.day)
-  save_times(writer, edit tx, stint, span) catch error.Error { cause: :duplicate(_), .. } {
-    fail access.overlap(stint.picker_id)
-  }
-}
-
-// The stint that this one ended follows its start. They can't overlap even between two statements,
-// so the one that gives up time is changed first.
-fn save_times(writer: LogWriter, edit tx: Tx, stint: Stint, span: Span) -> Stint {
-  start = span.started_at
-  if start < stint.started_at { access.correct_move(writer, edit tx, stint.id, start) }
-  saved = row.required(tx.execute_one<Stint>("""
-    update {access.editable_stints(writer)} set started_at = {start}, ended_at = {span.ended_at},
-      ended_by = case when ended_at = {span.ended_at} then ended_by end
-    where id = {stint.id} returning *
-    """))
-  if start > stint.started_at { access.correct_move(writer, edit tx, stint.id, start) }
-  saved
+  moves.correct(keeper.writing_on(edit tx, stint.day), edit tx, stint, span)
 }
 
 fn remove_stint(keeper: LogKeeper, edit tx: Tx, id: Int) {
   stint = error.found(tx.find<Stint>(access.stints(keeper), id))
-  access.remove_stint(keeper.writing_on(edit tx, stint.day), edit tx, id)
+  moves.remove(keeper.writing_on(edit tx, stint.day), edit tx, id)
 }
