@@ -12,6 +12,10 @@ limits src/main.stet
   // Only a move reaches into another crew's log.
   only src/moves may use src/access.stints_of_any_crew, src/access.bins_of_any_crew
 
+  // Writes take turns with a closing in one way.
+  only src/waiting may use src/access.closing_turn
+  only src/closing may use src/waiting.pause_writes
+
   // A day's sheets have everyone's pay, so they only go to the routes whose claims say who sees it.
   only src/closing, src/pay, src/report may use src/payroll.work_out
 

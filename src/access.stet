@@ -1,5 +1,6 @@
 // Who is calling, and which rows they may reach. A statement takes each table from one of these
-// functions, so a handler can't forget the rule.
+// functions, so a handler can't forget the rule. Rows to change also take a Waited, or a LogWriter,
+// which holds one.
 
 import error
 import json { Json }
@@ -12,6 +13,7 @@ import server/http { SignedIn, Staff }
 import server/row_ids
 import server/tables
 import server/verbs
+import ./waiting { Waited }
 
 // ## Callers
 
@@ -59,45 +61,6 @@ pub fn sign_in(request: http.SignInRequest, admin_token: keys.Key) -> auth.SignI
 // The server library keeps a caller's idempotency keys under this.
 fn account_of(caller: Caller) -> Text { "{caller.account_id}" }
 
-// ## Writing
-// Every write waits for a closing, since the rows to change take an Editor or a LogWriter.
-
-// A manager who has waited for any closing but their own.
-pub check Editor {}
-
-pub fn editing(_: Manager, edit tx: Tx) -> Editor {
-  wait_for_closing(edit tx)
-  Editor {}
-}
-
-type ClosingTurn {}
-ClosingTurn is tables.Shared { name = "closing_turn" }
-
-// The key of a lock that other writes share, and that a closing holds alone.
-const write_lock = 1
-
-// pause_writes says why this also reads the turn.
-fn wait_for_closing(edit tx: Tx) {
-  tx.execute("select pg_advisory_xact_lock_shared({write_lock}) from {ClosingTurn.rows()}")
-}
-
-// Has all other writes wait until this transaction ends. They'd be serializable without that, but a
-// long closing would lose to each one, even a later day's bin or a new account, and never finish.
-pub fn pause_writes(_: Manager, edit tx: Tx) -> Editor {
-  // A closing that waited here starts again at once, rather than after working on a stale snapshot.
-  tx.execute("update {ClosingTurn.rows()} set turn = turn + 1")
-  tx.execute("select pg_advisory_xact_lock({write_lock})")
-
-  // So does one that waited for a write, which its snapshot lacks. Each write reads the turn, so
-  // Postgres finds that conflict on this scan of what a closing reads, and not after all the work.
-  tx.execute("""
-    select (select count(*) from {Accounts.rows()}), (select count(*) from {Blocks.rows()}),
-      (select count(*) from {Rates.rows()}), (select count(*) from {Minimums.rows()}),
-      (select count(*) from {Stints.rows()}), (select count(*) from {Bins.rows()})
-    """)
-  Editor {}
-}
-
 // ## Accounts
 
 pub type Accounts {}
@@ -113,7 +76,10 @@ pub Accounts is row_ids.Table {
 }
 
 pub fn accounts(_: Manager) -> sql.Rows<Accounts> { Accounts.rows().read_only() }
-pub fn editable_accounts(_: Editor) -> sql.Writable<Accounts, sql.Everyone> { Accounts.rows() }
+
+pub fn editable_accounts(_: Manager, _: Waited) -> sql.Writable<Accounts, sql.Everyone> {
+  Accounts.rows()
+}
 
 // A manager sees every account, and a foreman sees the pickers'.
 pub fn visible_accounts(foreman: Foreman) -> sql.Rows<Accounts> {
@@ -137,19 +103,25 @@ pub Blocks is row_ids.Table {
 }
 
 pub fn blocks() -> sql.Rows<Blocks> { Blocks.rows().read_only() }
-pub fn editable_blocks(_: Editor) -> sql.Writable<Blocks, sql.Everyone> { Blocks.rows() }
+
+pub fn editable_blocks(_: Manager, _: Waited) -> sql.Writable<Blocks, sql.Everyone> {
+  Blocks.rows()
+}
 
 pub type Rates {}
 Rates is tables.Shared { name = "rate" }
 
 pub fn rates() -> sql.Rows<Rates> { Rates.rows().read_only() }
-pub fn editable_rates(_: Editor) -> sql.Writable<Rates, sql.Everyone> { Rates.rows() }
+pub fn editable_rates(_: Manager, _: Waited) -> sql.Writable<Rates, sql.Everyone> { Rates.rows() }
 
 pub type Minimums {}
 Minimums is tables.Shared { name = "minimum" }
 
 pub fn minimums() -> sql.Rows<Minimums> { Minimums.rows().read_only() }
-pub fn editable_minimums(_: Editor) -> sql.Writable<Minimums, sql.Everyone> { Minimums.rows() }
+
+pub fn editable_minimums(_: Manager, _: Waited) -> sql.Writable<Minimums, sql.Everyone> {
+  Minimums.rows()
+}
 
 // ## Crews
 
@@ -161,7 +133,7 @@ pub Crews is row_ids.Table {
   fn column() -> row_ids.Column { Crews.whole().ids_in("id") }
 }
 
-pub fn editable_crews(_: Editor) -> sql.Writable<Crews, sql.Everyone> { Crews.rows() }
+pub fn editable_crews(_: Manager, _: Waited) -> sql.Writable<Crews, sql.Everyone> { Crews.rows() }
 
 pub fn visible_crews(foreman: Foreman) -> sql.Rows<Crews> { crews_kept_by(foreman.caller) }
 
@@ -200,16 +172,16 @@ pub LogKeeper is verbs.Caller<Caller> {
 }
 
 // A keeper who may change the log of this day. Every write to a log needs one.
-pub check LogWriter { pub readonly keeper: LogKeeper, pub readonly day: Date }
+pub check LogWriter { pub readonly keeper: LogKeeper, pub readonly day: Date, waited: Waited }
 
 // Only a manager may change a closed day. Ask this before any other check that gives a 409.
 pub fn LogKeeper.writing_on(self, edit tx: Tx, day: Date) -> LogWriter {
-  wait_for_closing(edit tx)
+  waited = waiting.for_closing(edit tx)
   if not @is_manager and closed_through(edit tx) is some(closed) and day <= closed {
     fail error.conflict("that day's payroll is closed. Ask the manager.", code: "day_closed")
   }
 
-  LogWriter { keeper: self, day }
+  LogWriter { keeper: self, day, waited }
 }
 
 // Any picker may join any crew.
@@ -327,7 +299,10 @@ pub type Payrolls {}
 Payrolls is tables.Shared { name = "payroll" }
 
 pub fn payrolls(_: Manager) -> sql.Rows<Payrolls> { Payrolls.rows().read_only() }
-pub fn editable_payrolls(_: Editor) -> sql.Writable<Payrolls, sql.Everyone> { Payrolls.rows() }
+
+pub fn editable_payrolls(_: Manager, _: Waited) -> sql.Writable<Payrolls, sql.Everyone> {
+  Payrolls.rows()
+}
 
 // Every day up to and including this one is closed.
 pub fn closed_through(edit tx: Tx) -> Date? {
@@ -338,7 +313,10 @@ pub type Payslips {}
 Payslips is tables.Shared { name = "payslip" }
 
 pub fn payslips(_: Manager) -> sql.Rows<Payslips> { Payslips.rows().read_only() }
-pub fn editable_payslips(_: Editor) -> sql.Writable<Payslips, sql.Everyone> { Payslips.rows() }
+
+pub fn editable_payslips(_: Manager, _: Waited) -> sql.Writable<Payslips, sql.Everyone> {
+  Payslips.rows()
+}
 
 pub fn PayReader.payslips(self) -> sql.Rows<Payslips> {
   Payslips.rows().read_only().where("picker_id = {@picker_id}")
@@ -351,3 +329,9 @@ pub PayrollDay is Row
 pub fn payroll_days() -> sql.Rows<PayrollDay> {
   "select id as payroll_id, through from {Payrolls.rows()}"
 }
+
+pub type ClosingTurn {}
+ClosingTurn is tables.Shared { name = "closing_turn" }
+
+// package.stet keeps this to src/waiting.stet.
+pub fn closing_turn() -> sql.Writable<ClosingTurn, sql.Everyone> { ClosingTurn.rows() }

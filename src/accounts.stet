@@ -11,6 +11,7 @@ import server/row_ids { Id }
 import server/verbs { Verbs }
 import ./access { Accounts, Caller, Foreman, Manager, Role }
 import ./names { Name }
+import ./waiting
 
 pub fn add_routes(edit router: http.Router<Caller>) {
   router.read("GET /accounts", list_accounts)
@@ -29,7 +30,7 @@ fn list_accounts(foreman: Foreman, paging: owned.Wanted<500>) -> Page<Account> {
 }
 
 fn add_account(manager: Manager, edit tx: Tx, new: NewAccount) -> Created<Account> {
-  accounts = access.editable_accounts(access.editing(manager, edit tx))
+  accounts = access.editable_accounts(manager, waiting.for_closing(edit tx))
   Created(row.required(tx.execute_one<Account>("""
     insert into {accounts} (name, role) values ({new.name}, {new.role})
     returning id, name, role
@@ -47,7 +48,7 @@ fn check_token_is_stored(id: Int) {
 fn replace_token(manager: Manager, edit tx: Tx, id: Int) -> http.Response {
   check_token_is_stored(id)
   token = auth.new_token()
-  accounts = access.editable_accounts(access.editing(manager, edit tx))
+  accounts = access.editable_accounts(manager, waiting.for_closing(edit tx))
   tx.must_change("update {accounts} set token_hash = {token.hash} where id = {id}")
   http.json_with_token(201, "token", token)
 }
@@ -55,6 +56,6 @@ fn replace_token(manager: Manager, edit tx: Tx, id: Int) -> http.Response {
 // The account stays, since it's on past pay sheets.
 fn revoke_token(manager: Manager, edit tx: Tx, id: Int) {
   check_token_is_stored(id)
-  accounts = access.editable_accounts(access.editing(manager, edit tx))
+  accounts = access.editable_accounts(manager, waiting.for_closing(edit tx))
   tx.must_change("update {accounts} set token_hash = null where id = {id}")
 }

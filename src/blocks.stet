@@ -11,6 +11,7 @@ import server/row_ids { Id }
 import server/verbs { Verbs }
 import ./access { Blocks, Caller, Manager }
 import ./names { Name }
+import ./waiting
 
 pub fn add_routes(edit router: http.Router<Caller>) {
   router.read("GET /blocks", list_blocks)
@@ -33,9 +34,9 @@ fn list_blocks(_: SignedIn<Caller>, paging: owned.Wanted<500>) -> Page<Block> {
 }
 
 fn add_block(manager: Manager, edit tx: Tx, new: NewBlock) -> Created<Block> {
-  editor = access.editing(manager, edit tx)
+  blocks = access.editable_blocks(manager, waiting.for_closing(edit tx))
   added = tx.execute_one<Block>("""
-    insert into {access.editable_blocks(editor)} (name, grape, slope)
+    insert into {blocks} (name, grape, slope)
     values ({new.name}, {grape_key(new.grape)}, {new.slope})
     on conflict (name) do nothing returning *
     """)
@@ -45,8 +46,8 @@ fn add_block(manager: Manager, edit tx: Tx, new: NewBlock) -> Created<Block> {
 // This is for a block that was entered wrongly. Once anyone has worked on it, a foreign key
 // refuses.
 fn remove_block(manager: Manager, edit tx: Tx, id: Int) {
-  editor = access.editing(manager, edit tx)
-  tx.must_change("delete from {access.editable_blocks(editor)} where id = {id}")
+  blocks = access.editable_blocks(manager, waiting.for_closing(edit tx))
+  tx.must_change("delete from {blocks} where id = {id}")
 }
 
 pub fn named_in_request(edit tx: Tx, block_id: Int) -> Block {

@@ -14,6 +14,7 @@ import ./calendar
 import ./payroll { Payday }
 import ./sheets { Sheet }
 import ./slips { DayPay, History, Slip, WorkedDay }
+import ./waiting
 
 pub fn add_routes(edit router: http.Router<Caller>) {
   router.read("GET /payrolls", list_payrolls)
@@ -204,7 +205,7 @@ fn close(manager: Manager, edit tx: Tx, new: Closing) -> http.Noted<db.NoNote, I
   claim before slips_for(_, _, _, is_cash) { is_cash == (new.cash is some(true)) }
 
   period = next_period(edit tx, new.through)
-  editor = access.pause_writes(manager, edit tx)
+  waited = waiting.pause_writes(manager, edit tx)
   if not open_stints(manager, edit tx, new.through).is_empty() {
     fail error.conflict("some stints have no end. The preview lists them.", code: "open_stints")
   }
@@ -217,11 +218,11 @@ fn close(manager: Manager, edit tx: Tx, new: Closing) -> http.Noted<db.NoNote, I
 
   closed_at = Moment.from_seconds(Clock.now().seconds())
   payroll_id = row.required(tx.execute_one<Int>("""
-    insert into {access.editable_payrolls(editor)} (through, closed_at, total, slip_count)
+    insert into {access.editable_payrolls(manager, waited)} (through, closed_at, total, slip_count)
     values ({new.through}, {closed_at}, {total}, {due.size}) returning id
     """))
   saved = due.map(slip => SavedSlip { payroll_id, slip })
-  _ = tx.insert_all(access.editable_payslips(editor), saved)
+  _ = tx.insert_all(access.editable_payslips(manager, waited), saved)
   http.Noted { note: (), reply: payroll_id }
 }
 

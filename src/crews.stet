@@ -9,6 +9,7 @@ import server/row_ids { Id }
 import server/verbs { Verbs }
 import ./access { Caller, Crews, Foreman, Manager, Role }
 import ./names { Name }
+import ./waiting
 
 pub fn add_routes(edit router: http.Router<Caller>) {
   router.read("GET /crews", list_crews)
@@ -33,9 +34,9 @@ fn check_is_foreman(manager: Manager, edit tx: Tx, id: Int) {
 
 fn add_crew(manager: Manager, edit tx: Tx, new: NewCrew) -> Created<Crew> {
   check_is_foreman(manager, edit tx, new.foreman_id)
-  editor = access.editing(manager, edit tx)
+  crews = access.editable_crews(manager, waiting.for_closing(edit tx))
   added = tx.execute_one<Crew>("""
-    insert into {access.editable_crews(editor)} (name, foreman_id)
+    insert into {crews} (name, foreman_id)
     values ({new.name}, {new.foreman_id})
     on conflict (name) do nothing returning *
     """)
@@ -45,8 +46,6 @@ fn add_crew(manager: Manager, edit tx: Tx, new: NewCrew) -> Created<Crew> {
 // The new foreman takes over the crew's whole log, including its past days.
 fn hand_over(manager: Manager, edit tx: Tx, id: Int, new: NewForeman) {
   check_is_foreman(manager, edit tx, new.foreman_id)
-  editor = access.editing(manager, edit tx)
-  tx.must_change(
-    "update {access.editable_crews(editor)} set foreman_id = {new.foreman_id} where id = {id}"
-  )
+  crews = access.editable_crews(manager, waiting.for_closing(edit tx))
+  tx.must_change("update {crews} set foreman_id = {new.foreman_id} where id = {id}")
 }

@@ -228,6 +228,9 @@ pub Migrations is db.Schema {
         """,
     ),
     db_rules.on_delete("payslip_is_never_removed", "payslip", "false"),
+    // Its one row is changed by each closing, and read by every other write. Nothing uses the
+    // number. The row only makes Postgres notice at once that a closing has waited for another
+    // write, and so has to start again. waiting.pause_writes says how.
     db.step(
       "create_closing_turn",
       "create table closing_turn (turn bigint not null); insert into closing_turn values (0)",

@@ -22,10 +22,11 @@ import ./database
 import ./pay
 import ./rates
 import ./report
+import ./waiting
 
 fn add_routes(edit router: http.Router<Caller>) {
-  // These wait for a closing, so they get longer than payroll.route_limits gives that.
-  router.with(http.Options { time_limit: 150s }, group => {
+  // The writes among these may wait for a closing. The lists don't, but they share the limit.
+  router.with(waiting.route_limits, group => {
     accounts.add_routes(edit group)
     blocks.add_routes(edit group)
     rates.add_routes(edit group)

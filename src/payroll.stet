@@ -11,9 +11,12 @@ import ./rates { BlockRate }
 import ./shares { Bin, Stint }
 import ./sheets { Sheet, Terms }
 
+// A closing has this limit too, so it's also how long a write may have to wait for one.
+pub const time_limit = 2m
+
 // For the routes that work out pay. A day of 600 pickers and 3,600 bins takes about 40 ms, and a
 // report does that for each day of the season.
-pub const route_limits = http.Options { cpu: 5s, time_limit: 2m }
+pub const route_limits = http.Options { cpu: 5s, time_limit }
 
 data LoggedBin is Row { id: Int, crew_id: Int, block_id: Int, filled_at: Moment, quality: Quality }
 

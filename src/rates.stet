@@ -11,6 +11,7 @@ import server/verbs { Verbs }
 import ./access { Caller, Manager }
 import ./blocks { Slope }
 import ./names { Name }
+import ./waiting
 
 pub fn add_routes(edit router: http.Router<Caller>) {
   router.read("GET /rates", list_rates)
@@ -35,9 +36,9 @@ fn set_rate(manager: Manager, edit tx: Tx, new: NewRate) {
     fail error.with_field(error.bad_request("isn't any block's grape"), "grape")
   }
 
-  editor = access.editing(manager, edit tx)
+  rates = access.editable_rates(manager, waiting.for_closing(edit tx))
   tx.execute("""
-    insert into {access.editable_rates(editor)} (grape, slope, from_day, per_bin, bonus)
+    insert into {rates} (grape, slope, from_day, per_bin, bonus)
     values ({grape}, {new.slope}, {new.from_day}, {new.per_bin}, {new.bonus})
     on conflict (grape, slope, from_day)
     do update set per_bin = excluded.per_bin, bonus = excluded.bonus
@@ -51,9 +52,9 @@ fn list_minimums(_: SignedIn<Caller>, paging: owned.Wanted<500>) -> Page<Minimum
 }
 
 fn set_minimum(manager: Manager, edit tx: Tx, new: Minimum) {
-  editor = access.editing(manager, edit tx)
+  minimums = access.editable_minimums(manager, waiting.for_closing(edit tx))
   tx.execute("""
-    insert into {access.editable_minimums(editor)} (from_day, per_hour)
+    insert into {minimums} (from_day, per_hour)
     values ({new.from_day}, {new.per_hour})
     on conflict (from_day) do update set per_hour = excluded.per_hour
     """)
