@@ -52,12 +52,12 @@ data CheckIn is Json {
 
 pub data Span { day: Date, started_at: Moment, ended_at: Moment? }
 
-fn span_to_log(given_start: Moment?, given_end: Moment?, now: Moment) -> Span {
-  started_at = calendar.time_to_log("started_at", given_start, now)
+fn span_to_log(given_start: Moment?, given_end: Moment?, arrived_at: Moment) -> Span {
+  started_at = calendar.time_to_log("started_at", given_start, arrived_at)
   day = calendar.day_starting(started_at)
   if given_end is none { return Span { day, started_at, ended_at: none } }
 
-  ended_at = calendar.time_to_log("ended_at", given_end, now)
+  ended_at = calendar.time_to_log("ended_at", given_end, arrived_at)
   if not (started_at < ended_at <= calendar.end_of(day)) {
     fail error.with_field(
       error.bad_request("must be after the start, and by that midnight"),

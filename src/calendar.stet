@@ -31,10 +31,11 @@ pub fn end_of(day: Date) -> Moment {
   chile.start_of_day(day.plus_days(1) else panic("no work is logged on the calendar's last day"))
 }
 
-// Returns the time to log, in whole seconds: the one that a foreman gave in `field`, or else now.
-pub fn time_to_log(field: Str, given: Moment?, now: Moment) -> Moment {
-  at = given else now
-  if at > now {
+// Returns the time to log, in whole seconds: the one that a foreman gave in `field`, or else the
+// entry's arrival. That may be well before now, if it has waited for a closing.
+pub fn time_to_log(field: Str, given: Moment?, arrived_at: Moment) -> Moment {
+  at = given else arrived_at
+  if at > arrived_at {
     fail error.with_field(error.bad_request("is in the future"), field)
   }
 

@@ -20,12 +20,12 @@ test "a day is over at its own midnight, even if the clocks go back then" {
   expect is_over(date("2027-04-03"), moment("2027-04-04T00:00:00-04:00"))
 }
 
-test "a logged time is in whole seconds, and never in the future" {
-  now = moment("2027-03-01T10:00:00.700Z")
-  expect time_to_log("at", none, now) == moment("2027-03-01T10:00:00Z")
-  expect time_to_log("at", now - 1h, now) == moment("2027-03-01T09:00:00Z")
-  expect time_to_log("at", now + 1s, now) fails error.Error { status: 400, .. }
-  expect time_to_log("at", moment("0001-01-01T00:00:00Z"), now) fails error.Error {
+test "a logged time is in whole seconds, and never after the entry's arrival" {
+  arrival = moment("2027-03-01T10:00:00.700Z")
+  expect time_to_log("at", none, arrival) == moment("2027-03-01T10:00:00Z")
+  expect time_to_log("at", arrival - 1h, arrival) == moment("2027-03-01T09:00:00Z")
+  expect time_to_log("at", arrival + 1s, arrival) fails error.Error { status: 400, .. }
+  expect time_to_log("at", moment("0001-01-01T00:00:00Z"), arrival) fails error.Error {
     status: 400,
     ..,
   }
