@@ -11,7 +11,7 @@ import server/row
 import server/verbs { Verbs }
 import ./access { Caller, Manager }
 import ./calendar
-import ./payroll { Payday }
+import ./pricing { Payday }
 import ./sheets { Sheet }
 import ./slips { DayPay, History, Slip, WorkedDay }
 import ./waiting
@@ -19,7 +19,7 @@ import ./waiting
 pub fn add_routes(edit router: http.Router<Caller>) {
   router.read("GET /payrolls", list_payrolls)
   router.read("GET /my-payslips", list_own_slips)
-  router.with(payroll.route_limits, group => {
+  router.with(pricing.route_limits, group => {
     group.query("GET /payroll-preview", preview)
     group.query("GET /payrolls/:id", show_payroll)
 
@@ -55,16 +55,16 @@ fn worked_on(payday: Payday) -> List<WorkedDay> {
 
 // Returns every sheet from the beginning, oldest first, since any day's pay may have changed.
 fn worked_through(manager: Manager, edit tx: Tx, through: Date) -> List<WorkedDay> {
-  claim if succeeds { payroll.has_worked_out(calendar.up_to(through)) }
-  claim if succeeds { result == payroll.paydays().flat_map(worked_on) }
+  claim if succeeds { pricing.has_worked_out(calendar.up_to(through)) }
+  claim if succeeds { result == pricing.paydays().flat_map(worked_on) }
 
   now = Clock.now()
   var worked = List<WorkedDay>()
-  days = payroll.days_worked(edit tx, access.all_stints(manager), calendar.up_to(through))
+  days = pricing.days_worked(edit tx, access.all_stints(manager), calendar.up_to(through))
   for done, day in days {
-    invariant payroll.paydays().map(each => each.day) == days[..done]
+    invariant pricing.paydays().map(each => each.day) == days[..done]
 
-    payday = payroll.work_out(edit tx, access.whole_log(manager, day), now)
+    payday = pricing.work_out(edit tx, access.whole_log(manager, day), now)
       else panic("someone worked that day")
     worked += worked_on(payday)
   }

@@ -8,12 +8,12 @@ import server/http { SignedIn }
 import server/verbs { Verbs }
 import ./access { Caller, Manager, PayReader, Role }
 import ./calendar { OnDay, Period }
-import ./payroll { Payday }
+import ./pricing { Payday }
 import ./shares { Share }
 import ./sheets { Line, Sheet }
 
 pub fn add_routes(edit router: http.Router<Caller>) {
-  router.with(payroll.route_limits, group => {
+  router.with(pricing.route_limits, group => {
     group.query("GET /my-pay", show_own_pay)
     group.query("GET /pickers/:id/pay", show_pickers_pay)
     group.query("GET /pay-sheets", show_day)
@@ -102,7 +102,7 @@ spec fn is_pay_of(reply: PickersPay, owner_id: Int, paydays: [Payday]) -> Bool {
 }
 
 fn show_own_pay(caller: SignedIn<Caller>, edit tx: Tx, period: Period) -> PickersPay {
-  claim if succeeds { is_pay_of(result, caller.id.account_id, payroll.paydays()) }
+  claim if succeeds { is_pay_of(result, caller.id.account_id, pricing.paydays()) }
 
   claim fails == (caller.role != Int(Role.picker) or pay_over failed _)
 
@@ -110,28 +110,28 @@ fn show_own_pay(caller: SignedIn<Caller>, edit tx: Tx, period: Period) -> Picker
 }
 
 fn show_pickers_pay(manager: Manager, edit tx: Tx, id: Int, period: Period) -> PickersPay {
-  claim if succeeds { is_pay_of(result, id, payroll.paydays()) }
+  claim if succeeds { is_pay_of(result, id, pricing.paydays()) }
 
   pay_over(edit tx, access.pay_of(manager, edit tx, id), period)
 }
 
 fn pay_over(edit tx: Tx, reader: PayReader, period: Period) -> PickersPay {
-  claim if succeeds { is_pay_of(result, reader.picker_id, payroll.paydays()) }
-  claim if succeeds { payroll.has_worked_out(period) }
+  claim if succeeds { is_pay_of(result, reader.picker_id, pricing.paydays()) }
+  claim if succeeds { pricing.has_worked_out(period) }
 
   // No refusal can come of what's on a sheet.
-  claim fails == (payroll.days_worked failed _ or payroll.work_out failed _)
+  claim fails == (pricing.days_worked failed _ or pricing.work_out failed _)
 
   now = Clock.now()
   var days = List<PickersDay>()
-  worked = payroll.days_worked(edit tx, reader.stints(), period)
+  worked = pricing.days_worked(edit tx, reader.stints(), period)
   for done, day in worked {
-    invariant payroll.paydays().map(each => each.day) == worked[..done]
+    invariant pricing.paydays().map(each => each.day) == worked[..done]
     invariant days.size == done
-      and every at, each in payroll.paydays() { shows_own_sheet(days[at], reader.picker_id, each) }
+      and every at, each in pricing.paydays() { shows_own_sheet(days[at], reader.picker_id, each) }
 
     payday =
-      payroll.work_out(edit tx, reader.crews_log(day), now) else panic("they worked that day")
+      pricing.work_out(edit tx, reader.crews_log(day), now) else panic("they worked that day")
     own = payday.sheets.first_where(sheet => sheet.picker_id == reader.picker_id)
       else panic("whoever has a stint has a sheet")
     days.push(PickersDay {
@@ -159,12 +159,12 @@ spec fn shows_everyone(reply: DaysPay, found: Payday?) -> Bool {
 }
 
 fn show_day(manager: Manager, edit tx: Tx, on: OnDay) -> DaysPay {
-  claim before payroll.work_out(_, log, _) { log.day == on.day }
+  claim before pricing.work_out(_, log, _) { log.day == on.day }
   claim if succeeds {
-    last payroll.work_out returned found and shows_everyone(result, found)
+    last pricing.work_out returned found and shows_everyone(result, found)
   }
 
-  payday = payroll.work_out(edit tx, access.whole_log(manager, on.day), Clock.now())
+  payday = pricing.work_out(edit tx, access.whole_log(manager, on.day), Clock.now())
     else return DaysPay { day: on.day, total: 0, sheets: [] }
 
   ids = payday.sheets.map(sheet => sheet.picker_id)

@@ -11,11 +11,11 @@ import ./bins { Kilos }
 import ./blocks { Block, Slope }
 import ./calendar { Period }
 import ./costs { Cost, Costs, Percent }
-import ./payroll { Payday }
+import ./pricing { Payday }
 import ./sheets { Line, Sheet }
 
 pub fn add_routes(edit router: http.Router<Caller>) {
-  router.with(payroll.route_limits, group => group.query("GET /block-costs", show_costs))
+  router.with(pricing.route_limits, group => group.query("GET /block-costs", show_costs))
 }
 
 type Hundredths = Decimal(2)
@@ -71,24 +71,24 @@ spec fn is_nearest(shown: Hundredths, amount: Int, per: Int) -> Bool {
 spec fn sheets_of(days: [Payday]) -> [Sheet] { days.flat_map(payday => payday.sheets) }
 
 fn costs_over(manager: Manager, edit tx: Tx, period: Period) -> Costs {
-  claim if succeeds { result.lines == costs.lines_of(sheets_of(payroll.paydays())) }
+  claim if succeeds { result.lines == costs.lines_of(sheets_of(pricing.paydays())) }
   claim if succeeds {
-    every sheet in sheets_of(payroll.paydays()) { sheets.adds_up(sheet) }
+    every sheet in sheets_of(pricing.paydays()) { sheets.adds_up(sheet) }
   }
 
-  claim if succeeds { payroll.has_worked_out(period) }
+  claim if succeeds { pricing.has_worked_out(period) }
 
   now = Clock.now()
   var by_block = Costs()
-  days = payroll.days_worked(edit tx, access.all_stints(manager), period)
+  days = pricing.days_worked(edit tx, access.all_stints(manager), period)
   for done, day in days {
-    invariant by_block.lines == costs.lines_of(sheets_of(payroll.paydays()))
-    invariant payroll.paydays().map(each => each.day) == days[..done]
+    invariant by_block.lines == costs.lines_of(sheets_of(pricing.paydays()))
+    invariant pricing.paydays().map(each => each.day) == days[..done]
 
-    spec earlier = payroll.paydays()
-    payday = payroll.work_out(edit tx, access.whole_log(manager, day), now)
+    spec earlier = pricing.paydays()
+    payday = pricing.work_out(edit tx, access.whole_log(manager, day), now)
       else panic("someone worked that day")
-    prove identical(payroll.paydays(), earlier + [payday])
+    prove identical(pricing.paydays(), earlier + [payday])
     by_block.add_day(payday.sheets)
   }
 
@@ -100,9 +100,9 @@ spec fn has_row_for_each(rows: [BlockCost], lines: [Line]) -> Bool {
 }
 
 fn show_costs(manager: Manager, edit tx: Tx, period: Period, threshold: Threshold) -> Report {
-  claim if succeeds { payroll.has_worked_out(period) }
+  claim if succeeds { pricing.has_worked_out(period) }
   claim if succeeds {
-    lines = costs.lines_of(sheets_of(payroll.paydays()))
+    lines = costs.lines_of(sheets_of(pricing.paydays()))
     every row in result.blocks {
       reports(row, costs.lines_on(row.block_id, lines), threshold.flag_above_percent)
     }
@@ -110,8 +110,8 @@ fn show_costs(manager: Manager, edit tx: Tx, period: Period, threshold: Threshol
 
   // The total is what the pickers are paid, as long as the query below lists each block once.
   claim if succeeds
-      and has_row_for_each(result.blocks, costs.lines_of(sheets_of(payroll.paydays()))) {
-    result.total == sheets_of(payroll.paydays()).sum(sheet => sheet.total)
+      and has_row_for_each(result.blocks, costs.lines_of(sheets_of(pricing.paydays()))) {
+    result.total == sheets_of(pricing.paydays()).sum(sheet => sheet.total)
   }
 
   by_block = costs_over(manager, edit tx, period)
@@ -135,7 +135,7 @@ fn show_costs(manager: Manager, edit tx: Tx, period: Period, threshold: Threshol
   prove rows.sum(row => row.total)
     == rows.sum(row => costs.lines_on(row.block_id, by_block.lines).sum(costs.pay_for))
   proof rows_add_up(rows, by_block.lines)
-  proof lines_add_up(sheets_of(payroll.paydays()))
+  proof lines_add_up(sheets_of(pricing.paydays()))
   Report { total: rows.sum(row => row.total), flag_above_percent: above, blocks: rows }
 }
 

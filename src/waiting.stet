@@ -4,10 +4,10 @@
 import server/db { Tx }
 import server/http
 import ./access { Manager }
-import ./payroll
+import ./pricing
 
 // A write has to outlast the longest closing, and then have time for its own work.
-pub const route_limits = http.Options { time_limit: payroll.time_limit + 30s }
+pub const route_limits = http.Options { time_limit: pricing.time_limit + 30s }
 
 // Shows that no other request's closing is under way, or can be until this transaction ends. All
 // the rows that can be changed take one, so a route can't forget to wait.
