@@ -17,7 +17,7 @@ limits src/main.stet
   only src/closing may use src/waiting.pause_writes
 
   // A day's sheets have everyone's pay, so they only go to the routes whose claims say who sees it.
-  only src/closing, src/pay, src/report may use src/pricing.work_out
+  only src/closing, src/pay, src/report may use src/pricing.work_out, src/pricing.for_each_payday
 
   // An entry may wait and be run again, so its handler can't take its time from the clock.
   only src/access, src/closing, src/pay, src/report, deps/server may use Clock.now

@@ -240,23 +240,36 @@ pub fn bins_of_any_crew(_: LogWriter) -> sql.Rows<Bins> { Bins.rows().read_only(
 
 // ## Pay
 
-// The part of one day's log that pay is worked out from. It has whole crews.
-pub data DayLog { day: Date, stints: sql.Rows<Stints>, bins: sql.Rows<Bins> }
-
 pub fn all_stints(_: Manager) -> sql.Rows<Stints> { Stints.rows().read_only() }
 pub fn all_bins(_: Manager) -> sql.Rows<Bins> { Bins.rows().read_only() }
 
-pub fn whole_log(_: Manager, day: Date) -> DayLog {
-  claim result.day == day
+// The part of the log that pay is worked out from. That's all of it, or what one picker's needs.
+pub check PayLog { picker_id: Int? }
 
-  log_of(day)
+pub fn whole_log(_: Manager) -> PayLog { PayLog { picker_id: none } }
+
+// The stints that are being paid for.
+pub fn PayLog.stints(self) -> sql.Rows<Stints> {
+  everyones = Stints.rows().read_only()
+  if @picker_id is some(id) { everyones.where("picker_id = {id}") } else { everyones }
 }
 
-fn log_of(day: Date) -> DayLog {
+pub data DayLog { day: Date, stints: sql.Rows<Stints>, bins: sql.Rows<Bins> }
+
+// A share depends on who else was there, so for a picker this has each crew that they were in.
+// sheets.picker_and_manager_agree needs those crews' whole day, since it decides the odd pesos.
+pub fn PayLog.on(self, day: Date) -> DayLog {
+  claim result.day == day
+
+  stints = Stints.rows().read_only().where("day = {day}")
+  bins = Bins.rows().read_only().where("day = {day}")
+  if @picker_id is none { return DayLog { day, stints, bins } }
+
+  own = @stints().where("day = {day}")
   DayLog {
     day,
-    stints: Stints.rows().read_only().where("day = {day}"),
-    bins: Bins.rows().read_only().where("day = {day}"),
+    stints: stints.where("crew_id in (select crew_id from {own})"),
+    bins: bins.where("crew_id in (select crew_id from {own})"),
   }
 }
 
@@ -274,24 +287,8 @@ pub fn pay_of(manager: Manager, edit tx: Tx, id: Int) -> PayReader {
   PayReader { picker_id: id }
 }
 
-pub fn PayReader.stints(self) -> sql.Rows<Stints> {
-  Stints.rows().read_only().where("picker_id = {@picker_id}")
-}
-
-// A share depends on who else was there, so this has the log of each crew that the picker was in.
-// Of the sheets that come from it, only the picker's own is complete, and only that may be shown.
-// sheets.picker_and_manager_agree needs those crews' whole day, since it decides the odd pesos.
-pub fn PayReader.crews_log(self, day: Date) -> DayLog {
-  claim result.day == day
-
-  log = log_of(day)
-  own = @stints().where("day = {day}")
-  DayLog {
-    day,
-    stints: log.stints.where("crew_id in (select crew_id from {own})"),
-    bins: log.bins.where("crew_id in (select crew_id from {own})"),
-  }
-}
+// Of the sheets that come from this, only the picker's own is complete, and only that may be shown.
+pub fn PayReader.crews_log(self) -> PayLog { PayLog { picker_id: @picker_id } }
 
 // ## Payrolls
 

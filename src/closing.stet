@@ -58,16 +58,11 @@ fn worked_through(manager: Manager, edit tx: Tx, through: Date) -> List<WorkedDa
   claim if succeeds { pricing.has_worked_out(calendar.up_to(through)) }
   claim if succeeds { result == pricing.paydays().flat_map(worked_on) }
 
-  now = Clock.now()
   var worked = List<WorkedDay>()
-  days = pricing.days_worked(edit tx, access.all_stints(manager), calendar.up_to(through))
-  for done, day in days {
-    invariant pricing.paydays().map(each => each.day) == days[..done]
-
-    payday = pricing.work_out(edit tx, access.whole_log(manager, day), now)
-      else panic("someone worked that day")
+  log = access.whole_log(manager)
+  pricing.for_each_payday(edit tx, log, calendar.up_to(through), Clock.now(), payday => {
     worked += worked_on(payday)
-  }
+  })
 
   worked
 }

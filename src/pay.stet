@@ -92,6 +92,18 @@ spec fn shows_own_sheet(shown: PickersDay, picker_id: Int, payday: Payday) -> Bo
   }
 }
 
+fn own_day(picker_id: Int, payday: Payday) -> PickersDay {
+  claim shows_own_sheet(result, picker_id, payday)
+
+  own = payday.sheets.first_where(sheet => sheet.picker_id == picker_id)
+    else panic("whoever has a stint has a sheet")
+  PickersDay {
+    day: payday.day,
+    sheet: format.Flat(view(own, payday.hourly_minimum)),
+    shares: own.shares,
+  }
+}
+
 // The reply has this picker's sheet for each of the days, their total, and nothing else.
 spec fn is_pay_of(reply: PickersPay, owner_id: Int, paydays: [Payday]) -> Bool {
   PickersPay { picker_id, total, days } = reply
@@ -122,23 +134,15 @@ fn pay_over(edit tx: Tx, reader: PayReader, period: Period) -> PickersPay {
   // No refusal can come of what's on a sheet.
   claim fails == (pricing.days_worked failed _ or pricing.work_out failed _)
 
-  now = Clock.now()
   var days = List<PickersDay>()
-  worked = pricing.days_worked(edit tx, reader.stints(), period)
-  for done, day in worked {
-    invariant pricing.paydays().map(each => each.day) == worked[..done]
-    invariant days.size == done
-      and every at, each in pricing.paydays() { shows_own_sheet(days[at], reader.picker_id, each) }
+  pricing.for_each_payday(edit tx, reader.crews_log(), period, Clock.now(), payday => {
+    days.push(own_day(reader.picker_id, payday))
+  })
 
-    payday =
-      pricing.work_out(edit tx, reader.crews_log(day), now) else panic("they worked that day")
-    own = payday.sheets.first_where(sheet => sheet.picker_id == reader.picker_id)
-      else panic("whoever has a stint has a sheet")
-    days.push(PickersDay {
-      day,
-      sheet: format.Flat(view(own, payday.hourly_minimum)),
-      shares: own.shares,
-    })
+  // From these steps, the prover finds what that loop keeps true.
+  prove days.size == pricing.paydays().size
+  prove every at, payday in pricing.paydays() {
+    shows_own_sheet(days[at], reader.picker_id, payday)
   }
 
   PickersPay { picker_id: reader.picker_id, total: days.sum(day => day.sheet.value.total), days }
@@ -164,7 +168,7 @@ fn show_day(manager: Manager, edit tx: Tx, on: OnDay) -> DaysPay {
     last pricing.work_out returned found and shows_everyone(result, found)
   }
 
-  payday = pricing.work_out(edit tx, access.whole_log(manager, on.day), Clock.now())
+  payday = pricing.work_out(edit tx, access.whole_log(manager).on(on.day), Clock.now())
     else return DaysPay { day: on.day, total: 0, sheets: [] }
 
   ids = payday.sheets.map(sheet => sheet.picker_id)

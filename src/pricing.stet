@@ -4,7 +4,7 @@ import sql { Row }
 import time { Date }
 import server/db { Tx }
 import server/http
-import ./access { DayLog, Stints }
+import ./access { DayLog, PayLog }
 import ./bins { Quality }
 import ./calendar { Period }
 import ./rates { BlockRate }
@@ -22,11 +22,25 @@ data LoggedBin is Row { id: Int, crew_id: Int, block_id: Int, filled_at: Moment,
 
 pub data Payday { day: Date, hourly_minimum: Size, sheets: List<Sheet> }
 
-pub fn days_worked(edit tx: Tx, stints: sql.Rows<Stints>, period: Period) -> List<Date> {
+// Works out each day of the period on which the log has work, oldest first. A long period's
+// sheets won't all fit in memory, so each day is passed to `visit` in turn.
+pub fn for_each_payday(edit tx: Tx, log: PayLog, period: Period, now: Moment, visit: fn(Payday)) {
+  claim if succeeds { has_worked_out(period) }
+
+  days = days_worked(edit tx, log, period)
+  for done, day in days {
+    invariant paydays().map(each => each.day) == days[..done]
+
+    visit(work_out(edit tx, log.on(day), now) else panic("someone worked that day"))
+  }
+}
+
+fn days_worked(edit tx: Tx, log: PayLog, period: Period) -> List<Date> {
   if period.to < period.from {
     fail error.with_field(error.bad_request("can't be before from"), "to")
   }
 
+  stints = log.stints()
   tx.all<Date>(
     "select distinct day from {stints} where day between {period.from} and {period.to} order by day"
   )

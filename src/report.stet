@@ -78,19 +78,11 @@ fn costs_over(manager: Manager, edit tx: Tx, period: Period) -> Costs {
 
   claim if succeeds { pricing.has_worked_out(period) }
 
-  now = Clock.now()
   var by_block = Costs()
-  days = pricing.days_worked(edit tx, access.all_stints(manager), period)
-  for done, day in days {
-    invariant by_block.lines == costs.lines_of(sheets_of(pricing.paydays()))
-    invariant pricing.paydays().map(each => each.day) == days[..done]
-
-    spec earlier = pricing.paydays()
-    payday = pricing.work_out(edit tx, access.whole_log(manager, day), now)
-      else panic("someone worked that day")
-    prove identical(pricing.paydays(), earlier + [payday])
+  log = access.whole_log(manager)
+  pricing.for_each_payday(edit tx, log, period, Clock.now(), payday => {
     by_block.add_day(payday.sheets)
-  }
+  })
 
   by_block
 }
