@@ -25,6 +25,9 @@ pub fn add_routes(edit router: http.Router<Caller>) {
 data NewAccount is Json { name: Name, role: Role }
 data Account is Json, Row { id: Id<Accounts>, name: Text, role: Role }
 
+// Whose a sheet or a slip is.
+pub data Named is Row { id: Int, name: Text }
+
 fn list_accounts(foreman: Foreman, paging: owned.Wanted<500>) -> Page<Account> {
   db.page<Account>(access.visible_accounts(foreman), "id", paging.page())
 }

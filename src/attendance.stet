@@ -7,6 +7,7 @@ import time { Date }
 import server/db { Page, Tx }
 import server/http { Created }
 import server/owned
+import server/row_ids
 import server/verbs { Verbs }
 import ./access { Caller, LogKeeper }
 import ./blocks
@@ -25,6 +26,7 @@ pub fn add_routes(edit router: http.Router<Caller>) {
 pub data Stint {
   id: Int,
   picker_id: Int,
+  crew_id: Int?? = none,  // A reply leaves this out, unless it lists several crews' stints.
   block_id: Int,
   day: Date,
   started_at: Moment,
@@ -32,9 +34,8 @@ pub data Stint {
 }
 
 pub Stint is Json { writes_null = true }
-pub Stint is Row
-
-data Stints is Json { items: List<Stint> }
+pub Stint is Row { skip crew_id }
+pub Stint is row_ids.Searchable { skip crew_id }  // The library would take an `Int??` for text.
 
 fn list_stints(keeper: LogKeeper, on: OnDay, paging: owned.Wanted<500>) -> Page<Stint> {
   db.page<Stint>(access.stints(keeper).where("day = {on.day}"), "id", paging.page())
@@ -49,6 +50,8 @@ data CheckIn is Json {
   started_at: Moment? = none,
   ended_at: Moment? = none,
 }
+
+data CheckedIn is Json { items: List<Stint> }
 
 pub data Span { day: Date, started_at: Moment, ended_at: Moment? }
 
@@ -71,7 +74,7 @@ fn span_to_log(given_start: Moment?, given_end: Moment?, arrived_at: Moment) -> 
 // The work of paying a day grows with its stints times its bins, so both have a limit.
 const max_stints_per_day = 50
 
-fn check_in(keeper: LogKeeper, edit tx: Tx, new: CheckIn) -> Created<Stints> {
+fn check_in(keeper: LogKeeper, edit tx: Tx, new: CheckIn) -> Created<CheckedIn> {
   span = span_to_log(new.started_at, new.ended_at, keeper.arrived_at)
   block = blocks.named_in_request(edit tx, new.block_id)
   pickers =
@@ -94,7 +97,7 @@ fn check_in(keeper: LogKeeper, edit tx: Tx, new: CheckIn) -> Created<Stints> {
     )
   }
 
-  Created(Stints { items: added })
+  Created(CheckedIn { items: added })
 }
 
 // Returns one of these pickers who has none of the stints.

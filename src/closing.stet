@@ -10,6 +10,8 @@ import server/owned
 import server/row
 import server/verbs { Verbs }
 import ./access { Caller, Manager }
+import ./accounts { Named }
+import ./attendance { Stint }
 import ./calendar
 import ./pricing { Payday }
 import ./sheets { Sheet }
@@ -83,15 +85,13 @@ fn next_period(edit tx: Tx, through: Date) -> PayPeriod {
   PayPeriod { after, through }
 }
 
-data Picker is Row { id: Int, name: Text }
-
 spec fn divides(history: History, own: [WorkedDay], period: PayPeriod) -> Bool {
   closed = period.after else return history.before_period.is_empty() and history.in_period == own
   history.before_period == own.filter(each => each.pay.day <= closed)
     and history.in_period == own.filter(each => each.pay.day > closed)
 }
 
-fn history_of(picker: Picker, own: [WorkedDay], earlier: [Slip], period: PayPeriod) -> History {
+fn history_of(picker: Named, own: [WorkedDay], earlier: [Slip], period: PayPeriod) -> History {
   claim result.picker_id == picker.id and result.slips == earlier and divides(result, own, period)
 
   var history = History {
@@ -132,7 +132,7 @@ fn slips_for(manager: Manager, edit tx: Tx, period: PayPeriod, is_cash: Bool) ->
   claim if succeeds { result == slips_made() }
 
   by_picker = worked_through(manager, edit tx, period.through).group_by(each => each.picker_id)
-  pickers = tx.all<Picker>(
+  pickers = tx.all<Named>(
     "select id, name from {access.accounts(manager)} where role = 'picker' order by id"
   )
   var found = List<Slip>()
@@ -151,31 +151,21 @@ fn slips_for(manager: Manager, edit tx: Tx, period: PayPeriod, is_cash: Bool) ->
   found
 }
 
-data OpenStint {
-  id: Int,
-  picker_id: Int,
-  crew_id: Int,
-  block_id: Int,
-  day: Date,
-  started_at: Moment,
-  ended_at: Moment?,
-}
+data StintInCrew is Row { stint: Stint, crew_id: Int }
 
-OpenStint is Json { writes_null = true }
-OpenStint is Row
-
-fn open_stints(manager: Manager, edit tx: Tx, through: Date) -> List<OpenStint> {
-  tx.all<OpenStint>("""
+fn open_stints(manager: Manager, edit tx: Tx, through: Date) -> List<Stint> {
+  found = tx.all<StintInCrew>("""
     select * from {access.all_stints(manager)} where day <= {through} and ended_at is null
     order by id
     """)
+  found.map(each => Stint { ..each.stint, crew_id: some(some(each.crew_id)) })
 }
 
 // A Bool in a query would also accept "yes", "on" and "1".
 type TrueOrFalse = Text where it == "true" or it == "false", "must be true or false"
 
 data PreviewQuery is http.Query { through: Date, cash: TrueOrFalse = "false" }
-data Preview is Json { through: Date, total: Int, slips: List<Slip>, open_stints: List<OpenStint> }
+data Preview is Json { through: Date, total: Int, slips: List<Slip>, open_stints: List<Stint> }
 
 fn preview(manager: Manager, edit tx: Tx, asked: PreviewQuery) -> Preview {
   due = slips_for(

@@ -7,6 +7,7 @@ import server/db { Tx }
 import server/http { SignedIn }
 import server/verbs { Verbs }
 import ./access { Caller, Manager, PayReader, Role }
+import ./accounts { Named }
 import ./calendar { OnDay, Period }
 import ./pricing { Payday }
 import ./shares { Share }
@@ -150,7 +151,6 @@ fn pay_over(edit tx: Tx, reader: PayReader, period: Period) -> PickersPay {
 
 data NamedSheet is Json { picker_id: Int, name: Text, sheet: format.Flat<SheetView> }
 data DaysPay is Json { day: Date, total: Int, sheets: List<NamedSheet> }
-data Named is Row { id: Int, name: Text }
 
 spec fn shows_everyone(reply: DaysPay, found: Payday?) -> Bool {
   payday = found else return reply.total == 0 and reply.sheets.is_empty()
