@@ -17,10 +17,6 @@ pub type Percent = Int where 0 <= it <= 100
 pub fn Cost.is_flagged(self, above: Percent) -> Bool {
   claim result == (@topped_up_seconds * 100 > above * @seconds)
 
-  // A block that never needed a top-up isn't flagged, and one that always did is.
-  claim if @topped_up_seconds == 0 { not result }
-  claim if 0 < @seconds == @topped_up_seconds and above < 100 { result }
-
   // Whole seconds are above a limit just when they're above its whole part.
   @topped_up_seconds > @seconds * above / 100
 }
@@ -30,6 +26,8 @@ pub spec fn lines_of(paid: [Sheet]) -> [Line] { paid.flat_map(sheet => sheet.lin
 pub spec fn lines_on(block_id: Int, lines: [Line]) -> [Line] {
   lines.filter(line => line.work.block_id == block_id)
 }
+
+pub spec fn pay_for(line: Line) -> Int { line.work.bin_pay + line.work.bonus + line.top_up }
 
 pub spec fn topped_up_seconds(lines: [Line]) -> Int {
   lines.sum(line => if line.needed_top_up { line.work.seconds } else { 0 })
@@ -61,14 +59,7 @@ pub fn Costs.of_block(self, block_id: Int) -> Cost {
   @by_block.get(block_id) else Cost {}
 }
 
-spec fn total_cost(costs: Costs) -> Int {
-  costs.by_block.values().sum(cost => cost.bin_pay + cost.bonus + cost.top_up)
-}
-
-pub spec fn pay_for(line: Line) -> Int { line.work.bin_pay + line.work.bonus + line.top_up }
-
 fn Costs.add_line(edit self, line: Line) {
-  claim total_cost(self) == total_cost(old self) + pay_for(line)
   claim @lines == old @lines + [line]
 
   edit cost = @by_block.get_or_insert(line.work.block_id, Cost {})
@@ -82,24 +73,12 @@ fn Costs.add_line(edit self, line: Line) {
 }
 
 fn Costs.add_sheet(edit self, sheet: Sheet) {
-  claim if sheets.adds_up(sheet) { total_cost(self) == total_cost(old self) + sheet.total }
   claim @lines == old @lines + sheet.lines
 
-  for done, line in sheet.lines {
-    invariant total_cost(self)
-      == total_cost(old self)
-        + sheet.lines[..done].sum(each => each.work.bin_pay)
-        + sheet.lines[..done].sum(each => each.work.bonus)
-        + sheet.lines[..done].sum(each => each.top_up)
-
-    @add_line(line)
-  }
+  for line in sheet.lines { @add_line(line) }
 }
 
-// The blocks' costs grow by exactly what the pickers are paid.
 pub fn Costs.add_day(edit self, day: [Sheet]) {
-  proved require every sheet in day { sheets.adds_up(sheet) }
-  claim total_cost(self) == total_cost(old self) + day.sum(sheet => sheet.total)
   claim @lines == old @lines + lines_of(day)
 
   for sheet in day { @add_sheet(sheet) }

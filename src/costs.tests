@@ -5,6 +5,10 @@ expect not Cost { seconds: 400, topped_up_seconds: 100 }.is_flagged(25)
 expect Cost { seconds: 399, topped_up_seconds: 100 }.is_flagged(25)
 expect not Cost {}.is_flagged(0)
 
+// A block that never needed a top-up isn't flagged, and one that always did is.
+expect not Cost { seconds: 400 }.is_flagged(0)
+expect Cost { seconds: 400, topped_up_seconds: 400 }.is_flagged(99)
+
 test "a block that paid enough isn't charged for the slow one beside it" {
   terms = sheets.Terms { hourly_minimum: 3000, open_until: hour(18) }
   stints = [stint(1, 8, 9), stint(1, 9, 12, block_id: 2), stint(2, 8, 9)]
