@@ -55,6 +55,13 @@ spec fn is_equal_part(part: Int, whole: Int, count: Int) -> Bool {
   count > 0 and whole / count <= part <= whole / count + 1
 }
 
+spec fn is_equal_share(share: Share, bin: Bin, stints: [Stint]) -> Bool {
+  present = stints.count(stint => stint.was_present_for(bin))
+  share.bin_id == bin.id
+    and is_equal_part(share.pay, bin.pay, present)
+    and is_equal_part(share.bonus, bin.bonus, present)
+}
+
 spec fn shared_by(crew_id: Int, bins: [Bin]) -> Int {
   bins.filter(bin => bin.crew_id == crew_id).sum(bin => bin.pay + bin.bonus)
 }
@@ -97,32 +104,23 @@ spec fn are_shares_of(
 fn share_bin(edit paid: List<PaidStint>, bin: Bin, dealt: Size, is_provisional: Bool) {
   require paid.count(each => each.stint.was_present_for(bin)) > 0
 
-  // Nothing is lost.
+  // These are steps in the proof of share_bins, which has the rules.
   claim total_pay(paid) == total_pay(old paid) + bin.pay
   claim total_bonus(paid) == total_bonus(old paid) + bin.bonus
-
-  // Those who were present get one equal share each, and the others get nothing.
-  spec present = (old paid).count(each => each.stint.was_present_for(bin))
   claim paid.size == (old paid).size
+
+  spec present = (old paid).count(each => each.stint.was_present_for(bin))
   claim every at, before in old paid {
+    place = (old paid)[..at].count(each => each.stint.was_present_for(bin))
     paid[at].stint == before.stint
       and if before.stint.was_present_for(bin) {
         paid[at].shares.last() is some(share)
           and paid[at].shares == before.shares + [share]
-          and share.bin_id == bin.id
+          and is_dealt_share(share, bin, place, present, dealt)
           and share.is_provisional == is_provisional
-          and is_equal_part(share.pay, bin.pay, present)
-          and is_equal_part(share.bonus, bin.bonus, present)
       } else {
         paid[at].shares == before.shares
       }
-  }
-
-  claim every at, before in old paid {
-    if before.stint.was_present_for(bin) {
-      place = (old paid)[..at].count(each => each.stint.was_present_for(bin))
-      paid[at].shares.last() is some(share) and is_dealt_share(share, bin, place, present, dealt)
-    }
   }
 
   count = paid.count(each => each.stint.was_present_for(bin))
@@ -148,16 +146,10 @@ fn share_bin(edit paid: List<PaidStint>, bin: Bin, dealt: Size, is_provisional: 
   }
 }
 
-spec fn is_equal_share(share: Share, bin: Bin, stints: [Stint]) -> Bool {
-  present = stints.count(stint => stint.was_present_for(bin))
-  share.bin_id == bin.id
-    and is_equal_part(share.pay, bin.pay, present)
-    and is_equal_part(share.bonus, bin.bonus, present)
-}
-
 // Returns each stint with its shares. The order of the bins and the stints decides who gets the odd
 // pesos, but one crew's shares never depend on another's.
 pub fn share_bins(bins: [Bin], stints: [Stint]) -> List<PaidStint> {
+  // The rule is that nothing is lost, and that each picker who was present gets an equal share.
   claim total_pay(result) == bins.sum(bin => bin.pay)
   claim total_bonus(result) == bins.sum(bin => bin.bonus)
   claim result.map(each => each.stint) == stints
@@ -175,8 +167,8 @@ pub fn share_bins(bins: [Bin], stints: [Stint]) -> List<PaidStint> {
     }
   }
 
-  // The odd pesos go round the crew in turn, and a share is provisional just if someone who was
-  // present isn't checked out.
+  // That rule leaves open who gets the odd pesos. This settles it: they go round the crew in turn.
+  // It also marks a share as provisional just if someone who was present isn't checked out.
   claim every at, each in result {
     are_shares_of(each.shares, stints[at], stints[..at], bins, stints)
   }
@@ -188,19 +180,6 @@ pub fn share_bins(bins: [Bin], stints: [Stint]) -> List<PaidStint> {
     invariant total_pay(paid) == bins[..done].sum(earlier => earlier.pay)
     invariant total_bonus(paid) == bins[..done].sum(earlier => earlier.bonus)
     invariant paid.size == stints.size and every at, each in paid { each.stint == stints[at] }
-    invariant every each in paid {
-      each.shares.map(share => share.bin_id)
-        == bins[..done]
-          .filter(earlier => each.stint.was_present_for(earlier))
-          .map(earlier => earlier.id)
-    }
-
-    invariant every each in paid {
-      every share in each.shares {
-        any source in bins { is_equal_share(share, source, stints) }
-      }
-    }
-
     invariant every crew_id: Int {
       (dealt_by_crew.get(crew_id) else 0) == shared_by(crew_id, bins[..done])
     }
@@ -219,6 +198,10 @@ pub fn share_bins(bins: [Bin], stints: [Stint]) -> List<PaidStint> {
     edit dealt = dealt_by_crew.get_or_insert(bin.crew_id, 0)
     share_bin(edit paid, bin, dealt, unfinished.any(stint => stint.was_present_for(bin)))
     dealt += bin.pay + bin.bonus
+  }
+
+  prove every at, each in paid { are_equal_shares(each.shares, each.stint, bins, stints) } by {
+    dealt_shares_are_equal(each.shares, stints[at], stints[..at], bins, stints)
   }
 
   paid

@@ -3,6 +3,9 @@
 // What the person at `place` is dealt. The odd pesos go to those whose turns come first.
 pub spec fn dealt_to(place: Int, pesos: Int, count: Int, dealt: Int) -> Int {
   opaque
+
+  claim if count > 0 { pesos / count <= result <= pesos / count + 1 }
+
   if count <= 0 { return 0 }
   next = dealt % count
   turn = if place >= next { place - next } else { place - next + count }

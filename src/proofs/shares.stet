@@ -1,5 +1,33 @@
-// Why one crew's shares don't depend on another's log.
+// The lemmas behind the claims about shares.
 part of shares
+
+// ## Why shares that are dealt in turn are equal
+
+spec fn are_equal_shares(own: [Share], stint: Stint, bins: [Bin], stints: [Stint]) -> Bool {
+  own.map(share => share.bin_id)
+      == bins.filter(bin => stint.was_present_for(bin)).map(bin => bin.id)
+    and every share in own {
+      any bin in bins { is_equal_share(share, bin, stints) }
+    }
+}
+
+proof fn dealt_shares_are_equal(
+  own: [Share],
+  stint: Stint,
+  ahead: [Stint],
+  bins: [Bin],
+  stints: [Stint],
+) {
+  require stints.has(stint) and are_shares_of(own, stint, ahead, bins, stints)
+  claim are_equal_shares(own, stint, bins, stints)
+  decreases bins.size
+
+  bin = bins.last() else return
+  earlier_shares = if stint.was_present_for(bin) { own[..own.size - 1] } else { own }
+  dealt_shares_are_equal(earlier_shares, stint, ahead, bins[..bins.size - 1], stints)
+}
+
+// ## Why one crew's shares don't depend on another's log
 
 proof fn same_people_are_present(crews: [Int], bin: Bin, stints: [Stint]) {
   require crews.has(bin.crew_id)
