@@ -4,6 +4,7 @@ Run it from the project's top after `stet build`, and not just before midnight i
 
     DATA=$(mktemp -d) kit/bin/with-database slow/four_seasons.py
 """
+import itertools
 import os
 import sys
 import time
@@ -14,23 +15,18 @@ os.environ.setdefault("PROGRAM", "tmp/main")
 os.environ.setdefault("URL", "http://127.0.0.1:" + os.environ.setdefault("PORT", "8080"))
 sys.dont_write_bytecode = True
 sys.path.append("test")
-from service import MANAGER, PICKERS, load_seasons, must, new_token, running
+from service import (
+    CREWS, MANAGER, PICKERS, add, close, foremen_tokens, load_seasons, must, new_token, running,
+)
 
-CREWS = range(1, 41)
 THROUGH = (f"2026-08-{day:02}" for day in range(1, 32))
 
 
-def close():
-    """Starts closing the next payroll at its preview's total. The result is the seconds it took."""
+def next_payroll():
+    """Returns what to close the next payroll with, at its preview's total."""
     through = next(THROUGH)
     total = must(MANAGER, "GET", f"/payroll-preview?through={through}")["total"]
-
-    def send():
-        began = time.monotonic()
-        must(MANAGER, "POST", "/payrolls", {"through": through, "expected_total": total})
-        return time.monotonic() - began
-
-    return pool.submit(send)
+    return {"through": through, "expected_total": total}
 
 
 def log(crew, path, time_field, **body):
@@ -57,7 +53,7 @@ def ana(crew):
 
 
 def send_two_seconds_apart(first, second):
-    closing = close()
+    closing = pool.submit(close, **next_payroll())
     time.sleep(0.2)
     entries = [pool.submit(first, crew) for crew in CREWS]
     time.sleep(2)
@@ -72,22 +68,22 @@ def bin_pay_today(picker):
 
 
 def close_while(write):
-    """Each second, four of the foremen log a bin, and the manager makes this write."""
-    closing, writes, count = close(), [], 0
-    while not closing.done():
-        writes.append(pool.submit(fill, CREWS[count % 40]))
-        if count % 4 == 0:
-            writes.append(pool.submit(write))
-        count += 1
-        time.sleep(0.25)
+    """Each second, four of the foremen log a bin, and the manager makes this write. None of them
+    waits for an earlier reply. Returns the seconds that the closing took."""
+    crews, writes = itertools.cycle(CREWS), []
+    load = [
+        (0.25, lambda: writes.append(pool.submit(fill, next(crews)))),
+        (1, lambda: writes.append(pool.submit(write))),
+    ]
+    _, seconds = close(load=load, **next_payroll())
     for each in writes:
         each.result()
-    return closing.result()
+    return seconds
 
 
 with running(), ThreadPoolExecutor(200) as pool:
     load_seasons(4)
-    tokens = {crew: new_token(crew + 1) for crew in CREWS}
+    tokens = foremen_tokens()
     for crew in CREWS:
         check_in(crew, PICKERS[crew])
 
@@ -97,8 +93,8 @@ with running(), ThreadPoolExecutor(200) as pool:
     send_two_seconds_apart(fill, lambda crew: check_out(crew, ana(crew)))
     assert [bin_pay_today(ana(crew)) for crew in CREWS] == [4000] * 40
 
-    alone = close().result()
-    enrolling = close_while(lambda: must(MANAGER, "POST", "/accounts", {"name": "new", "role": "picker"}))
+    _, alone = close(**next_payroll())
+    enrolling = close_while(lambda: add("/accounts", name="new", role="picker"))
     with_tokens = close_while(lambda: new_token(PICKERS[0]))
     print(f"alone: {alone:.1f} s, with accounts: {enrolling:.1f} s, with tokens: {with_tokens:.1f} s")
     assert max(enrolling, with_tokens) < 1.5 * alone

@@ -2,18 +2,13 @@
 """One foreman takes all 600 pickers, and logs bins and check-ins for as long as he's let. Whatever
 log the service accepts from him, it has to be able to pay."""
 import sys
-import time
 from concurrent.futures import ThreadPoolExecutor
 
 sys.dont_write_bytecode = True
-from service import MANAGER, call, must, new_token, running
+from service import MANAGER, add, call, must, new_token, running, timed
 
 DAY = "2026-03-16"
 PER_BIN = 24_000
-
-
-def add(path, **body):
-    return must(MANAGER, "POST", path, body)["id"]
 
 
 def at(minute):
@@ -21,10 +16,7 @@ def at(minute):
 
 
 def read(token, path):
-    began = time.monotonic()
-    reply = must(token, "GET", path)
-    print(f"{path}: {time.monotonic() - began:.2f} s")
-    return reply
+    return timed(path, lambda: must(token, "GET", path))
 
 
 with running(), ThreadPoolExecutor(8) as pool:

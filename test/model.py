@@ -12,7 +12,7 @@ from datetime import datetime, timedelta
 from fractions import Fraction
 
 sys.dont_write_bytecode = True
-from service import MANAGER, call, must, new_token, running
+from service import MANAGER, add, call, must, new_token, running
 
 # Each day's start, its hours and its minimum. Chile's clocks went back at the end of the second.
 DAYS = {
@@ -24,9 +24,6 @@ RATES = {"flat": (3001, 777), "gentle": (6007, 1000), "steep": (16_001, 0)}
 
 
 def set_up():
-    def add(path, **body):
-        return must(MANAGER, "POST", path, body)["id"]
-
     for day, (_, _, minimum) in DAYS.items():
         must(MANAGER, "PUT", "/minimums", {"from_day": day, "per_hour": minimum})
     blocks = {}

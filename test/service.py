@@ -1,13 +1,15 @@
-"""Starts the built program for a script, calls it, and fills its database."""
+"""Starts the built program for a script, calls it, times it, and fills its database."""
 import contextlib
 import decimal
 import json
 import os
 import secrets
 import subprocess
+import threading
 import time
 import urllib.error
 import urllib.request
+from concurrent.futures import ThreadPoolExecutor
 
 MANAGER = secrets.token_hex(16)
 
@@ -33,6 +35,7 @@ HARVEST = """
       select crew, block, day, start + n * interval '6m', 400 from shift, generate_series(1, 30) n;
     analyze bin;
 """
+CREWS = range(1, 41)
 PICKERS = range(42, 642)
 
 
@@ -58,8 +61,48 @@ def must(token, method, path, body=None):
     return reply
 
 
+def add(path, **body):
+    """Has the manager add a row, and returns its id."""
+    return must(MANAGER, "POST", path, body)["id"]
+
+
 def new_token(account_id):
     return must(MANAGER, "POST", f"/accounts/{account_id}/token")["token"]
+
+
+def measure(work):
+    """Returns the work's result, and the seconds that it took."""
+    began = time.monotonic()
+    result = work()
+    return result, time.monotonic() - began
+
+
+def timed(label, work):
+    result, seconds = measure(work)
+    print(f"{label}: {seconds:.2f} s", flush=True)
+    return result
+
+
+def close(through, load=(), head_start=0, **options):
+    """Closes a payroll, and returns it with the seconds that it took. `load` has pairs of a pause and
+    a function. Each function is called over and over, from `head_start` seconds before the closing
+    until its reply."""
+    closed = threading.Event()
+
+    def repeat(pause, work):
+        work()
+        while not closed.wait(pause):
+            work()
+
+    with ThreadPoolExecutor(len(load) or 1) as pool:
+        workers = [pool.submit(repeat, pause, work) for pause, work in load]
+        try:
+            time.sleep(head_start)
+            return measure(lambda: must(MANAGER, "POST", "/payrolls", {"through": through, **options}))
+        finally:
+            closed.set()
+            for worker in workers:
+                worker.result()
 
 
 def run_sql(statements):
@@ -70,6 +113,11 @@ def run_sql(statements):
 def load_seasons(count):
     """In each, 600 pickers in 40 crews fill 144,000 bins in 40 days."""
     run_sql(HARVEST.format(days=40 * count))
+
+
+def foremen_tokens():
+    """Returns a token for the foreman of each of those seasons' crews."""
+    return {crew: new_token(crew + 1) for crew in CREWS}
 
 
 @contextlib.contextmanager
