@@ -233,8 +233,7 @@ pub fn editable_bins(writer: LogWriter) -> sql.Writable<Bins, sql.Everyone> {
   Bins.rows().restrict_to("crew_id = {writer.keeper.crew_id} and day = {writer.day}")
 }
 
-// A move changes another crew's log. package.stet keeps these two to src/moves.stet, which says
-// how.
+// A move changes another crew's log, so package.stet keeps these two to src/moves.stet.
 pub fn stints_of_any_crew(_: LogWriter) -> sql.Writable<Stints, sql.Everyone> { Stints.rows() }
 pub fn bins_of_any_crew(_: LogWriter) -> sql.Rows<Bins> { Bins.rows().read_only() }
 
@@ -243,7 +242,7 @@ pub fn bins_of_any_crew(_: LogWriter) -> sql.Rows<Bins> { Bins.rows().read_only(
 pub fn all_stints(_: Manager) -> sql.Rows<Stints> { Stints.rows().read_only() }
 pub fn all_bins(_: Manager) -> sql.Rows<Bins> { Bins.rows().read_only() }
 
-// The part of the log that pay is worked out from. That's all of it, or what one picker's needs.
+// The part of the log that pay is worked out from. It's all of it, or one picker's crews'.
 pub check PayLog { picker_id: Int? }
 
 pub fn whole_log(_: Manager) -> PayLog { PayLog { picker_id: none } }

@@ -29,7 +29,7 @@ pub fn check_in(
   at = span.started_at
   everyones = access.stints_of_any_crew(writer)
   leaving = everyones.where(
-    "picker_id = any({picker_ids}) and day = {span.day} and ended_at is null and started_at < {at}"
+    "picker_id = any({picker_ids}) and day = {writer.day} and ended_at is null and started_at < {at}"
   )
 
   // The old stints have to end before the new ones fit, and can only name them after that.
